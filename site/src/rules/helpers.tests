@@ -1,0 +1,6 @@
+import ./grid { Cell, Heading, Pair }
+
+// The square with a name such as "B3".
+pub fn at(name: Str) -> Cell { Cell(Int(name[0] - 'A'), Int(name[1] - '1')) }
+
+pub fn pair(fox: Str, heading: Heading) -> Pair { Pair(at(fox), heading) }
