@@ -1,0 +1,62 @@
+// The pairs that stand in a forest. Only this file can change them, so its claims hold for the
+// player's board, the solver's and the procession's alike.
+import ./forest { Forest }
+import ./grid { Cell, Pair }
+
+pub type Refusal = no_room_for_fox | no_room_for_tiger | square_taken | no_pairs_left
+
+pub spec fn are_apart(a: Pair, b: Pair) -> Bool {
+  a.fox != b.fox and a.fox != b.tiger() and a.tiger() != b.fox and a.tiger() != b.tiger()
+}
+
+spec fn is_on_grass(pair: Pair, forest: Forest) -> Bool {
+  forest.is_grass(pair.fox) and forest.is_grass(pair.tiger())
+}
+
+pub type Board { pub readonly forest: Forest, pub readonly pairs: List<Pair> }
+  // No creature belongs to two pairs, and no square holds two creatures.
+  claim every i, a in @pairs {
+    every j, b in @pairs { i == j or are_apart(a, b) }
+  }
+  // Nobody stands on a tree, on a witness or outside the forest.
+  claim every pair in @pairs { is_on_grass(pair, @forest) }
+  claim @pairs.size <= @forest.pair_count
+
+pub fn Board.new(take forest: Forest) -> Board { Board { forest, pairs: [] } }
+
+pub fn Board.pair_at(self, cell: Cell) -> Pair? { @pairs.first_where(pair => pair.covers(cell)) }
+
+pub fn Board.is_open(self, cell: Cell) -> Bool {
+  @forest.is_grass(cell) and not @pairs.any(pair => pair.covers(cell))
+}
+
+// Says why this pair can't be added, if it can't.
+pub fn Board.refusal(self, pair: Pair) -> Refusal? {
+  spec is_clear = every other in @pairs { are_apart(pair, other) }
+  claim (result is none)
+    == (is_on_grass(pair, @forest) and is_clear and @pairs.size < @forest.pair_count)
+
+  if not @forest.is_grass(pair.fox) { return :no_room_for_fox }
+  if not @forest.is_grass(pair.tiger()) { return :no_room_for_tiger }
+  if not @is_open(pair.fox) or not @is_open(pair.tiger()) { return :square_taken }
+  if @pairs.size == @forest.pair_count { return :no_pairs_left }
+  none
+}
+
+pub fn Board.add(edit self, pair: Pair) {
+  claim fails == ((old self).refusal(pair) is not none)
+  claim @pairs == if fails { old @pairs } else { old @pairs + [pair] }
+  claim @forest == old @forest
+
+  if @refusal(pair) is some(refusal) { fail refusal }
+  @pairs.push(pair)
+}
+
+// Takes away the pair that has its fox or its tiger on this square. The two always go together.
+pub fn Board.remove_at(edit self, cell: Cell) {
+  claim every pair in @pairs { (old @pairs).has(pair) and not pair.covers(cell) }
+  claim every pair in old @pairs { pair.covers(cell) or @pairs.has(pair) }
+
+  index = @pairs.find_where(pair => pair.covers(cell)) else return
+  _ = @pairs.remove(index)
+}
