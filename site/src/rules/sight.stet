@@ -1,0 +1,113 @@
+// What the witnesses see, and whether a board solves its puzzle.
+import ./board { Board }
+import ./forest { Report, Witness }
+import ./grid { Cell, Heading, Pair }
+
+// How many squares away the first tree or creature is. Sight stops there.
+pub fn reach(board: Board, from: Cell, toward: Heading) -> Int {
+  require board.forest.has(from)
+  claim 1 <= result <= board.forest.side
+  claim not board.is_open(from.step(toward, distance: result))
+  claim every nearer in 1..result { board.is_open(from.step(toward, distance: nearer)) }
+
+  var distance = 1
+  while board.is_open(from.step(toward, distance: distance)) { distance += 1 }
+
+  distance
+}
+
+// The rule for seeing, said without a search: the target is straight along this line, and every
+// square before it is open.
+spec fn is_in_view(board: Board, from: Cell, toward: Heading, target: Cell) -> Bool {
+  any distance in 1..=board.forest.side {
+    from.step(toward, distance: distance) == target
+      and every nearer in 1..distance { board.is_open(from.step(toward, distance: nearer)) }
+  }
+}
+
+// The pair whose fox is the first thing to be seen along this line.
+pub fn fox_in_view(board: Board, from: Cell, toward: Heading) -> Pair? {
+  require board.forest.has(from)
+  claim if result is some(pair) { board.pairs.has(pair) }
+  claim every pair in board.pairs {
+    (result == pair) == is_in_view(board, from, toward, pair.fox)
+  }
+
+  distance = reach(board, from, toward)
+  end = from.step(toward, distance: distance)
+  prove every pair in board.pairs { not board.is_open(pair.fox) }
+  prove every pair in board.pairs {
+    (pair.fox == end) == is_in_view(board, from, toward, pair.fox)
+  }
+
+  board.pairs.first_where(pair => pair.fox == end)
+}
+
+pub type Sighting = no_fox | passing_fox | oncoming_fox
+
+pub fn sighting(board: Board, from: Cell, toward: Heading) -> Sighting {
+  require board.forest.has(from)
+  claim (result != :no_fox) == has_fox_in_view(board, from, toward)
+  claim (result == :oncoming_fox) == is_visibly_approached(board, from, toward)
+
+  pair = fox_in_view(board, from, toward) else return :no_fox
+  if pair.heading == toward.opposite() { :oncoming_fox } else { :passing_fox }
+}
+
+spec fn has_fox_in_view(board: Board, from: Cell, toward: Heading) -> Bool {
+  any pair in board.pairs { is_in_view(board, from, toward, pair.fox) }
+}
+
+spec fn is_visibly_approached(board: Board, from: Cell, toward: Heading) -> Bool {
+  any pair in board.pairs {
+    is_in_view(board, from, toward, pair.fox) and pair.heading == toward.opposite()
+  }
+}
+
+// What an animal on this square would report, with the pairs as they stand.
+pub fn testimony(board: Board, cell: Cell) -> Report {
+  require board.forest.has(cell)
+  claim result.foxes == Heading.all.count(toward => has_fox_in_view(board, cell, toward))
+  claim result.fled == any toward: Heading { is_visibly_approached(board, cell, toward) }
+
+  // Nobody runs without having seen a fox, so a hidden pair never makes a liar of a calm witness.
+  claim if result.fled { result.foxes >= 1 }
+
+  var report = Report { foxes: 0, fled: false }
+  for i, toward in Heading.all {
+    invariant report.foxes == Heading.all[..i].count(done => has_fox_in_view(board, cell, done))
+    invariant report.fled
+      == any done in Heading.all[..i] { is_visibly_approached(board, cell, done) }
+    invariant report.foxes >= 1 or not report.fled
+
+    seen = sighting(board, cell, toward)
+    if seen != :no_fox { report.foxes += 1 }
+    if seen == :oncoming_fox { report.fled = true }
+  }
+
+  report
+}
+
+pub fn is_solved(board: Board) -> Bool {
+  spec are_reports_true = every cell: Cell {
+    if board.forest.tile(cell) is :witness(report) { testimony(board, cell) == report }
+  }
+
+  claim result == (board.pairs.size == board.forest.pair_count and are_reports_true)
+
+  board.pairs.size == board.forest.pair_count
+    and board.forest.witnesses().all(witness => testimony(board, witness.cell) == witness.report)
+}
+
+// How a witness's report compares with the board so far. A witness that hasn't seen enough yet only
+// objects once every pair is out.
+pub type Verdict = agrees | waits | objects
+
+pub fn verdict(board: Board, witness: Witness) -> Verdict {
+  claim (result == :agrees) == (testimony(board, witness.cell) == witness.report)
+
+  seen = testimony(board, witness.cell)
+  if seen == witness.report { return :agrees }
+  is_too_much = seen.foxes > witness.report.foxes or (seen.fled and not witness.report.fled)
+  if is_too_much or board.pairs.size == board.forest.pair_count { :objects } else { :waits }
+}
