@@ -1,0 +1,149 @@
+// What could still be true, given the pairs and notes on a sheet. An outlook is generous: it only
+// objects when no way of filling the open squares could satisfy a witness.
+import ../rules/forest { Witness }
+import ../rules/grid { Cell, Heading, Pair }
+import ../rules/sheet { Sheet }
+
+// Why something that was supposed can't be so.
+pub type Fault = sees_too_many | sees_too_few | foxes_run_out | would_run | would_stay | no_escort
+
+// The cell is that of the witness, or of the fox who'd have no room for his tiger.
+pub data Objection { cell: Cell, fault: Fault }
+
+type Square = unknown | no_fox | noted_fox | fox(Heading) | blocked
+
+pub type Outlook { side: Int, squares: List<Square>, foxes_left: Int }
+
+pub fn Outlook.new(sheet: Sheet) -> Outlook {
+  forest = sheet.board.forest
+  squares = forest.cells().map(cell => square_on(sheet, cell))
+  foxes_found = squares.count(square => square is :fox(_) | :noted_fox)
+  Outlook { side: forest.side, squares, foxes_left: forest.pair_count - foxes_found }
+}
+
+fn square_on(sheet: Sheet, cell: Cell) -> Square {
+  if sheet.board.pair_at(cell) is some(pair) and pair.fox == cell { return :fox(pair.heading) }
+  if not sheet.board.is_open(cell) { return :blocked }
+  match sheet.note_at(cell) {
+    some(:fox) => :noted_fox
+    some(:no_fox) => :no_fox
+    none => :unknown
+  }
+}
+
+fn Outlook.square(self, cell: Cell) -> Square {
+  is_inside = 0 <= cell.x < @side and 0 <= cell.y < @side
+  if is_inside { @squares[cell.y * @side + cell.x] } else { :blocked }
+}
+
+fn Outlook.set(edit self, cell: Cell, square: Square) { @squares[cell.y * @side + cell.x] = square }
+
+pub fn Outlook.with_pair(take self, pair: Pair) -> Outlook {
+  if @square(pair.fox) is :unknown { @foxes_left -= 1 }
+  @set(pair.fox, :fox(pair.heading))
+  @set(pair.tiger(), :blocked)
+  self
+}
+
+pub fn Outlook.with_no_fox(take self, cell: Cell) -> Outlook {
+  @set(cell, :no_fox)
+  self
+}
+
+// Whether there's room for this pair, leaving the witnesses aside.
+pub fn Outlook.fits(self, pair: Pair) -> Bool {
+  may_be_fox = match @square(pair.fox) {
+    :noted_fox => true
+    :unknown => @foxes_left > 0
+    else => false
+  }
+
+  may_be_fox and @square(pair.tiger()) is :unknown | :no_fox
+}
+
+// The pairs that fit with their fox on this square.
+pub fn Outlook.pairs_from(self, fox: Cell) -> List<Pair> {
+  Heading.all.map(heading => Pair(fox, heading)).filter(pair => @fits(pair))
+}
+
+// The squares along a line that may hold the first fox, and don't have a pair on them yet.
+pub fn Outlook.line(self, from: Cell, toward: Heading) -> List<Cell> {
+  var cells = List<Cell>(), cell = from.step(toward)
+  while @square(cell) is :unknown | :no_fox {
+    if @square(cell) is :unknown { cells.push(cell) }
+    cell = cell.step(toward)
+  }
+
+  if @square(cell) is :noted_fox { cells.push(cell) }
+  cells
+}
+
+// How one line of sight might turn out. It ends at a found fox if it needs no new one to show one.
+type Prospect {
+  may_miss: Bool = false,
+  may_pass: Bool = false,
+  may_scare: Bool = false,
+  ends_at_found_fox: Bool = false,
+}
+
+fn Outlook.prospect(self, from: Cell, toward: Heading) -> Prospect {
+  (back, right) = (toward.opposite(), toward.right())
+  left = back.right()
+  var prospect = Prospect {}, cell = from.step(toward)
+  loop {
+    square = @square(cell)
+    if square is :blocked { return Prospect { ..prospect, may_miss: true } }
+    if square is :fox(heading) {
+      if heading == back { prospect.may_scare = true } else { prospect.may_pass = true }
+    }
+
+    if @fits(Pair(cell, back)) { prospect.may_scare = true }
+    if @fits(Pair(cell, left)) or @fits(Pair(cell, right)) { prospect.may_pass = true }
+    if square is :fox(_) | :noted_fox { return Prospect { ..prospect, ends_at_found_fox: true } }
+
+    // A tiger here would hide whatever is further on.
+    prospect.may_miss = prospect.may_miss
+      or [toward, left, right].any(heading => @fits(Pair(cell.step(heading), heading)))
+    cell = cell.step(toward)
+  }
+}
+
+fn Outlook.fault(self, witness: Witness) -> Fault? {
+  report = witness.report
+  lines = Heading.all.map(toward => @prospect(witness.cell, toward))
+  certain = lines.count(line => not line.may_miss)
+  if certain > report.foxes { return :sees_too_many }
+  if not report.fled
+      and lines.any(line => line.may_scare and not line.may_miss and not line.may_pass) {
+    return :would_run
+  }
+
+  possible = lines.count(line => line.may_pass or (line.may_scare and report.fled))
+  if possible < report.foxes { return :sees_too_few }
+  if lines.count(line => line.ends_at_found_fox) + @foxes_left < report.foxes {
+    return :foxes_run_out
+  }
+
+  // The fox that it ran from has to be one of those that it counted.
+  has_spare = certain < report.foxes
+  if report.fled and not lines.any(line => line.may_scare and (has_spare or not line.may_miss)) {
+    return :would_stay
+  }
+
+  none
+}
+
+// The first reason that this outlook can't lead to a solution, if one is plain to see.
+pub fn Outlook.objection(self, witnesses: [Witness]) -> Objection? {
+  for i, square in @squares {
+    if square is not :noted_fox { continue }
+    cell = Cell(i % @side, i / @side)
+    if @pairs_from(cell).is_empty() { return Objection { cell, fault: :no_escort } }
+  }
+
+  for witness in witnesses {
+    if @fault(witness) is some(fault) { return Objection { cell: witness.cell, fault } }
+  }
+
+  none
+}
