@@ -36,10 +36,12 @@ fn Outlook.square(self, cell: Cell) -> Square {
   if is_inside { @squares[cell.y * @side + cell.x] } else { :blocked }
 }
 
+pub fn Outlook.is_unknown(self, cell: Cell) -> Bool { @square(cell) is :unknown }
+
 fn Outlook.set(edit self, cell: Cell, square: Square) { @squares[cell.y * @side + cell.x] = square }
 
 pub fn Outlook.with_pair(take self, pair: Pair) -> Outlook {
-  if @square(pair.fox) is :unknown { @foxes_left -= 1 }
+  if @is_unknown(pair.fox) { @foxes_left -= 1 }
   @set(pair.fox, :fox(pair.heading))
   @set(pair.tiger(), :blocked)
   self
@@ -70,7 +72,7 @@ pub fn Outlook.pairs_from(self, fox: Cell) -> List<Pair> {
 pub fn Outlook.line(self, from: Cell, toward: Heading) -> List<Cell> {
   var cells = List<Cell>(), cell = from.step(toward)
   while @square(cell) is :unknown | :no_fox {
-    if @square(cell) is :unknown { cells.push(cell) }
+    if @is_unknown(cell) { cells.push(cell) }
     cell = cell.step(toward)
   }
 
