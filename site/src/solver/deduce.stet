@@ -35,7 +35,7 @@ fn Inquiry.new(sheet: Sheet) -> Inquiry {
 fn Inquiry.sift(self, pairs: [Pair]) -> (List<Pair>, List<Rejection>) {
   var allowed = List<Pair>(), rejected = List<Rejection>()
   for pair in pairs {
-    match @outlook.with_pair(pair).objection(@witnesses) {
+    match (copy @outlook).with_pair(pair).objection(@witnesses) {
       some(objection) => rejected.push(Rejection { pair, objection })
       none => allowed.push(pair)
     }
@@ -63,7 +63,7 @@ fn Inquiry.only_fright(self, witness: Cell) -> Step? {
 fn Inquiry.must_be_fox(self, witness: Witness) -> Step? {
   for cell in Heading.all.flat_map(toward => @outlook.line(witness.cell, toward)) {
     if not @outlook.is_unknown(cell) { continue }
-    objection = @outlook.with_no_fox(cell).objection([witness]) else continue
+    objection = (copy @outlook).with_no_fox(cell).objection([witness]) else continue
     return :must_be_fox(cell, objection)
   }
 
@@ -112,7 +112,7 @@ pub fn next_step(sheet: Sheet) -> Step? {
   var needed = exclusions(sheet)
   for i in reverse 0..needed.size {
     others = needed[..i] + needed[i + 1..]
-    if discovery(with_steps(sheet, others)) is not none { needed = others }
+    if discovery(with_steps(copy sheet, others)) is not none { needed = others }
   }
 
   needed.first()
