@@ -2,6 +2,17 @@
 
 @palette { color: #c2431f; gray: warm }
 
+:root {
+  --font-heading: "Iowan Old Style", "Palatino Linotype", Palatino, Georgia, "Liberation Serif", serif;
+  --radius: 0.7rem;
+  --paper: light-dark(#f7efdc, #15201d);
+  --leaf: light-dark(#fffaee, #212f2a);
+  --rule: light-dark(#dccca6, #3b4f46);
+}
+
+html { background: var(--paper) }
+body { background: none }
+
 /* Every drawing has the same ink outline, which its shapes inherit. */
 .inked { fill: none; stroke: #38261d; stroke-width: 2; stroke-linecap: round; stroke-linejoin: round }
 .inked.leafy { stroke: #21402f }

@@ -1,3 +1,11 @@
 import test_tabs { css, open_tab }
 
-test "the whole cast is drawn" with test_tabs { expect open_tab("/").count(css("svg > g")) == 21 }
+with test_tabs
+
+test "the first chapter's forest is drawn" {
+  tab = open_tab("/")
+  expect tab.texts(css(".letters span")) == ["A", "B", "C", "D"]
+  expect tab.count(css(".field .leafy")) == 4
+  expect tab.texts(css(".field .report.fled")) == ["1"]
+  expect tab.attribute(css(".field .witness"), "transform") == "translate(0 100)"
+}

@@ -1,0 +1,21 @@
+.clearing {
+  --rim: clamp(1.1rem, 3vw, 1.6rem);
+  grid-area: board;
+  align-self: start;
+  display: grid;
+  grid-template: ". letters ." var(--rim) "digits field ." auto ". . ." var(--rim) / var(--rim) 1fr var(--rim);
+  border-radius: 1.1rem;
+  background: linear-gradient(160deg, #35634a, #234636);
+  box-shadow: 0 1.2rem 2.4rem -1rem #10241aa0, inset 0 0 0 1px #ffffff22;
+  color: #dfebc4;
+  font-size: 0.75rem;
+  font-weight: 600;
+  user-select: none;
+  -webkit-user-select: none;
+}
+
+.letters, .digits { display: grid; place-items: center; line-height: 1 }
+.letters { grid-area: letters; grid-auto-flow: column; grid-auto-columns: 1fr }
+.digits { grid-area: digits; grid-auto-rows: 1fr }
+.field { grid-area: field; position: relative }
+.field > svg { display: block; width: 100%; border-radius: 0.4rem }

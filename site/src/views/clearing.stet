@@ -1,0 +1,31 @@
+// The board in its frame.
+import ../rules/grid { column_name }
+import ../rules/sight
+import ../state/game
+import ./pieces { Ground, PairPiece, WitnessPiece, view_box }
+
+pub view Clearing() {
+  live side = game.forest.side
+
+  <div class="clearing">
+    <div class="letters" aria-hidden="true">
+      for x in 0..@side { <span>{column_name(x)}</span> }
+    </div>
+    <div class="digits" aria-hidden="true">
+      for y in 1..=@side { <span>"{y}"</span> }
+    </div>
+    <div class="field">
+      <svg viewBox={view_box(@side, @side)} aria-hidden="true">
+        <Ground forest={game.forest}/>
+        <Pieces/>
+      </svg>
+    </div>
+  </div>
+}
+
+view Pieces() {
+  for witness in game.forest.witnesses() {
+    <WitnessPiece witness={witness} verdict={sight.verdict(game.board, witness)}/>
+  }
+  for pair in game.board.pairs key pair { <PairPiece pair={pair}/> }
+}
