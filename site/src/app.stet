@@ -1,3 +1,4 @@
+import widgets/toasts
 import ./art/backdrop { Backdrop }
 import ./art/fox { FoxFace }
 import ./views/clearing { Clearing }
@@ -12,5 +13,6 @@ view Page() {
     <main>
       <Clearing/>
     </main>
+    <toasts.ToastList/>
   </div>
 }

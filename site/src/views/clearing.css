@@ -19,3 +19,6 @@
 .digits { grid-area: digits; grid-auto-rows: 1fr }
 .field { grid-area: field; position: relative }
 .field > svg { display: block; width: 100%; border-radius: 0.4rem }
+
+.preview { opacity: 0.75 }
+.preview.blocked { opacity: 0.4; filter: grayscale(1) }

@@ -2,7 +2,9 @@
 import ../rules/grid { column_name }
 import ../rules/sight
 import ../state/game
+import ../state/hand
 import ./pieces { Ground, PairPiece, WitnessPiece, view_box }
+import ./squares { Squares }
 
 pub view Clearing() {
   live side = game.forest.side
@@ -19,6 +21,7 @@ pub view Clearing() {
         <Ground forest={game.forest}/>
         <Pieces/>
       </svg>
+      <Squares/>
     </div>
   </div>
 }
@@ -28,4 +31,7 @@ view Pieces() {
     <WitnessPiece witness={witness} verdict={sight.verdict(game.board, witness)}/>
   }
   for pair in game.board.pairs key pair { <PairPiece pair={pair}/> }
+  if hand.ghost is some(pair) {
+    <g class="preview" class.blocked={not game.sheet.can_place(pair)}><PairPiece pair={pair}/></g>
+  }
 }

@@ -1,0 +1,17 @@
+// What the page tests do and read, in a player's terms.
+import test_tabs { BrowserTab, css }
+
+pub fn square(name: Str) -> Text { css(".square[aria-label^='{name},']") }
+
+// What's on a square, such as "fox heading west".
+pub fn holds(tab: BrowserTab, name: Str) -> Text {
+  label = tab.attribute(square(name), "aria-label") else panic("a square has no label")
+  label[4..]
+}
+
+pub fn place(tab: BrowserTab, fox: Str, heading: Str) {
+  tab.click(square(fox))
+  tab.click("Head {heading}")
+}
+
+pub fn pairs_drawn(tab: BrowserTab) -> Int { tab.count(css(".field .pair")) }

@@ -1,0 +1,86 @@
+// What the player is in the middle of doing. Nothing here reaches the sheet until it's finished, so
+// an interrupted gesture is simply dropped.
+import ../rules/grid { Cell, Heading, Pair }
+import ./game
+
+// A press becomes a drag once it has moved this share of a square's width.
+const drag_threshold = 0.3
+
+type Press { pointer: Int, from: Cell, x: F64, y: F64, is_drag: Bool = false }
+
+var press: Press? = none
+
+// A browser may send a click after a drag, and that one isn't a tap.
+var ignores_click = false
+
+// The square whose fox is waiting to be given a heading.
+pub var aiming: Cell? = none
+
+// The pair that would be placed if the player let go, or pressed the arrow that they're on.
+pub var ghost: Pair? = none
+
+pub fn let_go() {
+  if @press is not none { @ignores_click = true }
+  @press = none
+  @aiming = none
+  @ghost = none
+}
+
+pub fn preview(pair: Pair?) { @ghost = pair }
+
+pub fn choose(pair: Pair) {
+  if game.place(pair) { let_go() }
+}
+
+pub fn begin_press(cell: Cell, event: PointerEvent) {
+  if event.button != 0 { return }
+  @ignores_click = false
+  @ghost = none
+  @press = Press { pointer: event.id, from: cell, x: event.x, y: event.y }
+}
+
+pub fn move_press(event: PointerEvent) {
+  held = @press else return
+  if held.pointer != event.id { return }
+  heading = drag_heading((event.x - held.x) / event.width, (event.y - held.y) / event.height)
+  if heading is none and not held.is_drag { return }
+  @press = Press { ..held, is_drag: true }
+  @aiming = none
+  @ghost = heading.map(toward => Pair(held.from, toward))
+}
+
+fn drag_heading(across: F64, down: F64) -> Heading? {
+  if max(across.abs(), down.abs()) < drag_threshold { return none }
+  if across.abs() > down.abs() {
+    return if across > 0.0 { :east } else { :west }
+  }
+
+  if down > 0.0 { :south } else { :north }
+}
+
+pub fn end_press(event: PointerEvent) {
+  held = @press else return
+  if held.pointer != event.id { return }
+  if not held.is_drag {
+    @press = none
+    return
+  }
+
+  if @ghost is some(pair) { game.place(pair) }
+  let_go()
+}
+
+pub fn tap(cell: Cell, event: PointerEvent) {
+  is_from_pointer = event.click_count > 0
+  if is_from_pointer and @ignores_click { return }
+  was_aiming_here = @aiming == cell
+  let_go()
+  if was_aiming_here or not game.forest.is_grass(cell) { return }
+  if not game.board.is_open(cell) {
+    game.erase(cell)
+  } else if game.board.pairs.size == game.forest.pair_count {
+    game.refuse(:no_pairs_left)
+  } else {
+    @aiming = cell
+  }
+}

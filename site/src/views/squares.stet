@@ -1,0 +1,54 @@
+// The board's controls: a clear button over each square, and the arrows that choose a heading.
+import icons { Icon }
+import ../art/marks { degrees }
+import ../rules/grid { Cell, Heading, Pair }
+import ../state/game
+import ../state/hand
+import ../words/phrases { square_label }
+
+pub view Squares() {
+  <div class="squares" role="grid" aria-label="The forest">
+    for y in 0..game.forest.side {
+      <div role="row">
+        for x in 0..game.forest.side {
+          <div role="gridcell">
+            <Square cell={Cell(x, y)}/>
+            if hand.aiming == Cell(x, y) { <Compass fox={Cell(x, y)}/> }
+          </div>
+        }
+      </div>
+    }
+  </div>
+}
+
+view Square(cell: Cell) {
+  <button
+    id="square-{cell.x}-{cell.y}"
+    class="plain square"
+    class.aimed={hand.aiming == cell}
+    aria-label={square_label(game.sheet, cell)}
+    on.pointerdown={hand.begin_press(cell, event)}
+    on.pointermove={hand.move_press(event)}
+    on.pointerup={hand.end_press(event)}
+    on.pointercancel={hand.let_go()}
+    on.click={hand.tap(cell, event)}
+  ></button>
+}
+
+// An arrow that can't be used is dimmed, but can still be pressed to find out why.
+view Compass(fox: Cell) {
+  for heading in Heading.all {
+    pair = Pair(fox, heading)
+    <button
+      class="plain arrow {heading.name}"
+      class.blocked={not game.sheet.can_place(pair)}
+      style.rotate="{degrees(heading)}deg"
+      aria-label="Head {heading.name}"
+      on.pointerenter={hand.preview(pair)}
+      on.pointerleave={hand.preview(none)}
+      on.click={hand.choose(pair)}
+    >
+      <Icon name={icons.arrow_up}/>
+    </button>
+  }
+}

@@ -1,0 +1,38 @@
+// How the page names and describes what's on the board.
+import ../art/animals { species_at }
+import ../rules/board { Refusal }
+import ../rules/forest { Report }
+import ../rules/grid { Cell }
+import ../rules/sheet { Sheet }
+
+pub fn foxes(count: Int) -> Text {
+  if count == 0 { "no fox" } else { count.with_noun("fox", "foxes") }
+}
+
+pub fn account(report: Report) -> Text {
+  "saw {foxes(report.foxes)} and {if report.fled { "ran" } else { "stayed calm" }}"
+}
+
+// What a screen reader says of a square.
+pub fn square_label(sheet: Sheet, cell: Cell) -> Text { "{cell.name()}, {contents(sheet, cell)}" }
+
+fn contents(sheet: Sheet, cell: Cell) -> Text {
+  if sheet.board.pair_at(cell) is some(pair) {
+    return "{if pair.fox == cell { "fox" } else { "tiger" }} heading {pair.heading.name}"
+  }
+
+  match (sheet.board.forest.tile(cell), sheet.note_at(cell)) {
+    (:tree, _) => "tree"
+    (:witness(report), _) => "{species_at(cell).name} that {account(report)}"
+    (:grass, some(:fox)) => "marked fox here"
+    (:grass, some(:no_fox)) => "marked no fox"
+    (:grass, none) => "grass"
+  }
+}
+
+pub table why_refused(refusal: Refusal) -> Str {
+  :no_room_for_fox   => "A fox can only stand on grass."
+  :no_room_for_tiger => "The tiger needs a square of grass directly behind the fox."
+  :square_taken      => "Another pair is in the way. No creature belongs to two pairs."
+  :no_pairs_left     => "Every pair is already out. Take one away first."
+}
