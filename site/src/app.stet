@@ -2,6 +2,7 @@ import widgets/toasts
 import ./art/backdrop { Backdrop }
 import ./art/fox { FoxFace }
 import ./views/clearing { Clearing }
+import ./views/controls { Controls }
 
 view Page() {
   <div class="page">
@@ -12,6 +13,7 @@ view Page() {
     </header>
     <main>
       <Clearing/>
+      <Controls/>
     </main>
     <toasts.ToastList/>
   </div>

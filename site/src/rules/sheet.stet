@@ -40,6 +40,26 @@ pub fn Sheet.set_note(edit self, cell: Cell, note: Note?) {
   if note is some(written) { @notes[cell] = written } else { _ = @notes.swap_remove(cell) }
 }
 
+// Writes a note along a stroke, or rubs it out if the first square has it already. The rest of the
+// stroke leaves the other kind of note alone.
+pub fn Sheet.toggle_notes(edit self, stroke: [Cell], note: Note) {
+  first = stroke.first() else return
+  written: Note? = if @note_at(first) == note { none } else { note }
+  for cell in stroke {
+    if cell == first or (@note_at(cell) else note) == note { @set_note(cell, written) }
+  }
+}
+
+pub fn Sheet.cycle_note(edit self, cell: Cell) {
+  next: Note? = match @note_at(cell) {
+    none => :no_fox
+    some(:no_fox) => :fox
+    some(:fox) => none
+  }
+
+  @set_note(cell, next)
+}
+
 // Takes away what shows on a square, whether that's a pair or a note.
 pub fn Sheet.erase(edit self, cell: Cell) {
   if @board.is_open(cell) { @set_note(cell, none) } else { @board.remove_at(cell) }

@@ -1,15 +1,18 @@
 // The puzzle that's being played.
+import extra/undo
 import widgets/toasts
 import ../puzzles/tale
 import ../rules/board { Refusal }
 import ../rules/grid { Cell, Pair }
-import ../rules/sheet { Sheet }
+import ../rules/sheet { Note, Sheet }
 import ../words/phrases { why_refused }
 
 pub var sheet = Sheet(tale.chapters[0].forest)
+pub var history = undo.History<Sheet>.new()
 
 pub live board = @sheet.board
 pub live forest = @board.forest
+pub live is_blank = @sheet == Sheet(@forest)
 
 // Returns false, and tells the player why, if the pair can't stand there.
 pub fn place(pair: Pair) -> ignorable Bool {
@@ -25,10 +28,31 @@ pub fn place(pair: Pair) -> ignorable Bool {
 
 pub fn refuse(refusal: Refusal) { toasts.show(why_refused(refusal), duration: 4s) }
 
-pub fn erase(cell: Cell) {
+pub fn erase(cell: Cell) { change(it => it.erase(cell)) }
+pub fn toggle_notes(stroke: [Cell], note: Note) { change(it => it.toggle_notes(stroke, note)) }
+pub fn cycle_note(cell: Cell) { change(it => it.cycle_note(cell)) }
+pub fn clear() { play(Sheet(@forest)) }
+
+fn change(make_change: fn(edit Sheet)) {
   var changed = @sheet
-  changed.erase(cell)
+  make_change(edit changed)
   play(changed)
 }
 
-fn play(take changed: Sheet) { @sheet = changed }
+fn play(take changed: Sheet) {
+  if changed == @sheet { return }
+  @history.record(@sheet)
+  adopt(changed)
+}
+
+pub fn undo_move() {
+  var earlier = @sheet
+  if @history.undo(edit earlier) { adopt(earlier) }
+}
+
+pub fn redo_move() {
+  var later = @sheet
+  if @history.redo(edit later) { adopt(later) }
+}
+
+fn adopt(take changed: Sheet) { @sheet = changed }

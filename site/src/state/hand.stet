@@ -1,6 +1,7 @@
 // What the player is in the middle of doing. Nothing here reaches the sheet until it's finished, so
 // an interrupted gesture is simply dropped.
 import ../rules/grid { Cell, Heading, Pair }
+import ../rules/sheet { Note, Sheet }
 import ./game
 
 // A press becomes a drag once it has moved this share of a square's width.
@@ -8,6 +9,13 @@ const drag_threshold = 0.3
 
 type Press { pointer: Int, from: Cell, x: F64, y: F64, is_drag: Bool = false }
 
+pub table Tool | label: Str | note: Note? {
+  pair         | "Pair"     | none
+  fox          | "Fox here" | some(Note.fox)
+  no_fox       | "No fox"   | some(Note.no_fox)
+}
+
+pub var tool = Tool.pair
 var press: Press? = none
 
 // A browser may send a click after a drag, and that one isn't a tap.
@@ -19,11 +27,35 @@ pub var aiming: Cell? = none
 // The pair that would be placed if the player let go, or pressed the arrow that they're on.
 pub var ghost: Pair? = none
 
+// The squares that a note is being dragged over.
+var stroke: List<Cell> = []
+
+// The sheet as it would be if the stroke ended now.
+pub live sketch = with_stroke(game.sheet)
+
+fn with_stroke(take sheet: Sheet) -> Sheet {
+  if @tool.note is some(note) { sheet.toggle_notes(@stroke, note) }
+  sheet
+}
+
+// Whatever was begun was meant for the sheet as it stood.
+task drop_stale_gesture {
+  restart on game.sheet
+
+  let_go()
+}
+
+pub fn pick_up(chosen: Tool) {
+  let_go()
+  @tool = chosen
+}
+
 pub fn let_go() {
   if @press is not none { @ignores_click = true }
   @press = none
   @aiming = none
   @ghost = none
+  @stroke = []
 }
 
 pub fn preview(pair: Pair?) { @ghost = pair }
@@ -46,7 +78,19 @@ pub fn move_press(event: PointerEvent) {
   if heading is none and not held.is_drag { return }
   @press = Press { ..held, is_drag: true }
   @aiming = none
-  @ghost = heading.map(toward => Pair(held.from, toward))
+  if @tool == :pair {
+    @ghost = heading.map(toward => Pair(held.from, toward))
+  } else {
+    @stroke = line_to_pointer(held.from, heading, event)
+  }
+}
+
+// A stroke keeps to a row or a column, as sight does.
+fn line_to_pointer(from: Cell, heading: Heading?, event: PointerEvent) -> List<Cell> {
+  toward = heading else return [from]
+  squares = if toward.dx == 0 { event.y / event.height } else { event.x / event.width }
+  length = squares.floor().abs().to_int_clamped(0, game.forest.side)
+  List.filled_by(length + 1, i => from.step(toward, distance: i))
 }
 
 fn drag_heading(across: F64, down: F64) -> Heading? {
@@ -67,6 +111,7 @@ pub fn end_press(event: PointerEvent) {
   }
 
   if @ghost is some(pair) { game.place(pair) }
+  if @tool.note is some(note) { game.toggle_notes(@stroke, note) }
   let_go()
 }
 
@@ -76,7 +121,9 @@ pub fn tap(cell: Cell, event: PointerEvent) {
   was_aiming_here = @aiming == cell
   let_go()
   if was_aiming_here or not game.forest.is_grass(cell) { return }
-  if not game.board.is_open(cell) {
+  if @tool.note is some(note) {
+    game.toggle_notes([cell], note)
+  } else if not game.board.is_open(cell) {
     game.erase(cell)
   } else if game.board.pairs.size == game.forest.pair_count {
     game.refuse(:no_pairs_left)

@@ -75,3 +75,43 @@ test "an interrupted touch places nothing, and the next one works" {
   tab.tap(square("C2"))
   expect pairs_drawn(tab) == 0
 }
+
+test "a note tool writes its note, and rubs it out" {
+  tab = open_tab("/")
+  tab.click("Fox here")
+  tab.click(square("C1"))
+  expect holds(tab, "C1") == "marked fox here"
+  expect tab.attribute(css(".note"), "transform") == "translate(200 0)"
+  tab.click(square("C1"))
+  expect holds(tab, "C1") == "grass"
+}
+
+test "a right click goes through the notes" {
+  tab = open_tab("/")
+  for expected in ["marked no fox", "marked fox here", "grass"] {
+    tab.right_click(square("C1"))
+    expect holds(tab, "C1") == expected
+  }
+}
+
+test "a stroke marks a line as one move, and spares the other kind of note" {
+  tab = open_tab("/")
+  tab.click("Fox here")
+  tab.click(square("C3"))
+  tab.click("No fox")
+  tab.drag(square("D3"), square("B3"))
+  row = ["A3", "B3", "C3", "D3"]
+  expect row.map(name => holds(tab, name))
+    == ["grass", "marked no fox", "marked fox here", "marked no fox"]
+  tab.click("Undo")
+  expect row.map(name => holds(tab, name)) == ["grass", "grass", "marked fox here", "grass"]
+}
+
+test "Undo puts the arrows away" {
+  tab = open_tab("/")
+  tab.right_click(square("C1"))
+  tab.click(square("C3"))
+  expect tab.is_visible("Head east")
+  tab.click("Undo")
+  expect not tab.is_visible("Head east")
+}

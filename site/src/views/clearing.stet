@@ -1,9 +1,10 @@
 // The board in its frame.
+import ../art/marks { NoteSign }
 import ../rules/grid { column_name }
 import ../rules/sight
 import ../state/game
 import ../state/hand
-import ./pieces { Ground, PairPiece, WitnessPiece, view_box }
+import ./pieces { Ground, PairPiece, WitnessPiece, onto, view_box }
 import ./squares { Squares }
 
 pub view Clearing() {
@@ -27,6 +28,10 @@ pub view Clearing() {
 }
 
 view Pieces() {
+  for cell in game.forest.cells() key cell {
+    note = hand.sketch.note_at(cell) else continue
+    <g class="note" transform={onto(cell)}><NoteSign note={note}/></g>
+  }
   for witness in game.forest.witnesses() {
     <WitnessPiece witness={witness} verdict={sight.verdict(game.board, witness)}/>
   }

@@ -32,6 +32,7 @@ view Square(cell: Cell) {
     on.pointerup={hand.end_press(event)}
     on.pointercancel={hand.let_go()}
     on.click={hand.tap(cell, event)}
+    on.contextmenu.prevent={game.cycle_note(cell)}
   ></button>
 }
 

@@ -1,0 +1,32 @@
+// The tools, and the buttons that take moves back.
+import icons { Icon }
+import ../art/fox { FoxFace }
+import ../art/marks { NoteSign }
+import ../state/game
+import ../state/hand { Tool }
+
+pub view Controls() {
+  <div class="controls">
+    <div class="tools" role="group" aria-label="Tool">
+      for tool in Tool.all {
+        <button aria-pressed={hand.tool == tool} on.click={hand.pick_up(tool)}>
+          <svg viewBox="-30 -32 60 60" aria-hidden="true">
+            if tool.note is some(note) { <NoteSign note={note}/> } else { <FoxFace/> }
+          </svg>
+          {tool.label}
+        </button>
+      }
+    </div>
+    <div class="actions">
+      <button class="ghost" disabled={not game.history.can_undo()} on.click={game.undo_move()}>
+        <Icon name={icons.undo_2}/>"Undo"
+      </button>
+      <button class="ghost" disabled={not game.history.can_redo()} on.click={game.redo_move()}>
+        <Icon name={icons.redo_2}/>"Redo"
+      </button>
+      <button class="ghost" disabled={game.is_blank} on.click={game.clear()}>
+        <Icon name={icons.eraser}/>"Clear"
+      </button>
+    </div>
+  </div>
+}
