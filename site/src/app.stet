@@ -1,8 +1,12 @@
+import site
 import widgets/toasts
 import ./art/backdrop { Backdrop }
 import ./art/fox { FoxFace }
 import ./views/clearing { Clearing }
 import ./views/controls { Controls }
+import ./views/title { Title }
+
+const config = site.Config { base: "./" }
 
 view Page() {
   <div class="page">
@@ -12,6 +16,7 @@ view Page() {
       <h1>"The Fox and His Escort"</h1>
     </header>
     <main>
+      <Title/>
       <Clearing/>
       <Controls/>
     </main>

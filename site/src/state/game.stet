@@ -1,18 +1,44 @@
 // The puzzle that's being played.
+import router
 import extra/undo
 import widgets/toasts
-import ../puzzles/tale
+import ../puzzles/walk { Walk }
 import ../rules/board { Refusal }
 import ../rules/grid { Cell, Pair }
 import ../rules/sheet { Note, Sheet }
 import ../words/phrases { why_refused }
+import ./address
 
-pub var sheet = Sheet(tale.chapters[0].forest)
+pub var walk = addressed_walk() else Walk.tale(1)
+pub var sheet = Sheet(@walk.forest())
 pub var history = undo.History<Sheet>.new()
 
 pub live board = @sheet.board
 pub live forest = @board.forest
 pub live is_blank = @sheet == Sheet(@forest)
+
+fn addressed_walk() -> Walk? { Walk.from_id(try address.asked_for) }
+
+task follow_address {
+  restart on address.asked_for
+
+  if addressed_walk() is some(next) {
+    if next != @walk { open(next) }
+    return
+  }
+
+  if address.asked_for is not none {
+    toasts.show("That link doesn't lead to a forest, so here's the tale instead.")
+  }
+
+  router.replace(address.link_to(@walk))
+}
+
+fn open(next: Walk) {
+  @walk = next
+  @sheet = Sheet(next.forest())
+  @history.clear()
+}
 
 // Returns false, and tells the player why, if the pair can't stand there.
 pub fn place(pair: Pair) -> ignorable Bool {

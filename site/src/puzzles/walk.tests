@@ -1,0 +1,25 @@
+import ../solver/brute_force { all_solutions }
+import ../solver/deduce
+
+test "an id reads back" (walk: Walk) { expect Walk.from_id(walk.id()) == walk }
+
+test "a bad id is refused" {
+  id = each(
+    "",
+    "tale",
+    "tale-0",
+    "tale-16",
+    "day-2027-02-30",
+    "glade--1",
+    "glade-100000",
+    "swamp-1",
+  )
+  expect Walk.from_id(id) is none
+}
+
+test "each size of wild forest has exactly one solution" {
+  set_time_limit(5m)
+  forest = Walk.wild(each(Wood.all), each(0..6)).forest()
+  solution = deduce.solve(forest) else panic("it needs a guess")
+  expect all_solutions(forest) == [Set.of(solution.pairs)]
+}

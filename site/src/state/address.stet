@@ -1,0 +1,7 @@
+// The address says which puzzle is open, so a link shares it and Back returns to the last one.
+import router
+import ../puzzles/walk { Walk }
+
+pub live asked_for = router.query("forest")
+
+pub fn link_to(walk: Walk) -> Href { "?forest={walk.id()}" }

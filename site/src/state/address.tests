@@ -1,0 +1,27 @@
+import test_tabs { css, open_tab }
+import ../player { pairs_drawn, place }
+
+with test_tabs
+
+fn heading_at(address: Str) -> List<Text> { open_tab(address).texts(css(".title p, .title h2")) }
+
+test "the address chooses the puzzle" {
+  expect heading_at("/") == ["Chapter 1 of 15", "The Boast", "0 of 1 pair"]
+  expect heading_at("/?forest=tale-8") == ["Chapter 8 of 15", "Three Kings", "0 of 3 pairs"]
+  expect heading_at("/?forest=grove-12") == ["A wild forest", "Grove 12", "0 of 4 pairs"]
+  expect heading_at("/?forest=day-2027-01-08")
+    == ["The daily forest", "Jan 8, 2027", "0 of 5 pairs"]
+}
+
+test "a broken link leads to the tale, and says so" {
+  tab = open_tab("/?forest=tale-99")
+  expect tab.is_visible("That link doesn't lead to a forest, so here's the tale instead.")
+  expect tab.address() == "/?forest=tale-1"
+}
+
+test "the tally counts the pairs that are out" {
+  tab = open_tab("/?forest=tale-8")
+  place(tab, "B2", "east")
+  expect tab.texts(css(".tally p")) == ["1 of 3 pairs"]
+  expect tab.count(css(".tally .missing")) == 2
+}

@@ -1,0 +1,16 @@
+.title { grid-area: title; display: grid; gap: 0.6rem }
+hgroup p { margin: 0; color: var(--primary-text); font-size: 0.75rem; font-weight: 700; letter-spacing: 0.1em; text-transform: uppercase }
+h2 { margin: 0; font-size: 2.2rem; line-height: 1.1 }
+
+.tally { display: flex; align-items: center; gap: 0 0.6rem }
+.tally div { display: flex; gap: 0.1rem }
+.tally p { margin: 0; font-weight: 600; white-space: nowrap }
+.tally svg { width: 1.9rem; transition: filter 0.3s, opacity 0.3s }
+.tally .missing { filter: grayscale(1); opacity: 0.3 }
+
+@media (max-width: 52rem) {
+  .title { grid-template-columns: 1fr auto; align-items: end; padding-inline: 0.3rem }
+  h2 { font-size: 1.4rem }
+  .tally { flex-direction: column; align-items: end; font-size: 0.85rem }
+  .tally svg { width: 1.2rem }
+}

@@ -1,0 +1,37 @@
+// The puzzle's name, and how many of its pairs are out.
+import locale
+import ../art/fox { FoxFace }
+import ../puzzles/tale { chapters }
+import ../puzzles/walk { Walk, chapter_count }
+import ../state/game
+
+pub view Title() {
+  live placed = game.board.pairs.size
+  live wanted = game.forest.pair_count
+
+  <div class="title">
+    (kind, name) = names_of(game.walk)
+    <hgroup>
+      <p>{kind}</p>
+      <h2>{name}</h2>
+    </hgroup>
+    <div class="tally">
+      <div>
+        for i in 0..@wanted {
+          <svg class.missing={i >= @placed} viewBox="-27 -32 54 54" aria-hidden="true">
+            <FoxFace/>
+          </svg>
+        }
+      </div>
+      <p>"{@placed} of {@wanted.with_noun("pair", "pairs")}"</p>
+    </div>
+  </div>
+}
+
+fn names_of(walk: Walk) -> (Text, Text) {
+  match walk {
+    :tale(number) => ("Chapter {number} of {chapter_count}", chapters[number - 1].title)
+    :daily(date) => ("The daily forest", locale.date(date))
+    :wild(wood, seed) => ("A wild forest", "{wood.title} {seed}")
+  }
+}
