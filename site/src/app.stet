@@ -4,6 +4,7 @@ import ./art/backdrop { Backdrop }
 import ./art/fox { FoxFace }
 import ./views/clearing { Clearing }
 import ./views/controls { Controls }
+import ./views/talk { Talk }
 import ./views/title { Title }
 
 const config = site.Config { base: "./" }
@@ -19,6 +20,7 @@ view Page() {
       <Title/>
       <Clearing/>
       <Controls/>
+      <Talk/>
     </main>
     <toasts.ToastList/>
   </div>

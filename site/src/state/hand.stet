@@ -27,6 +27,9 @@ pub var aiming: Cell? = none
 // The pair that would be placed if the player let go, or pressed the arrow that they're on.
 pub var ghost: Pair? = none
 
+// The square that's pointed at. If a witness is there, it says what it saw.
+pub var listening: Cell? = none
+
 // The squares that a note is being dragged over.
 var stroke: List<Cell> = []
 
@@ -58,6 +61,7 @@ pub fn let_go() {
   @stroke = []
 }
 
+pub fn listen(cell: Cell?) { @listening = cell }
 pub fn preview(pair: Pair?) { @ghost = pair }
 
 pub fn choose(pair: Pair) {
@@ -118,6 +122,7 @@ pub fn end_press(event: PointerEvent) {
 pub fn tap(cell: Cell, event: PointerEvent) {
   is_from_pointer = event.click_count > 0
   if is_from_pointer and @ignores_click { return }
+  @listening = cell
   was_aiming_here = @aiming == cell
   let_go()
   if was_aiming_here or not game.forest.is_grass(cell) { return }

@@ -4,6 +4,7 @@ import ../rules/grid { column_name }
 import ../rules/sight
 import ../state/game
 import ../state/hand
+import ./beams { Beams }
 import ./pieces { Ground, PairPiece, WitnessPiece, onto, view_box }
 import ./squares { Squares }
 
@@ -36,6 +37,9 @@ view Pieces() {
     <WitnessPiece witness={witness} verdict={sight.verdict(game.board, witness)}/>
   }
   for pair in game.board.pairs key pair { <PairPiece pair={pair}/> }
+  if hand.listening is some(cell) and game.forest.tile(cell) is :witness(_) {
+    <Beams board={game.board} from={cell}/>
+  }
   if hand.ghost is some(pair) {
     <g class="preview" class.blocked={not game.sheet.can_place(pair)}><PairPiece pair={pair}/></g>
   }

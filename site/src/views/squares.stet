@@ -27,6 +27,10 @@ view Square(cell: Cell) {
     class="plain square"
     class.aimed={hand.aiming == cell}
     aria-label={square_label(game.sheet, cell)}
+    on.pointerenter={hand.listen(cell)}
+    on.pointerleave={if not event.touch { hand.listen(none) }}
+    on.focus={hand.listen(cell)}
+    on.blur={hand.listen(none)}
     on.pointerdown={hand.begin_press(cell, event)}
     on.pointermove={hand.move_press(event)}
     on.pointerup={hand.end_press(event)}

@@ -36,3 +36,13 @@ pub table why_refused(refusal: Refusal) -> Str {
   :square_taken      => "Another pair is in the way. No creature belongs to two pairs."
   :no_pairs_left     => "Every pair is already out. Take one away first."
 }
+
+pub fn statement(report: Report) -> Text {
+  "“I saw {foxes(report.foxes)}, and {if report.fled { "I ran!" } else { "I stayed calm." }}”"
+}
+
+pub fn comparison(report: Report, seen: Report) -> Text {
+  if seen == report { return "That's true as the board stands." }
+  reaction = if seen.fled { "run" } else { "stay calm" }
+  "As the board stands, it would see {foxes(seen.foxes)} and {reaction}."
+}

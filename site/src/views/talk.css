@@ -1,0 +1,8 @@
+.talk { grid-area: talk; display: grid; align-content: start; gap: 1.25rem }
+.statement { grid-template-columns: 5rem 1fr; align-items: center }
+.story {
+  margin: 0;
+  padding: 0 1.1rem;
+  color: var(--muted-foreground);
+  font: italic 1.15rem / 1.45 var(--font-heading);
+}

@@ -1,0 +1,47 @@
+// The words beside the board.
+import ../art/animals { Animal, species_at }
+import ../rules/forest { Witness }
+import ../rules/sight
+import ../state/game
+import ../state/hand
+import ../words/phrases
+
+const wild_story =
+  "Somebody has been frightening the neighbors, and the foxes are taking the credit."
+
+const wild_lesson =
+  "Place every pair so that all the reports are true. There's one way, and it needs no guess."
+
+table advice(tool: hand.Tool) -> Str {
+  :pair   => "Pick the fox's square and then an arrow, or drag from it the way he walks. Press a pair to remove it."
+  :fox    => "Mark a square where you know there's a fox, but not his heading."
+  :no_fox => "Mark squares where no fox can be. A tiger may still stand on them."
+}
+
+pub view Talk() {
+  live chapter = game.walk.chapter()
+
+  <div class="talk">
+    if hand.listening is some(cell) and game.forest.witness_at(cell) is some(witness) {
+      <Statement witness={witness}/>
+    } else {
+      <div class="leaf">
+        <p>{@chapter?.lesson else wild_lesson}</p>
+        <p class="muted">{advice(hand.tool)}</p>
+      </div>
+    }
+    <p class="story">{@chapter?.story else wild_story}</p>
+  </div>
+}
+
+view Statement(witness: Witness) {
+  <div class="leaf statement">
+    <svg viewBox="-45 -45 90 90" aria-hidden="true">
+      <Animal species={species_at(witness.cell)} is_afraid={witness.report.fled}/>
+    </svg>
+    <div>
+      <h3>{phrases.statement(witness.report)}</h3>
+      <p>{phrases.comparison(witness.report, sight.testimony(game.board, witness.cell))}</p>
+    </div>
+  </div>
+}
