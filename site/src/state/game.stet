@@ -6,6 +6,7 @@ import ../puzzles/walk { Walk }
 import ../rules/board { Refusal }
 import ../rules/grid { Cell, Pair }
 import ../rules/sheet { Note, Sheet }
+import ../rules/sight
 import ../words/phrases { why_refused }
 import ./address
 
@@ -15,6 +16,7 @@ pub var history = undo.History<Sheet>.new()
 
 pub live board = @sheet.board
 pub live forest = @board.forest
+pub live is_solved = sight.is_solved(@board)
 pub live is_blank = @sheet == Sheet(@forest)
 
 fn addressed_walk() -> Walk? { Walk.from_id(try address.asked_for) }
@@ -59,7 +61,7 @@ pub fn toggle_notes(stroke: [Cell], note: Note) { change(it => it.toggle_notes(s
 pub fn cycle_note(cell: Cell) { change(it => it.cycle_note(cell)) }
 pub fn clear() { play(Sheet(@forest)) }
 
-fn change(make_change: fn(edit Sheet)) {
+pub fn change(make_change: fn(edit Sheet)) {
   var changed = @sheet
   make_change(edit changed)
   play(changed)

@@ -4,7 +4,9 @@ import ../rules/grid { column_name }
 import ../rules/sight
 import ../state/game
 import ../state/hand
+import ../state/hints
 import ./beams { Beams }
+import ./hinting { HintMarks }
 import ./pieces { Ground, PairPiece, WitnessPiece, onto, view_box }
 import ./squares { Squares }
 
@@ -40,6 +42,7 @@ view Pieces() {
   if hand.listening is some(cell) and game.forest.tile(cell) is :witness(_) {
     <Beams board={game.board} from={cell}/>
   }
+  if hints.shown is some(advice) { <HintMarks advice={advice}/> }
   if hand.ghost is some(pair) {
     <g class="preview" class.blocked={not game.sheet.can_place(pair)}><PairPiece pair={pair}/></g>
   }

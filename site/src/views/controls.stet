@@ -4,6 +4,7 @@ import ../art/fox { FoxFace }
 import ../art/marks { NoteSign }
 import ../state/game
 import ../state/hand { Tool }
+import ../state/hints
 
 pub view Controls() {
   <div class="controls">
@@ -26,6 +27,9 @@ pub view Controls() {
       </button>
       <button class="ghost" disabled={game.is_blank} on.click={game.clear()}>
         <Icon name={icons.eraser}/>"Clear"
+      </button>
+      <button class="ghost" disabled={game.is_solved} on.click={hints.ask()}>
+        <Icon name={icons.lightbulb}/>"Hint"
       </button>
     </div>
   </div>

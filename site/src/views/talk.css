@@ -1,4 +1,4 @@
-.talk { grid-area: talk; display: grid; align-content: start; gap: 1.25rem }
+.talk { grid-area: talk; display: grid; align-content: start; gap: 1.25rem; outline: none }
 .statement { grid-template-columns: 5rem 1fr; align-items: center }
 .story {
   margin: 0;

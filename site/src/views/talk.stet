@@ -4,7 +4,9 @@ import ../rules/forest { Witness }
 import ../rules/sight
 import ../state/game
 import ../state/hand
+import ../state/hints
 import ../words/phrases
+import ./hinting { HintLeaf }
 
 const wild_story =
   "Somebody has been frightening the neighbors, and the foxes are taking the credit."
@@ -21,8 +23,10 @@ table advice(tool: hand.Tool) -> Str {
 pub view Talk() {
   live chapter = game.walk.chapter()
 
-  <div class="talk">
-    if hand.listening is some(cell) and game.forest.witness_at(cell) is some(witness) {
+  <div class="talk" aria-live="polite" tabindex="-1">
+    if hints.shown is some(shown) {
+      <HintLeaf advice={shown}/>
+    } else if hand.listening is some(cell) and game.forest.witness_at(cell) is some(witness) {
       <Statement witness={witness}/>
     } else {
       <div class="leaf">

@@ -1,0 +1,40 @@
+import test_tabs { css, open_tab }
+import ../player { holds, place, square }
+
+with test_tabs
+
+test "a hint asks, then answers, and then makes a move that can be undone" {
+  tab = open_tab("/?forest=tale-3")
+  tab.click("Hint")
+  expect tab.texts(css(".hint h3")) == ["What could the hare at B4 have run from?"]
+  expect tab.attribute(css(".subject"), "transform") == "translate(100 300)"
+  expect tab.count(css(".suggested, .evidence")) == 0
+  tab.click("Tell me")
+  expect tab.count(css(".hint li")) == 3
+  expect tab.attribute(css(".suggested .south .fox"), "transform") == "translate(100 100)"
+  tab.click("Do it for me")
+  expect holds(tab, "B2") == "fox heading south"
+  tab.click("Undo")
+  expect holds(tab, "B2") == "grass"
+}
+
+test "a hint points out a wrong pair, and removes it" {
+  tab = open_tab("/")
+  place(tab, "C3", "east")
+  tab.click("Hint")
+  expect tab.is_visible("Something on the board is wrong.")
+  tab.click("Tell me")
+  tab.click("Do it for me")
+  expect holds(tab, "C3") == "grass"
+}
+
+test "a move puts the hint away, and the next one starts with its question" {
+  tab = open_tab("/")
+  tab.click("Hint")
+  tab.click("Hint")
+  expect tab.is_visible("Do it for me")
+  tab.right_click(square("B2"))
+  expect not tab.is_visible("Do it for me")
+  tab.click("Hint")
+  expect tab.is_visible("Something on the board is wrong.")
+}
