@@ -60,3 +60,6 @@ pub fn Board.remove_at(edit self, cell: Cell) {
   index = @pairs.find_where(pair => pair.covers(cell)) else return
   _ = @pairs.remove(index)
 }
+
+// Leaves grass where a witness stood.
+pub fn Board.vacate(edit self, cell: Cell) { @forest.set(cell, :grass) }
