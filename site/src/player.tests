@@ -15,3 +15,9 @@ pub fn place(tab: BrowserTab, fox: Str, heading: Str) {
 }
 
 pub fn pairs_drawn(tab: BrowserTab) -> Int { tab.count(css(".field .pair")) }
+
+pub fn follow_hints_to_the_end(tab: BrowserTab) {
+  while not tab.is_visible("Every report is true!") {
+    for button in ["Hint", "Tell me", "Do it for me"] { tab.click(button) }
+  }
+}

@@ -14,6 +14,9 @@ pub var walk = addressed_walk() else Walk.tale(1)
 pub var sheet = Sheet(@walk.forest())
 pub var history = undo.History<Sheet>.new()
 
+// This is false for a puzzle that was already solved when it was opened.
+pub var was_just_solved = false
+
 pub live board = @sheet.board
 pub live forest = @board.forest
 pub live is_solved = sight.is_solved(@board)
@@ -40,6 +43,7 @@ fn open(next: Walk) {
   @walk = next
   @sheet = Sheet(next.forest())
   @history.clear()
+  @was_just_solved = false
 }
 
 // Returns false, and tells the player why, if the pair can't stand there.
@@ -83,4 +87,7 @@ pub fn redo_move() {
   if @history.redo(edit later) { adopt(later) }
 }
 
-fn adopt(take changed: Sheet) { @sheet = changed }
+fn adopt(take changed: Sheet) {
+  @sheet = changed
+  @was_just_solved = @is_solved
+}

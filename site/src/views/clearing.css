@@ -22,3 +22,4 @@
 
 .preview { opacity: 0.75 }
 .preview.blocked { opacity: 0.4; filter: grayscale(1) }
+.rope { position: absolute; inset: 0 }

@@ -5,8 +5,10 @@ import ../rules/sight
 import ../state/game
 import ../state/hand
 import ../state/hints
+import ../state/parade
 import ./beams { Beams }
 import ./hinting { HintMarks }
+import ./marching { Marching }
 import ./pieces { Ground, PairPiece, WitnessPiece, onto, view_box }
 import ./squares { Squares }
 
@@ -23,9 +25,15 @@ pub view Clearing() {
     <div class="field">
       <svg viewBox={view_box(@side, @side)} aria-hidden="true">
         <Ground forest={game.forest}/>
-        <Pieces/>
+        if parade.showing is some(procession) {
+          <Marching procession={procession}/>
+        } else {
+          <Pieces/>
+        }
       </svg>
       <Squares/>
+      // While the pairs are away from their squares, a press mustn't take one off the board.
+      if parade.showing is not none { <div class="rope"></div> }
     </div>
   </div>
 }

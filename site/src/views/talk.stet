@@ -6,6 +6,7 @@ import ../state/game
 import ../state/hand
 import ../state/hints
 import ../words/phrases
+import ./ending { Ending }
 import ./hinting { HintLeaf }
 
 const wild_story =
@@ -24,10 +25,14 @@ pub view Talk() {
   live chapter = game.walk.chapter()
 
   <div class="talk" aria-live="polite" tabindex="-1">
-    if hints.shown is some(shown) {
+    if game.is_solved {
+      <Ending/>
+    } else if hints.shown is some(shown) {
       <HintLeaf advice={shown}/>
     } else if hand.listening is some(cell) and game.forest.witness_at(cell) is some(witness) {
       <Statement witness={witness}/>
+    } else if game.board.pairs.size == game.forest.pair_count {
+      <Objections/>
     } else {
       <div class="leaf">
         <p>{@chapter?.lesson else wild_lesson}</p>
@@ -47,5 +52,14 @@ view Statement(witness: Witness) {
       <h3>{phrases.statement(witness.report)}</h3>
       <p>{phrases.comparison(witness.report, sight.testimony(game.board, witness.cell))}</p>
     </div>
+  </div>
+}
+
+view Objections() {
+  live count = game.forest.witnesses().count(it => sight.verdict(game.board, it) == :objects)
+
+  <div class="leaf">
+    <h3>"Every pair is out, but {@count.with_noun("witness objects", "witnesses object")}."</h3>
+    <p>"Press an animal that's marked “!” to hear why."</p>
   </div>
 }

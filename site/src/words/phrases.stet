@@ -1,7 +1,7 @@
 // How the page names and describes what's on the board.
 import ../art/animals { species_at }
 import ../rules/board { Refusal }
-import ../rules/forest { Report }
+import ../rules/forest { Forest, Report }
 import ../rules/grid { Cell }
 import ../rules/sheet { Sheet }
 
@@ -45,4 +45,10 @@ pub fn comparison(report: Report, seen: Report) -> Text {
   if seen == report { return "That's true as the board stands." }
   reaction = if seen.fled { "run" } else { "stay calm" }
   "As the board stands, it would see {foxes(seen.foxes)} and {reaction}."
+}
+
+pub fn outcome(forest: Forest) -> Text {
+  fled = forest.witnesses().count(witness => witness.report.fled)
+  boast = if forest.pair_count == 1 { "the fox takes" } else { "the foxes take" }
+  "{fled.with_noun("witness", "witnesses")} ran, and {boast} all the credit."
 }

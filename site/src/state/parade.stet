@@ -1,0 +1,37 @@
+// Plays the procession, a beat at a time.
+import ../rules/procession { Procession }
+import ./game
+
+pub const beats = 14
+
+// The walk in views/marching.css takes as long.
+pub const beat_time = 700ms
+
+pub var showing: Procession? = none
+
+task follow_sheet {
+  restart on game.sheet
+
+  stop()
+  if game.was_just_solved and not Window.matches_media("(prefers-reduced-motion: reduce)") {
+    watch()
+  }
+}
+
+pub action watch() {
+  restart if running
+
+  var walking = Procession(game.board)
+  for _ in 0..beats {
+    @showing = copy walking
+    await sleep(beat_time)
+    walking.advance()
+  }
+
+  @showing = none
+}
+
+pub fn stop() {
+  watch.stop()
+  @showing = none
+}

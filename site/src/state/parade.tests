@@ -1,0 +1,61 @@
+import test_tabs { css, open_tab, wait }
+import ../player { follow_hints_to_the_end, holds, pairs_drawn, place }
+
+with test_tabs
+
+test "a solution starts the procession, and comes back when it's over" {
+  tab = open_tab("/?forest=tale-3")
+  place(tab, "B2", "south")
+  expect tab.texts(css(".ending p")) == ["1 witness ran, and the fox takes all the credit."]
+  wait(800ms)
+  expect tab.attribute(css(".runaway.south"), "transform") == "translate(100 300)"
+  expect tab.attribute(css(".bystander"), "transform") == "translate(300 100)"
+  wait(700ms)
+  expect tab.count(css(".walker:first-child[style*='100px 100px']")) == 1
+  expect tab.count(css(".speech")) == 1
+  wait(9s)
+  expect tab.count(css(".marchers")) == 0 and pairs_drawn(tab) == 1
+  expect holds(tab, "B2") == "fox heading south"
+}
+
+test "a full board that's wrong starts nothing" {
+  tab = open_tab("/?forest=tale-3")
+  place(tab, "B3", "south")
+  expect tab.count(css(".ending, .marchers")) == 0
+  expect tab.is_visible("Every pair is out, but 1 witness objects.")
+}
+
+test "the procession can be stopped, and watched again" {
+  tab = open_tab("/")
+  place(tab, "B2", "west")
+  tab.click("Stop the walk")
+  wait(1s)
+  expect tab.count(css(".marchers")) == 0
+  tab.click("Watch them go")
+  expect tab.count(css(".marchers")) == 1
+}
+
+test "leaving the solution stops its procession" {
+  tab = open_tab("/")
+  place(tab, "B2", "west")
+  wait(1s)
+  tab.click(each("Undo", "Clear", "Next chapter"))
+  wait(1s)
+  expect tab.count(css(".marchers, .ending")) == 0 and pairs_drawn(tab) == 0
+}
+
+test "the next chapter has nothing to undo" {
+  tab = open_tab("/")
+  place(tab, "B2", "west")
+  tab.click("Next chapter")
+  expect tab.is_visible("Passing By") and tab.is_disabled("Undo")
+}
+
+test "the last chapter ends the tale, and leads into the wild" {
+  tab = open_tab("/?forest=tale-15")
+  follow_hints_to_the_end(tab)
+  expect tab.has_text(css(".ending"), "6 witnesses ran, and the foxes take all the credit.")
+  expect tab.has_text(css(".ending"), "That's the end of the tale.")
+  tab.click("Another forest")
+  expect tab.is_visible("A wild forest") and tab.is_visible("0 of 5 pairs")
+}
