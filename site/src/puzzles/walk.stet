@@ -43,6 +43,11 @@ pub fn Walk.chapter(self) -> Chapter? {
   if self is :tale(number) { chapters[number - 1] } else { none }
 }
 
+pub fn Walk.next_chapter(self) -> Walk? {
+  :tale(number) = self else return none
+  :tale(try ChapterNumber.of(number + 1))
+}
+
 pub fn Walk.forest(self) -> Forest {
   match self {
     :tale(number) => chapters[number - 1].forest

@@ -23,3 +23,13 @@ test "each size of wild forest has exactly one solution" {
   solution = deduce.solve(forest) else panic("it needs a guess")
   expect all_solutions(forest) == [Set.of(solution.pairs)]
 }
+
+fn witness_squares(id: Str) -> Text {
+  walk = Walk.from_id(id) else panic("that isn't an id")
+  walk.forest().witnesses().map(witness => witness.cell.name()).join(" ")
+}
+
+test "a saved game or a shared link still names the same forest" {
+  expect [witness_squares("grove-12"), witness_squares("day-2027-01-08")]
+    == ["B1 D2 B3 C4 E4 D5 B6", "A1 F1 C2 C3 E3 B4 D4 G5 B6 A7"]
+}

@@ -15,7 +15,7 @@ test "the address chooses the puzzle" {
 
 test "a broken link leads to the tale, and says so" {
   tab = open_tab("/?forest=tale-99")
-  expect tab.is_visible("That link doesn't lead to a forest, so here's the tale instead.")
+  expect tab.is_visible("That link doesn't lead to a forest, so here's another.")
   expect tab.address() == "/?forest=tale-1"
 }
 

@@ -1,7 +1,9 @@
 // The puzzle that's being played.
 import router
+import storage
 import extra/undo
 import widgets/toasts
+import ../puzzles/progress { Progress }
 import ../puzzles/walk { Walk }
 import ../rules/board { Refusal }
 import ../rules/grid { Cell, Pair }
@@ -10,8 +12,11 @@ import ../rules/sight
 import ../words/phrases { why_refused }
 import ./address
 
-pub var walk = addressed_walk() else Walk.tale(1)
-pub var sheet = Sheet(@walk.forest())
+live saved = storage.slot("progress", Progress(), on.outside_change: catch_up())
+pub live progress = @saved.value
+
+pub var walk = addressed_walk() else @progress.walk_to_resume()
+pub var sheet = @progress.sheet_for(@walk, @walk.forest())
 pub var history = undo.History<Sheet>.new()
 
 // This is false for a puzzle that was already solved when it was opened.
@@ -33,7 +38,7 @@ task follow_address {
   }
 
   if address.asked_for is not none {
-    toasts.show("That link doesn't lead to a forest, so here's the tale instead.")
+    toasts.show("That link doesn't lead to a forest, so here's another.")
   }
 
   router.replace(address.link_to(@walk))
@@ -41,7 +46,17 @@ task follow_address {
 
 fn open(next: Walk) {
   @walk = next
-  @sheet = Sheet(next.forest())
+  resume(@progress.sheet_for(next, next.forest()))
+}
+
+// Takes in what another tab has done to this puzzle.
+fn catch_up() {
+  theirs = @progress.sheet_for(@walk, @forest)
+  if theirs != @sheet { resume(theirs) }
+}
+
+fn resume(take found: Sheet) {
+  @sheet = found
   @history.clear()
   @was_just_solved = false
 }
@@ -88,6 +103,8 @@ pub fn redo_move() {
 }
 
 fn adopt(take changed: Sheet) {
+  played = @walk
+  @saved.change(it => it.record(played, changed))
   @sheet = changed
   @was_just_solved = @is_solved
 }

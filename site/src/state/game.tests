@@ -1,4 +1,4 @@
-import test_tabs { open_tab }
+import test_tabs { css, open_tab }
 import ../player { holds, pairs_drawn, square }
 
 with test_tabs
@@ -22,4 +22,53 @@ test "a move that changes nothing leaves nothing to undo" {
   player.place(tab, "C3", "north")
   tab.right_click(square("A1"))
   expect tab.is_disabled("Undo")
+}
+
+test "pairs and notes outlast a reload, and belong to one puzzle" {
+  tab = open_tab("/")
+  player.place(tab, "C3", "east")
+  tab.right_click(square("B1"))
+  tab.visit("/?forest=tale-2")
+  expect holds(tab, "C3") == "grass" and holds(tab, "B1") == "grass"
+  tab.back()
+  tab.reload()
+  expect holds(tab, "C3") == "fox heading east" and holds(tab, "B1") == "marked no fox"
+}
+
+test "the page opens at the unfinished puzzle, or else at the next chapter" {
+  tab = open_tab("/?forest=tale-3")
+  tab.right_click(square("A2"))
+  expect open_tab("/").address() == "/?forest=tale-3"
+  player.place(tab, "B2", "south")
+  expect open_tab("/").address() == "/?forest=tale-4"
+  tab.reload()
+  expect tab.is_visible("Watch them go")
+}
+
+test "two tabs share a puzzle, and Undo in one can't erase the other's move" {
+  (first, second, elsewhere) = (open_tab("/"), open_tab("/"), open_tab("/?forest=tale-2"))
+  elsewhere.right_click(square("B1"))
+  first.right_click(square("C1"))
+  player.place(second, "C3", "east")
+  expect holds(second, "C1") == "marked no fox" and holds(first, "C3") == "fox heading east"
+  expect first.is_disabled("Undo") and not elsewhere.is_disabled("Undo")
+}
+
+test "a saved game that breaks the rules loses just the pairs that break them" {
+  tab = open_tab("/?forest=tale-4")
+  pairs = [
+    `{"fox":{"x":0,"y":0},"heading":"west"}`,
+    `{"fox":{"x":2,"y":0},"heading":"east"}`,
+    `{"fox":{"x":9223372036854775807,"y":0},"heading":"west"}`,
+  ]
+  tab.store(:local, "progress", `{"sheets":{"tale-4":{"pairs":[` + pairs.join(",") + `]}}}`)
+  tab.reload()
+  expect pairs_drawn(tab) == 1 and holds(tab, "A1") == "fox heading west"
+}
+
+test "the game goes on when nothing can be saved" {
+  tab = open_tab("/")
+  tab.set_storage_full(true)
+  player.place(tab, "B2", "west")
+  expect tab.count(css(".ending")) == 1
 }

@@ -7,7 +7,7 @@ import ../state/parade
 import ../words/phrases
 
 pub view Ending() {
-  live next = address.chapter_after(game.walk)
+  live next = game.walk.next_chapter()
   live wood = if game.walk is :wild(same, _) { same } else { Wood.thicket }
 
   <div class="leaf ending">
