@@ -10,6 +10,8 @@
 .masthead > svg { flex: none; width: 2.75rem }
 h1 { margin: 0; font-size: 1.5rem; line-height: 1.1 }
 
+nav { display: flex; margin-left: auto }
+
 main {
   display: grid;
   grid-template: "board title" auto "board controls" auto "board talk" 1fr / var(--board) 23rem;
@@ -21,5 +23,6 @@ main {
   .masthead { height: 3.5rem; gap: 0.4rem }
   .masthead > svg { width: 2rem }
   h1 { font-size: 1.05rem }
+  nav button { padding-inline: 0.6rem }
   main { grid-template: "title" "board" "controls" "talk" / minmax(0, 1fr); gap: 0.7rem }
 }

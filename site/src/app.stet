@@ -1,7 +1,9 @@
+import icons { Icon }
 import site
 import widgets/toasts
 import ./art/backdrop { Backdrop }
 import ./art/fox { FoxFace }
+import ./views/atlas { Atlas }
 import ./views/clearing { Clearing }
 import ./views/controls { Controls }
 import ./views/talk { Talk }
@@ -9,12 +11,21 @@ import ./views/title { Title }
 
 const config = site.Config { base: "./" }
 
+type Overlay = nothing | atlas
+
+var overlay = Overlay.nothing
+
 view Page() {
   <div class="page">
     <Backdrop/>
     <header class="masthead">
       <svg viewBox="-30 -35 60 60" aria-hidden="true"><FoxFace/></svg>
       <h1>"The Fox and His Escort"</h1>
+      <nav>
+        <button class="ghost" aria-label="Forests" on.click={@overlay = :atlas}>
+          <Icon name={icons.trees}/><span class="wide-only">"Forests"</span>
+        </button>
+      </nav>
     </header>
     <main>
       <Title/>
@@ -22,6 +33,7 @@ view Page() {
       <Controls/>
       <Talk/>
     </main>
+    if @overlay == :atlas { <Atlas on.close={@overlay = :nothing}/> }
     <toasts.ToastList/>
   </div>
 }
