@@ -3,6 +3,7 @@ import site
 import widgets/toasts
 import ./art/backdrop { Backdrop }
 import ./art/fox { FoxFace }
+import ./state/keys
 import ./views/atlas { Atlas }
 import ./views/clearing { Clearing }
 import ./views/controls { Controls }
@@ -16,7 +17,7 @@ type Overlay = nothing | atlas
 var overlay = Overlay.nothing
 
 view Page() {
-  <div class="page">
+  <div class="page" on.keydown={keys.press_anywhere(event)}>
     <Backdrop/>
     <header class="masthead">
       <svg viewBox="-30 -35 60 60" aria-hidden="true"><FoxFace/></svg>

@@ -4,6 +4,7 @@ import ../art/marks { degrees }
 import ../rules/grid { Cell, Heading, Pair }
 import ../state/game
 import ../state/hand
+import ../state/keys
 import ../words/phrases { square_label }
 
 pub view Squares() {
@@ -11,7 +12,7 @@ pub view Squares() {
     for y in 0..game.forest.side {
       <div role="row">
         for x in 0..game.forest.side {
-          <div role="gridcell">
+          <div role="gridcell" on.keydown={keys.press_on(Cell(x, y), event)}>
             <Square cell={Cell(x, y)}/>
             if hand.aiming == Cell(x, y) { <Compass fox={Cell(x, y)}/> }
           </div>
@@ -25,11 +26,12 @@ view Square(cell: Cell) {
   <button
     id="square-{cell.x}-{cell.y}"
     class="plain square"
+    tabindex={if keys.cursor == cell { 0 } else { -1 }}
     class.aimed={hand.aiming == cell}
     aria-label={square_label(game.sheet, cell)}
     on.pointerenter={hand.listen(cell)}
     on.pointerleave={if not event.touch { hand.listen(none) }}
-    on.focus={hand.listen(cell)}
+    on.focus={keys.note_focus(cell)}
     on.blur={hand.listen(none)}
     on.pointerdown={hand.begin_press(cell, event)}
     on.pointermove={hand.move_press(event)}
@@ -51,7 +53,10 @@ view Compass(fox: Cell) {
       aria-label="Head {heading.name}"
       on.pointerenter={hand.preview(pair)}
       on.pointerleave={hand.preview(none)}
-      on.click={hand.choose(pair)}
+      on.click={
+        hand.choose(pair)
+        keys.focus(fox)
+      }
     >
       <Icon name={icons.arrow_up}/>
     </button>

@@ -1,0 +1,71 @@
+// Playing by keyboard.
+import widgets/shortcuts { Command }
+import ../rules/grid { Cell, Heading, Pair }
+import ./game
+import ./hand { Tool }
+import ./hints
+
+pub type Order = pick_up(Tool) | undo | redo | hint | cancel
+
+pub const commands: List<Command<Order>> = [
+  Command { id: :pick_up(:pair), label: "Pair tool", keys: "1" },
+  Command { id: :pick_up(:fox), label: "Fox here tool", keys: "2" },
+  Command { id: :pick_up(:no_fox), label: "No fox tool", keys: "3" },
+  Command { id: :undo, label: "Undo", keys: "mod+z" },
+  Command { id: :redo, label: "Redo", keys: "mod+shift+z" },
+  Command { id: :hint, label: "Hint", keys: "h" },
+  Command { id: :cancel, label: "Put away arrows and hints", keys: "escape" },
+]
+
+var listener = shortcuts.Listener()
+var last_focused = Cell(0, 0)
+
+// The one square that Tab stops at.
+pub live cursor = if game.forest.has(@last_focused) { @last_focused } else { Cell(0, 0) }
+
+pub fn note_focus(cell: Cell) {
+  @last_focused = cell
+  hand.listen(cell)
+}
+
+pub fn focus(cell: Cell) {
+  if game.forest.has(cell) { Window.focus("square-{cell.x}-{cell.y}") }
+}
+
+pub fn press_anywhere(event: KeyEvent) {
+  order = @listener.press(event, commands) else return
+  match order {
+    :pick_up(tool) => hand.pick_up(tool)
+    :undo => game.undo_move()
+    :redo => game.redo_move()
+    :hint => hints.ask()
+    :cancel => {
+      hand.let_go()
+      hints.dismiss()
+    }
+  }
+}
+
+pub fn press_on(cell: Cell, event: KeyEvent) {
+  if event.ctrl or event.meta or event.alt { return }
+  match event.key {
+    "ArrowUp" => steer(cell, :north, event)
+    "ArrowRight" => steer(cell, :east, event)
+    "ArrowDown" => steer(cell, :south, event)
+    "ArrowLeft" => steer(cell, :west, event)
+    "f" | "F" => game.toggle_notes([cell], :fox)
+    "x" | "X" => game.toggle_notes([cell], :no_fox)
+    "Backspace" | "Delete" => game.erase(cell)
+    else => return
+  }
+
+  event.prevent_default()
+}
+
+fn steer(cell: Cell, heading: Heading, event: KeyEvent) {
+  if event.shift or hand.aiming == cell {
+    hand.choose(Pair(cell, heading))
+  } else {
+    focus(cell.step(heading))
+  }
+}

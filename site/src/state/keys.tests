@@ -1,0 +1,50 @@
+import test_tabs { open_tab }
+import ../player { holds, square }
+
+with test_tabs
+
+test "a puzzle can be solved by keyboard alone" {
+  tab = open_tab("/")
+  tab.focus(square("A1"))
+  for key in ["up", "down", "right", "enter", "left"] { tab.press(key) }
+
+  expect tab.is_visible("Every report is true!") and tab.is_focused(square("B2"))
+}
+
+test "each key does what the help says" {
+  tab = open_tab("/")
+  tab.focus(square("C3"))
+  steps = [
+    ("x", "marked no fox"),
+    ("f", "marked fox here"),
+    ("shift+right", "fox heading east"),
+    ("shift+down", "fox heading south"),
+    ("ctrl+z", "fox heading east"),
+    ("ctrl+shift+z", "fox heading south"),
+    ("delete", "marked fox here"),
+    ("backspace", "grass"),
+    ("3", "grass"),
+    ("enter", "marked no fox"),
+  ]
+  for (key, expected) in steps {
+    tab.press(key)
+    expect holds(tab, "C3") == expected
+  }
+}
+
+test "Escape puts away the arrows and the hint" {
+  tab = open_tab("/")
+  tab.click(square("C3"))
+  tab.press("h")
+  expect tab.is_visible("Head east") and tab.is_visible("Tell me")
+  tab.press("escape")
+  expect not tab.is_visible("Head east") and not tab.is_visible("Tell me")
+}
+
+test "Tab still reaches the board after a move to a smaller one" {
+  tab = open_tab("/?forest=tale-15")
+  tab.focus(square("H8"))
+  tab.click("Forests")
+  tab.click("1. The Boast")
+  expect tab.attribute(square("A1"), "tabindex") == "0"
+}
