@@ -7,12 +7,13 @@ import ./state/keys
 import ./views/atlas { Atlas }
 import ./views/clearing { Clearing }
 import ./views/controls { Controls }
+import ./views/help { Help }
 import ./views/talk { Talk }
 import ./views/title { Title }
 
 const config = site.Config { base: "./" }
 
-type Overlay = nothing | atlas
+type Overlay = nothing | atlas | help
 
 var overlay = Overlay.nothing
 
@@ -26,6 +27,9 @@ view Page() {
         <button class="ghost" aria-label="Forests" on.click={@overlay = :atlas}>
           <Icon name={icons.trees}/><span class="wide-only">"Forests"</span>
         </button>
+        <button class="ghost" aria-label="How to play" on.click={@overlay = :help}>
+          <Icon name={icons.book_open}/><span class="wide-only">"How to play"</span>
+        </button>
       </nav>
     </header>
     <main>
@@ -35,6 +39,7 @@ view Page() {
       <Talk/>
     </main>
     if @overlay == :atlas { <Atlas on.close={@overlay = :nothing}/> }
+    if @overlay == :help { <Help on.close={@overlay = :nothing}/> }
     <toasts.ToastList/>
   </div>
 }

@@ -6,3 +6,6 @@
   color: var(--muted-foreground);
   font: italic 1.15rem / 1.45 var(--font-heading);
 }
+.legend p { display: flex; align-items: center; gap: 0.5rem }
+.legend svg { width: 2rem }
+.legend, .muted { font-size: 0.9rem }

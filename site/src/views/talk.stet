@@ -1,6 +1,7 @@
 // The words beside the board.
 import ../art/animals { Animal, species_at }
-import ../rules/forest { Witness }
+import ../art/marks { ReportSign }
+import ../rules/forest { Report, Witness }
 import ../rules/sight
 import ../state/game
 import ../state/hand
@@ -12,8 +13,7 @@ import ./hinting { HintLeaf }
 const wild_story =
   "Somebody has been frightening the neighbors, and the foxes are taking the credit."
 
-const wild_lesson =
-  "Place every pair so that all the reports are true. There's one way, and it needs no guess."
+const wild_lesson = "There's just one way to do it, and it needs no guess."
 
 table advice(tool: hand.Tool) -> Str {
   :pair   => "Pick the fox's square and then an arrow, or drag from it the way he walks. Press a pair to remove it."
@@ -35,11 +35,25 @@ pub view Talk() {
       <Objections/>
     } else {
       <div class="leaf">
+        <h3>{phrases.goal(game.forest)}</h3>
         <p>{@chapter?.lesson else wild_lesson}</p>
+        <Legend/>
         <p class="muted">{advice(hand.tool)}</p>
       </div>
     }
     <p class="story">{@chapter?.story else wild_story}</p>
+  </div>
+}
+
+view Legend() {
+  <div class="legend">
+    for fled in [true, false] {
+      report = Report { foxes: 1, fled }
+      <p>
+        <svg viewBox="-23 -23 46 46" aria-hidden="true"><ReportSign report={report}/></svg>
+        {phrases.statement(report)}
+      </p>
+    }
   </div>
 }
 

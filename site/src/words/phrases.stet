@@ -52,3 +52,8 @@ pub fn outcome(forest: Forest) -> Text {
   boast = if forest.pair_count == 1 { "the fox takes" } else { "the foxes take" }
   "{fled.with_noun("witness", "witnesses")} ran, and {boast} all the credit."
 }
+
+pub fn goal(forest: Forest) -> Text {
+  wanted = if forest.pair_count == 1 { "a fox and his tiger" } else { "{forest.pair_count} pairs" }
+  "Place {wanted} so that every report is true."
+}

@@ -1,0 +1,74 @@
+// The rules, with pictures.
+import widgets/shortcuts
+import ../rules/board { Board }
+import ../rules/forest { Forest }
+import ../rules/grid { Cell, Heading, Pair }
+import ../state/keys
+import ./beams { Beams }
+import ./pieces { Ground, PairPiece, WitnessPiece, view_box }
+import ./scroll { Scroll }
+
+data Example { key caption: Text, board: Board }
+
+const examples = [
+  example("1! . . .", :west, "A pair heads straight for it, so it sees a fox and runs."),
+  example("1 . . .", :north, "It sees a fox from the side, and stays calm."),
+  example("0 . . .", :east, "It sees only the tiger, and tigers aren't counted."),
+  example("0 # . .", :west, "It doesn't run from a pair that it can't see."),
+]
+
+// Each has a witness at A1 and a fox at C1, and only its top two rows are shown.
+fn example(top_row: Str, heading: Heading, caption: Str) -> Example {
+  var board = Board(Forest.from_map(1, top_row + "\n. . . .".repeat(3)))
+  board.add(Pair(Cell(2, 0), heading)) catch _ { panic("an example's pair doesn't fit") }
+  Example { caption, board }
+}
+
+pub view Help(on.close) {
+  <Scroll title="How to play" on.close={on.close()}>
+    <p>
+      "Each fox strolls one square ahead of his own tiger, and takes the credit when animals run. "
+      <strong>"Place all the pairs so that every witness's report is true."</strong>
+      " There's one solution, and it never needs a guess."
+    </p>
+    <p>
+      "A witness looks all four ways along its row and column, as far as the first tree or creature. "
+      "Its number is how many of those first things were foxes. A red burst means that it ran. "
+      "Pairs may touch, but no creature belongs to two."
+    </p>
+    <div class="examples">
+      for shown in examples { <Figure shown={shown}/> }
+    </div>
+    <div class="columns">
+      <Gestures/>
+      <shortcuts.Sheet commands={keys.commands}/>
+    </div>
+  </Scroll>
+}
+
+view Figure(shown: Example) {
+  <figure>
+    <svg viewBox={view_box(4, 2)} aria-hidden="true">
+      <Ground forest={shown.board.forest}/>
+      for witness in shown.board.forest.witnesses() {
+        <WitnessPiece witness={witness} verdict={:waits}/>
+      }
+      for pair in shown.board.pairs key pair { <PairPiece pair={pair}/> }
+      <Beams board={shown.board} from={Cell(0, 0)}/>
+    </svg>
+    <figcaption>{shown.caption}</figcaption>
+  </figure>
+}
+
+view Gestures() {
+  <ul>
+    <li>"Pick the fox's square and then an arrow, or drag from it the way he walks."</li>
+    <li>"Drag a fox to turn him, and press a pair to remove it."</li>
+    <li>"Point at a witness to see what it sees."</li>
+    <li>"Notes are only for you. Write them with their tools, or by a right click."</li>
+    <li>
+      "On the board, the arrow keys move, and with Shift they place a pair. "
+      "F and X write notes, and Delete erases."
+    </li>
+  </ul>
+}

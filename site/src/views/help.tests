@@ -1,0 +1,12 @@
+import test_tabs { css, open_tab }
+import ../rules/sight
+
+expect examples.all(shown => sight.is_solved(shown.board))
+
+test "the rules open and close" with test_tabs {
+  tab = open_tab("/")
+  tab.click("How to play")
+  expect tab.texts(css("figure .report")) == ["1", "1", "0", "0"]
+  tab.press("escape")
+  expect tab.count(css("figure")) == 0
+}
