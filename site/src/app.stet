@@ -4,6 +4,7 @@ import widgets/toasts
 import ./art/backdrop { Backdrop }
 import ./art/fox { FoxFace }
 import ./state/keys
+import ./state/sound
 import ./views/atlas { Atlas }
 import ./views/clearing { Clearing }
 import ./views/controls { Controls }
@@ -20,18 +21,7 @@ var overlay = Overlay.nothing
 view Page() {
   <div class="page" on.keydown={keys.press_anywhere(event)}>
     <Backdrop/>
-    <header class="masthead">
-      <svg viewBox="-30 -35 60 60" aria-hidden="true"><FoxFace/></svg>
-      <h1>"The Fox and His Escort"</h1>
-      <nav>
-        <button class="ghost" aria-label="Forests" on.click={@overlay = :atlas}>
-          <Icon name={icons.trees}/><span class="wide-only">"Forests"</span>
-        </button>
-        <button class="ghost" aria-label="How to play" on.click={@overlay = :help}>
-          <Icon name={icons.book_open}/><span class="wide-only">"How to play"</span>
-        </button>
-      </nav>
-    </header>
+    <Masthead/>
     <main>
       <Title/>
       <Clearing/>
@@ -42,4 +32,26 @@ view Page() {
     if @overlay == :help { <Help on.close={@overlay = :nothing}/> }
     <toasts.ToastList/>
   </div>
+}
+
+view Masthead() {
+  <header class="masthead">
+    <svg viewBox="-30 -35 60 60" aria-hidden="true"><FoxFace/></svg>
+    <h1>"The Fox and His Escort"</h1>
+    <nav>
+      <button class="ghost" aria-label="Forests" on.click={@overlay = :atlas}>
+        <Icon name={icons.trees}/><span class="wide-only">"Forests"</span>
+      </button>
+      <button class="ghost" aria-label="How to play" on.click={@overlay = :help}>
+        <Icon name={icons.book_open}/><span class="wide-only">"How to play"</span>
+      </button>
+      <button
+        class="ghost"
+        aria-label="Turn the sound {if sound.is_on { "off" } else { "on" }}"
+        on.click={sound.toggle()}
+      >
+        <Icon name={if sound.is_on { icons.volume_2 } else { icons.volume_x }}/>
+      </button>
+    </nav>
+  </header>
 }

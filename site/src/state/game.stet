@@ -11,6 +11,7 @@ import ../rules/sheet { Note, Sheet }
 import ../rules/sight
 import ../words/phrases { why_refused }
 import ./address
+import ./sound
 
 live saved = storage.slot("progress", Progress(), on.outside_change: catch_up())
 pub live progress = @saved.value
@@ -70,6 +71,7 @@ pub fn place(pair: Pair) -> ignorable Bool {
   }
 
   play(changed)
+  sound.pair_placed(@board.pairs.size)
   true
 }
 

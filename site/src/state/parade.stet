@@ -1,11 +1,12 @@
 // Plays the procession, a beat at a time.
 import ../rules/procession { Procession }
 import ./game
+import ./sound
 
 pub const beats = 14
 
 // The walk in views/marching.css takes as long.
-pub const beat_time = 700ms
+const beat_time = 700ms
 
 pub var showing: Procession? = none
 
@@ -24,6 +25,7 @@ pub action watch() {
   var walking = Procession(game.board)
   for _ in 0..beats {
     @showing = copy walking
+    sound.march_beat(walking.beat, beat_time)
     await sleep(beat_time)
     walking.advance()
   }

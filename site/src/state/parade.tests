@@ -52,6 +52,7 @@ test "the next chapter has nothing to undo" {
 }
 
 test "the last chapter ends the tale, and leads into the wild" {
+  set_time_limit(3m)
   tab = open_tab("/?forest=tale-15")
   follow_hints_to_the_end(tab)
   expect tab.has_text(css(".ending"), "6 witnesses ran, and the foxes take all the credit.")

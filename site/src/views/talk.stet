@@ -23,17 +23,16 @@ table advice(tool: hand.Tool) -> Str {
 
 pub view Talk() {
   live chapter = game.walk.chapter()
+  live speaker = if hand.listening is some(cell) { game.forest.witness_at(cell) } else { none }
 
   <div class="talk" aria-live="polite" tabindex="-1">
     if game.is_solved {
       <Ending/>
     } else if hints.shown is some(shown) {
       <HintLeaf advice={shown}/>
-    } else if hand.listening is some(cell) and game.forest.witness_at(cell) is some(witness) {
-      <Statement witness={witness}/>
     } else if game.board.pairs.size == game.forest.pair_count {
       <Objections/>
-    } else {
+    } else if @speaker is none {
       <div class="leaf">
         <h3>{phrases.goal(game.forest)}</h3>
         <p>{@chapter?.lesson else wild_lesson}</p>
@@ -41,6 +40,7 @@ pub view Talk() {
         <p class="muted">{advice(hand.tool)}</p>
       </div>
     }
+    if @speaker is some(witness) and not game.is_solved { <Statement witness={witness}/> }
     <p class="story">{@chapter?.story else wild_story}</p>
   </div>
 }
