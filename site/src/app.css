@@ -19,7 +19,7 @@ main {
 }
 
 @media (max-width: 52rem) {
-  .page { width: auto; max-width: 36rem; padding-inline: 0.6rem }
+  .page { width: auto; max-width: 36rem; padding-inline: 0.6rem; overflow-x: clip }
   .masthead { height: 3.5rem; gap: 0.4rem }
   .masthead > svg { width: 2rem }
   h1 { font-size: 1.05rem }

@@ -1,4 +1,5 @@
 import test_tabs { css, open_tab }
+import ./player { square }
 
 with test_tabs
 
@@ -8,4 +9,13 @@ test "the first chapter's forest is drawn" {
   expect tab.count(css(".field .leafy")) == 4
   expect tab.texts(css(".field .report.fled")) == ["1"]
   expect tab.attribute(css(".field .witness"), "transform") == "translate(0 100)"
+}
+
+test "the largest forest fits a phone, even with arrows at its edge" {
+  tab = open_tab("/?forest=tale-15")
+  tab.resize(each(340, 390), 720)
+  tab.click(square("H3"))
+  expect not tab.overflows_horizontally(css("html"))
+  tab.click("Head east")
+  expect tab.is_visible("1 of 7 pairs")
 }

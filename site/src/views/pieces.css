@@ -4,6 +4,9 @@
 
 .patch { fill: #fffbe8; opacity: 0.55 }
 .fled .patch { fill: #fbc4b0; opacity: 0.85 }
+.sign { translate: 27px -26px }
+@media (max-width: 32rem) { .sign { translate: 23px -23px; scale: 1.3 } }
+
 .verdict { fill: #2c7a4b; stroke: #fff; stroke-width: 2 }
 .objects .verdict { fill: #6b2fa8 }
 .objects .patch { stroke: #6b2fa8; stroke-width: 4; opacity: 0.9 }

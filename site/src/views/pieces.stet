@@ -43,7 +43,7 @@ pub view WitnessPiece(witness: Witness, verdict: Verdict) {
     <g transform="translate(-8 7) scale(0.92)">
       <Animal species={species_at(witness.cell)} is_afraid={witness.report.fled}/>
     </g>
-    <g transform="translate(27 -26)"><ReportSign report={witness.report}/></g>
+    <g class="sign"><ReportSign report={witness.report}/></g>
     if verdict != :waits {
       <g class="verdict" transform="translate(32 32)">
         <circle r="11"/>

@@ -9,15 +9,15 @@ button { position: absolute; min-width: 0; min-height: 0; padding: 0; -webkit-ta
 .square.aimed { background: #fff8dc70; box-shadow: inset 0 0 0 3px #c2431f }
 
 .arrow {
-  --out: max(50%, 2rem);
+  --out: max(50%, 1.8rem);
   z-index: 2;
   top: 50%;
   left: 50%;
   translate: -50% -50%;
   display: grid;
   place-content: center;
-  width: clamp(2.25rem, 5vw, 2.75rem);
-  height: clamp(2.25rem, 5vw, 2.75rem);
+  width: clamp(2.1rem, 5vw, 2.75rem);
+  height: clamp(2.1rem, 5vw, 2.75rem);
   border: 2px solid #fff;
   border-radius: 50%;
   background: #c2431f;

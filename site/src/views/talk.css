@@ -3,9 +3,10 @@
 .story {
   margin: 0;
   padding: 0 1.1rem;
-  color: var(--muted-foreground);
+  color: light-dark(#4a4034, #c9d3c8);
   font: italic 1.15rem / 1.45 var(--font-heading);
 }
 .legend p { display: flex; align-items: center; gap: 0.5rem }
-.legend svg { width: 2rem }
+.legend svg { flex: none; width: 5.5rem; height: 2rem }
+.legend p:first-child svg { height: 2.75rem }
 .legend, .muted { font-size: 0.9rem }

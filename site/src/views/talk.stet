@@ -2,6 +2,7 @@
 import ../art/animals { Animal, species_at }
 import ../art/marks { ReportSign }
 import ../rules/forest { Report, Witness }
+import ../rules/grid { Cell, Pair }
 import ../rules/sight
 import ../state/game
 import ../state/hand
@@ -9,6 +10,7 @@ import ../state/hints
 import ../words/phrases
 import ./ending { Ending }
 import ./hinting { HintLeaf }
+import ./pieces { PairPiece, view_box }
 
 const wild_story =
   "Somebody has been frightening the neighbors, and the foxes are taking the credit."
@@ -47,6 +49,12 @@ pub view Talk() {
 
 view Legend() {
   <div class="legend">
+    <p>
+      <svg viewBox={view_box(2, 1)} aria-hidden="true">
+        <PairPiece pair={Pair(Cell(1, 0), :east)}/>
+      </svg>
+      "The tiger is right behind the fox."
+    </p>
     for fled in [true, false] {
       report = Report { foxes: 1, fled }
       <p>
