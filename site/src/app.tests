@@ -19,3 +19,8 @@ test "the largest forest fits a phone, even with arrows at its edge" {
   tab.click("Head east")
   expect tab.is_visible("1 of 7 pairs")
 }
+
+test "no run of clicks breaks the page" {
+  set_time_limit(3m)
+  open_tab(each("/", "/?forest=tale-8")).run_random_steps(120)
+}

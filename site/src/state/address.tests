@@ -1,5 +1,5 @@
 import test_tabs { css, open_tab }
-import ../player { pairs_drawn, place }
+import ../player { holds, pairs_drawn, place }
 
 with test_tabs
 
@@ -24,4 +24,9 @@ test "the tally counts the pairs that are out" {
   place(tab, "B2", "east")
   expect tab.texts(css(".tally p")) == ["1 of 3 pairs"]
   expect tab.count(css(".tally .missing")) == 2
+}
+
+test "the browser grows the same forest from a seed as the other tests do" {
+  tab = open_tab("/?forest=grove-12")
+  for name in "B1 D2 B3 C4 E4 D5 B6".words() { expect holds(tab, name).contains("that saw") }
 }

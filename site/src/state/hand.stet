@@ -72,6 +72,7 @@ pub fn begin_press(cell: Cell, event: PointerEvent) {
   if event.button != 0 { return }
   @ignores_click = false
   @ghost = none
+  @stroke = []
   @press = Press { pointer: event.id, from: cell, x: event.x, y: event.y }
 }
 

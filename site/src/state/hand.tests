@@ -115,3 +115,33 @@ test "Undo puts the arrows away" {
   tab.click("Undo")
   expect not tab.is_visible("Head east")
 }
+
+test "a second finger drops the stroke that the first had begun" {
+  tab = open_tab("/")
+  tab.click("No fox")
+  tab.finger_down(square("A3"), 20.0, 20.0)
+  tab.finger_move(square("C3"), 20.0, 20.0)
+  expect tab.count(css(".note")) == 3
+  tab.finger_down(square("A1"), 20.0, 20.0, finger: 2)
+  tab.finger_up(finger: 2)
+  tab.finger_up()
+  expect tab.count(css(".note")) == 0 and tab.is_disabled("Undo")
+}
+
+test "Escape calls off a drag" {
+  tab = open_tab("/")
+  tab.hover(square("C3"))
+  tab.pointer_down()
+  tab.hover(square("D3"))
+  tab.press("escape")
+  tab.pointer_up()
+  expect pairs_drawn(tab) == 0 and not tab.is_visible("Head east")
+}
+
+test "a tiger that's already somebody's escort is refused" {
+  tab = open_tab("/?forest=tale-4")
+  place(tab, "A1", "west")
+  place(tab, "C1", "east")
+  expect tab.is_visible("A pair is in the way. No creature belongs to two pairs.")
+  expect holds(tab, "B1") == "tiger heading west" and holds(tab, "C1") == "grass"
+}

@@ -64,7 +64,7 @@ pub fn press_on(cell: Cell, event: KeyEvent) {
 
 fn steer(cell: Cell, heading: Heading, event: KeyEvent) {
   if event.shift or hand.aiming == cell {
-    hand.choose(Pair(cell, heading))
+    if not event.repeat { hand.choose(Pair(cell, heading)) }
   } else {
     focus(cell.step(heading))
   }

@@ -38,7 +38,10 @@ view Square(cell: Cell) {
     on.pointerup={hand.end_press(event)}
     on.pointercancel={hand.let_go()}
     on.click={hand.tap(cell, event)}
-    on.contextmenu.prevent={game.cycle_note(cell)}
+    on.contextmenu.prevent={
+      hand.let_go()
+      game.cycle_note(cell)
+    }
   ></button>
 }
 

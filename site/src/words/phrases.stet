@@ -33,7 +33,7 @@ fn contents(sheet: Sheet, cell: Cell) -> Text {
 pub table why_refused(refusal: Refusal) -> Str {
   :no_room_for_fox   => "A fox can only stand on grass."
   :no_room_for_tiger => "The tiger needs a square of grass directly behind the fox."
-  :square_taken      => "Another pair is in the way. No creature belongs to two pairs."
+  :square_taken      => "A pair is in the way. No creature belongs to two pairs."
   :no_pairs_left     => "Every pair is already out. Take one away first."
 }
 
