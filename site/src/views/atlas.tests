@@ -6,6 +6,7 @@ with test_tabs
 test "a solved chapter keeps its seal, even if it's cleared" {
   tab = open_tab("/?forest=tale-2")
   place(tab, "B1", "north")
+  expect tab.is_visible("Nobody ran, but the fox takes the credit anyway.")
   tab.click("Clear")
   tab.click("Forests")
   expect tab.is_visible("1 of 15 solved")

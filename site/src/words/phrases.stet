@@ -50,6 +50,7 @@ pub fn comparison(report: Report, seen: Report) -> Text {
 pub fn outcome(forest: Forest) -> Text {
   fled = forest.witnesses().count(witness => witness.report.fled)
   boast = if forest.pair_count == 1 { "the fox takes" } else { "the foxes take" }
+  if fled == 0 { return "Nobody ran, but {boast} the credit anyway." }
   "{fled.with_noun("witness", "witnesses")} ran, and {boast} all the credit."
 }
 
