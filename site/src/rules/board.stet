@@ -26,7 +26,11 @@ pub fn Board.new(take forest: Forest) -> Board { Board { forest, pairs: [] } }
 
 pub fn Board.pair_at(self, cell: Cell) -> Pair? { @pairs.first_where(pair => pair.covers(cell)) }
 
+// Whether a square has neither a tree nor a creature, so that sight passes over it.
 pub fn Board.is_open(self, cell: Cell) -> Bool {
+  spec is_unoccupied = every pair in @pairs { pair.fox != cell and pair.tiger() != cell }
+  claim result == (@forest.has(cell) and @forest.tile(cell) == :grass and is_unoccupied)
+
   @forest.is_grass(cell) and not @pairs.any(pair => pair.covers(cell))
 }
 

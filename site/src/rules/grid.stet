@@ -28,6 +28,8 @@ pub data Cell { x: Int, y: Int }
 pub fn Cell.new(x: Int, y: Int) -> Cell { Cell { x, y } }
 
 pub fn Cell.step(self, toward: Heading, distance: Int = 1) -> Cell {
+  claim result.x == @x + toward.dx * distance and result.y == @y + toward.dy * distance
+
   match toward {
     :north => Cell(@x, @y - distance)
     :east => Cell(@x + distance, @y)

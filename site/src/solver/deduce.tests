@@ -25,6 +25,15 @@ test "a puzzle that the solver finishes has no other solution" {
   expect solved > 30
 }
 
+test "the exhaustive search doesn't miss a solution" {
+  for seed in 0..150 {
+    truth = truthful_scene(seed)
+
+    // With more pairs, a random forest can have millions of solutions.
+    if truth.pairs.size <= 3 { expect all_solutions(truth.forest).has(Set.of(truth.pairs)) }
+  }
+}
+
 test "the solver doesn't choose between two solutions" {
   forest = Forest.from_map(1, "1! . .\n. . .\n. . .")
   expect all_solutions(forest).size == 2
