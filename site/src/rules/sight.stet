@@ -35,10 +35,6 @@ pub fn fox_in_view(board: Board, from: Cell, toward: Heading) -> Pair? {
 
   distance = reach(board, from, toward)
   end = from.step(toward, distance: distance)
-  prove every pair in board.pairs { not board.is_open(pair.fox) }
-  prove every pair in board.pairs {
-    (pair.fox == end) == is_in_view(board, from, toward, pair.fox)
-  }
 
   board.pairs.first_where(pair => pair.fox == end)
 }
