@@ -33,9 +33,7 @@ pub fn fox_in_view(board: Board, from: Cell, toward: Heading) -> Pair? {
     (result == pair) == is_in_view(board, from, toward, pair.fox)
   }
 
-  distance = reach(board, from, toward)
-  end = from.step(toward, distance: distance)
-
+  end = from.step(toward, distance: reach(board, from, toward))
   board.pairs.first_where(pair => pair.fox == end)
 }
 

@@ -9,3 +9,6 @@ button { padding-inline: 0.25rem; gap: 0.3rem }
   background: light-dark(#fdeaa8, #4a3a22);
 }
 .tools svg { flex: none; width: 1.9rem; height: 1.9rem }
+
+/* On a phone, this brings the ending up into view. */
+@media (max-width: 52rem) { .tools.finished { display: none } }

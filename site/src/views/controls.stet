@@ -8,7 +8,7 @@ import ../state/hints
 
 pub view Controls() {
   <div class="controls">
-    <div class="tools" class.wide-only={game.is_solved} role="group" aria-label="Tool">
+    <div class="tools" class.finished={game.is_solved} role="group" aria-label="Tool">
       for tool in Tool.all {
         <button aria-pressed={hand.tool == tool} on.click={hand.pick_up(tool)}>
           <svg viewBox="-30 -32 60 60" aria-hidden="true">

@@ -56,16 +56,25 @@ view Walker(cell: Cell, children: view()) {
   </g>
 }
 
-// The bubble leans inward at the edges, and hangs below a speaker in the top row.
+// A bubble is larger in a large forest, so that it can still be read. It leans inward near the
+// edges, and hangs below a speaker in the top row.
 view Speech(from: Cell, side: Int, words: Str) {
-  live lean = if from.x == 0 { 62 } else if from.x == side - 1 { -62 } else { 0 }
+  live percent = max(100, side * 20)
+  live lean = overhang(from.x, @percent) - overhang(side - 1 - from.x, @percent)
   live up = if from.y == 0 { -1 } else { 1 }
 
-  <g class="speech" style.translate="{from.x * unit}px {from.y * unit}px">
+  <g class="speech" style.translate="{from.x * unit}px {from.y * unit}px" style.scale="{@percent}%">
     <path
       transform="scale(1 {@up})"
-      d="M0 -40 L-8 -52 H{@lean - 88} a19 19 0 0 1 0 -38 h176 a19 19 0 0 1 0 38 H8 Z"
+      d="M0 -34 L-8 -52 H{@lean - 88} a19 19 0 0 1 0 -38 h176 a19 19 0 0 1 0 38 H8 Z"
     />
     <text x={@lean} y={6 - 71 * @up}>{words}</text>
   </g>
+}
+
+const half_bubble_width = 110
+
+fn overhang(squares_to_edge: Int, percent: Int) -> Int {
+  room = squares_to_edge * unit + unit / 2
+  max(0, half_bubble_width - room * 100 / percent)
 }

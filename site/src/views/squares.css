@@ -6,7 +6,7 @@ button { position: absolute; min-width: 0; min-height: 0; padding: 0; -webkit-ta
 .square { inset: 0; width: 100%; height: 100%; border-radius: 14%; background: none; cursor: pointer }
 .square:focus-visible { outline: 3px solid #1f4f8f; outline-offset: -3px }
 @media (hover: hover) { .square:hover { background: #ffffff30 } }
-.square.aimed { background: #fff8dc70; box-shadow: inset 0 0 0 3px #c2431f }
+.square.aimed { background: #fff8dc20; box-shadow: inset 0 0 0 3px #c2431f }
 
 .arrow {
   --out: max(50%, 1.8rem);
