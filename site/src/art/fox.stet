@@ -5,7 +5,7 @@ import ./parts { BothSides, cream, ink }
 const fur: Literal = "#e2572b"
 
 pub view Fox(heading: Heading) {
-  <g class="inked">
+  <g class="inked" data-facing={heading.name}>
     match heading {
       :north => <FromBehind/>
       :east => <FromTheSide/>

@@ -5,7 +5,7 @@ import ./parts { BothSides, cream, ink, pink }
 const fur: Literal = "#f7ae2e"
 
 pub view Tiger(heading: Heading) {
-  <g class="inked">
+  <g class="inked" data-facing={heading.name}>
     match heading {
       :north => <FromBehind/>
       :east => <FromTheSide/>

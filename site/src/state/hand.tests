@@ -10,6 +10,7 @@ test "a square and an arrow place a fox, with his tiger behind him" {
   expect tab.attribute(css(".field .pair > .fox"), "transform") == "translate(200 200)"
   expect tab.attribute(css(".field .pair > .tiger"), "transform") == "translate(100 200)"
   expect tab.attribute(css(".field .carpet"), "transform") == "translate(200 200) rotate(90)"
+  expect tab.count(css(".field [data-facing=east]")) == 2
 }
 
 test "a click on either creature takes the pair away" {

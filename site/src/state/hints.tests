@@ -11,6 +11,7 @@ test "a hint asks, then answers, and then makes a move that can be undone" {
   expect tab.count(css(".suggested, .evidence")) == 0
   tab.click("Tell me")
   expect tab.count(css(".hint li")) == 3
+  expect tab.attribute(css(".evidence"), "transform") == "translate(300 100)"
   expect tab.attribute(css(".suggested .south .fox"), "transform") == "translate(100 100)"
   tab.click("Do it for me")
   expect holds(tab, "B2") == "fox heading south"

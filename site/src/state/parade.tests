@@ -12,6 +12,7 @@ test "a solution starts the procession, and comes back when it's over" {
   expect tab.attribute(css(".bystander"), "transform") == "translate(300 100)"
   wait(700ms)
   expect tab.count(css(".walker:first-child[style*='100px 100px']")) == 1
+  expect tab.count(css(".walker [data-facing=east]")) == 2
   expect tab.count(css(".speech")) == 1
   wait(9s)
   expect tab.count(css(".marchers")) == 0 and pairs_drawn(tab) == 1

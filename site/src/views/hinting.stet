@@ -29,6 +29,7 @@ pub view HintMarks(advice: Advice) {
   if hints.is_answered {
     if advice.pair is some(pair) { <g class="suggested"><PairPiece pair={pair}/></g> }
     for i, cell in advice.evidence key i {
+      if advice.evidence[..i].has(cell) { continue }
       <rect class="evidence" transform={onto(cell)} x="-47" y="-47" width="94" height="94" rx="16"/>
     }
   }

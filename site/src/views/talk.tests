@@ -34,3 +34,8 @@ test "each witness shows whether it agrees" {
   expect tab.attribute(css(".witness.agrees"), "transform") == "translate(300 100)"
   expect tab.count(css(".witness.waits")) == 3
 }
+
+test "the goal says how many pairs to place" {
+  expect open_tab("/").is_visible("Place a fox and his tiger so that every report is true.")
+  expect open_tab("/?forest=tale-7").is_visible("Place 3 pairs so that every report is true.")
+}
