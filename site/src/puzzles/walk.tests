@@ -1,5 +1,6 @@
 import ../solver/brute_force { all_solutions }
 import ../solver/deduce
+import ./published { published }
 
 test "an id reads back" (walk: Walk) { expect Walk.from_id(walk.id()) == walk }
 
@@ -24,12 +25,10 @@ test "each size of wild forest has exactly one solution" {
   expect all_solutions(forest) == [Set.of(solution.pairs)]
 }
 
-fn witness_squares(id: Str) -> Text {
+test "a saved game or a shared link still names the same forest" {
+  (id, forest) = published[each(0..published.size)]
   walk = Walk.from_id(id) else panic("that isn't an id")
-  walk.forest().witnesses().map(witness => witness.cell.name()).join(" ")
+  expect walk.forest() == forest
 }
 
-test "a saved game or a shared link still names the same forest" {
-  expect [witness_squares("grove-12"), witness_squares("day-2027-01-08")]
-    == ["B1 D2 B3 C4 E4 D5 B6", "A1 F1 C2 C3 E3 B4 D4 G5 B6 A7"]
-}
+expect Wood.all.all(wood => published.any(((id, _)) => id.starts_with(wood.name)))

@@ -1,5 +1,8 @@
 import test_tabs { css, open_tab }
-import ../player { holds, pairs_drawn, place }
+import ../player { place, square }
+import ../puzzles/published { published }
+import ../rules/sheet { Sheet }
+import ../words/phrases { square_label }
 
 with test_tabs
 
@@ -27,6 +30,10 @@ test "the tally counts the pairs that are out" {
 }
 
 test "the browser grows the same forest from a seed as the other tests do" {
-  tab = open_tab("/?forest=grove-12")
-  for name in "B1 D2 B3 C4 E4 D5 B6".words() { expect holds(tab, name).contains("that saw") }
+  (id, forest) = published[each(0..published.size)]
+  tab = open_tab("/?forest={id}")
+  expect tab.count(css(".square")) == forest.cells().size
+  for cell in forest.cells() {
+    expect tab.attribute(square(cell.name()), "aria-label") == square_label(Sheet(forest), cell)
+  }
 }
