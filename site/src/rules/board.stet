@@ -21,10 +21,21 @@ pub type Board { pub readonly forest: Forest, pub readonly pairs: List<Pair> }
   // Nobody stands on a tree, on a witness or outside the forest.
   claim every pair in @pairs { is_on_grass(pair, @forest) }
   claim @pairs.size <= @forest.pair_count
+  // The puzzle stays as it was set, until its witnesses run off in the procession.
+  claim every method except [vacate] { @forest == old @forest }
 
-pub fn Board.new(take forest: Forest) -> Board { Board { forest, pairs: [] } }
+pub fn Board.new(take forest: Forest) -> Board {
+  claim result.forest == forest and result.pairs.is_empty()
 
-pub fn Board.pair_at(self, cell: Cell) -> Pair? { @pairs.first_where(pair => pair.covers(cell)) }
+  Board { forest, pairs: [] }
+}
+
+pub fn Board.pair_at(self, cell: Cell) -> Pair? {
+  claim if result is some(pair) { @pairs.has(pair) }
+  claim every pair in @pairs { (result == pair) == pair.covers(cell) }
+
+  @pairs.first_where(pair => pair.covers(cell))
+}
 
 // Whether a square has neither a tree nor a creature, so that sight passes over it.
 pub fn Board.is_open(self, cell: Cell) -> Bool {
@@ -40,6 +51,15 @@ pub fn Board.refusal(self, pair: Pair) -> Refusal? {
   claim (result is none)
     == (is_on_grass(pair, @forest) and is_clear and @pairs.size < @forest.pair_count)
 
+  // The player is told the reason, so it has to be a true one.
+  claim match result {
+    some(:no_room_for_fox) => not @forest.is_grass(pair.fox)
+    some(:no_room_for_tiger) => not @forest.is_grass(pair.tiger())
+    some(:square_taken) => not is_clear
+    some(:no_pairs_left) => @pairs.size == @forest.pair_count
+    none => true
+  }
+
   if not @forest.is_grass(pair.fox) { return :no_room_for_fox }
   if not @forest.is_grass(pair.tiger()) { return :no_room_for_tiger }
   if not @is_open(pair.fox) or not @is_open(pair.tiger()) { return :square_taken }
@@ -50,7 +70,6 @@ pub fn Board.refusal(self, pair: Pair) -> Refusal? {
 pub fn Board.add(edit self, pair: Pair) {
   claim fails == ((old self).refusal(pair) is not none)
   claim @pairs == if fails { old @pairs } else { old @pairs + [pair] }
-  claim @forest == old @forest
 
   if @refusal(pair) is some(refusal) { fail refusal }
   @pairs.push(pair)
@@ -66,4 +85,12 @@ pub fn Board.remove_at(edit self, cell: Cell) {
 }
 
 // Leaves grass where a witness stood.
-pub fn Board.vacate(edit self, cell: Cell) { @forest.set(cell, :grass) }
+pub fn Board.vacate(edit self, cell: Cell) {
+  claim @pairs == old @pairs
+  claim @forest.side == old @forest.side and @forest.pair_count == old @forest.pair_count
+  claim every other: Cell {
+    @forest.tile(other) == if other == cell { :grass } else { (old @forest).tile(other) }
+  }
+
+  @forest.set(cell, :grass)
+}

@@ -12,26 +12,50 @@ pub type Forest { pub readonly side: Side, pub readonly pair_count: Size, tiles:
   claim @tiles.size == @side * @side
 
 pub fn Forest.new(side: Side, pair_count: Size) -> Forest {
+  claim result.side == side and result.pair_count == pair_count
+  claim every cell: Cell { result.is_grass(cell) == result.has(cell) }
+
   Forest { side, pair_count, tiles: List.filled(side * side, Tile.grass) }
 }
 
-pub fn Forest.has(self, cell: Cell) -> Bool { 0 <= cell.x < @side and 0 <= cell.y < @side }
+pub fn Forest.has(self, cell: Cell) -> Bool {
+  claim result == (min(cell.x, cell.y) >= 0 and max(cell.x, cell.y) < @side)
 
-// Beyond the edge there's nothing but trees, so the edge needs no rules of its own.
+  0 <= cell.x < @side and 0 <= cell.y < @side
+}
+
+// Beyond the edge there's nothing but trees, so the edge needs no rules of its own. What's within
+// it is fixed by the claims of `new` and `set`.
 pub fn Forest.tile(self, cell: Cell) -> Tile {
+  claim @has(cell) or result == :tree
+
   if @has(cell) { @tiles[cell.y * @side + cell.x] } else { :tree }
 }
 
-pub fn Forest.is_grass(self, cell: Cell) -> Bool { @tile(cell) is :grass }
+pub fn Forest.is_grass(self, cell: Cell) -> Bool {
+  claim result == (@has(cell) and @tile(cell) is not :tree | :witness(_))
+
+  @tile(cell) is :grass
+}
 
 pub fn Forest.set(edit self, cell: Cell, tile: Tile) {
   require @has(cell)
+  claim @side == old @side and @pair_count == old @pair_count
+  claim every other: Cell {
+    @tile(other) == if other == cell { tile } else { (old self).tile(other) }
+  }
 
   @tiles[cell.y * @side + cell.x] = tile
 }
 
 // Every square, in reading order.
 pub fn Forest.cells(self) -> List<Cell> {
+  claim result.size == @side * @side
+  claim every i, cell in result { @has(cell) and i == cell.y * @side + cell.x }
+  claim every cell: Cell {
+    if @has(cell) { result[cell.y * @side + cell.x] == cell }
+  }
+
   List.filled_by(@tiles.size, i => Cell(i % @side, i / @side))
 }
 
@@ -40,7 +64,16 @@ pub fn Forest.witness_at(self, cell: Cell) -> Witness? {
   Witness { cell, report }
 }
 
-pub fn Forest.witnesses(self) -> List<Witness> { @cells().filter_map(cell => @witness_at(cell)) }
+// This witness stands on that square, and gives that report.
+pub spec fn Forest.has_witness(self, witness: Witness) -> Bool {
+  @tile(witness.cell) == :witness(witness.report)
+}
+
+pub fn Forest.witnesses(self) -> List<Witness> {
+  claim every witness: Witness { result.has(witness) == @has_witness(witness) }
+
+  @cells().filter_map(cell => @witness_at(cell))
+}
 
 // Reads a square map, in which "." is grass, "#" is a tree, "2" is a calm witness that saw two
 // foxes, and "2!" is one that saw two and ran. Maps are only written in the source, so a bad one is

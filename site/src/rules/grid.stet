@@ -14,6 +14,8 @@ pub fn Heading.opposite(self) -> Heading {
 }
 
 pub fn Heading.right(self) -> Heading {
+  claim result.dx == -@dy and result.dy == @dx
+
   match self {
     :north => :east
     :east => :south
@@ -55,4 +57,9 @@ pub fn Pair.tiger(self) -> Cell {
   @fox.step(@heading, distance: -1)
 }
 
-pub fn Pair.covers(self, cell: Cell) -> Bool { @fox == cell or @tiger() == cell }
+pub fn Pair.covers(self, cell: Cell) -> Bool {
+  spec is_behind_fox = cell.x + @heading.dx == @fox.x and cell.y + @heading.dy == @fox.y
+  claim result == (cell == @fox or is_behind_fox)
+
+  @fox == cell or @tiger() == cell
+}

@@ -19,10 +19,26 @@ pub fn reach(board: Board, from: Cell, toward: Heading) -> Int {
 // The rule for seeing, said without a search: the target is straight along this line, and every
 // square before it is open.
 spec fn is_in_view(board: Board, from: Cell, toward: Heading, target: Cell) -> Bool {
+  require board.forest.has(from)
+
   any distance in 1..=board.forest.side {
     from.step(toward, distance: distance) == target
       and every nearer in 1..distance { board.is_open(from.step(toward, distance: nearer)) }
   }
+}
+
+// Of all the trees and creatures along a line, only the first is in view.
+proof fn only_first_is_in_view(
+  board: Board,
+  from: Cell,
+  toward: Heading,
+  first: Int,
+  target: Cell,
+) {
+  require board.forest.has(from), 1 <= first <= board.forest.side, not board.is_open(target)
+  require not board.is_open(from.step(toward, distance: first))
+  require every nearer in 1..first { board.is_open(from.step(toward, distance: nearer)) }
+  claim is_in_view(board, from, toward, target) == (target == from.step(toward, distance: first))
 }
 
 // The pair whose fox is the first thing to be seen along this line.
@@ -33,7 +49,14 @@ pub fn fox_in_view(board: Board, from: Cell, toward: Heading) -> Pair? {
     (result == pair) == is_in_view(board, from, toward, pair.fox)
   }
 
-  end = from.step(toward, distance: reach(board, from, toward))
+  distance = reach(board, from, toward)
+  end = from.step(toward, distance: distance)
+  prove every pair in board.pairs {
+    is_in_view(board, from, toward, pair.fox) == (pair.fox == end)
+  } by {
+    only_first_is_in_view(board, from, toward, distance, pair.fox)
+  }
+
   board.pairs.first_where(pair => pair.fox == end)
 }
 
@@ -49,10 +72,18 @@ pub fn sighting(board: Board, from: Cell, toward: Heading) -> Sighting {
 }
 
 spec fn has_fox_in_view(board: Board, from: Cell, toward: Heading) -> Bool {
+  opaque
+
+  require board.forest.has(from)
+
   any pair in board.pairs { is_in_view(board, from, toward, pair.fox) }
 }
 
 spec fn is_visibly_approached(board: Board, from: Cell, toward: Heading) -> Bool {
+  opaque
+
+  require board.forest.has(from)
+
   any pair in board.pairs {
     is_in_view(board, from, toward, pair.fox) and pair.heading == toward.opposite()
   }
