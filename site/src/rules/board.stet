@@ -9,7 +9,7 @@ pub spec fn are_apart(a: Pair, b: Pair) -> Bool {
   a.fox != b.fox and a.fox != b.tiger() and a.tiger() != b.fox and a.tiger() != b.tiger()
 }
 
-spec fn is_on_grass(pair: Pair, forest: Forest) -> Bool {
+pub spec fn is_on_grass(pair: Pair, forest: Forest) -> Bool {
   forest.is_grass(pair.fox) and forest.is_grass(pair.tiger())
 }
 
@@ -79,6 +79,7 @@ pub fn Board.add(edit self, pair: Pair) {
 pub fn Board.remove_at(edit self, cell: Cell) {
   claim every pair in @pairs { (old @pairs).has(pair) and not pair.covers(cell) }
   claim every pair in old @pairs { pair.covers(cell) or @pairs.has(pair) }
+  claim @pairs.size == old @pairs.size - Int(any pair in old @pairs { pair.covers(cell) })
 
   index = @pairs.find_where(pair => pair.covers(cell)) else return
   _ = @pairs.remove(index)
