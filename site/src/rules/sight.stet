@@ -129,10 +129,21 @@ pub fn is_solved(board: Board) -> Bool {
 pub type Verdict = agrees | waits | objects
 
 pub fn verdict(board: Board, witness: Witness) -> Verdict {
-  claim (result == :agrees) == (testimony(board, witness.cell) == witness.report)
+  spec now = testimony(board, witness.cell)
+  spec is_short = now.foxes <= witness.report.foxes and (witness.report.fled or not now.fled)
+  claim (result == :agrees) == (now == witness.report)
+  claim (result == :waits)
+    == (now != witness.report and is_short and board.pairs.size < board.forest.pair_count)
 
   seen = testimony(board, witness.cell)
   if seen == witness.report { return :agrees }
   is_too_much = seen.foxes > witness.report.foxes or (seen.fled and not witness.report.fled)
   if is_too_much or board.pairs.size == board.forest.pair_count { :objects } else { :waits }
+}
+
+// A player who has placed every pair has either won, or is shown a witness that objects.
+pub proof fn a_full_board_is_solved_or_objected_to(board: Board) {
+  require board.pairs.size == board.forest.pair_count
+  claim is_solved(board)
+    == every witness in board.forest.witnesses() { verdict(board, witness) != :objects }
 }

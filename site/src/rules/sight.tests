@@ -58,3 +58,11 @@ test "a witness objects to too much at once, and to too little when every pair i
   expect verdicts([pair("B3", :east)]) == [:waits, :objects]
   expect verdicts([pair("B1", :north), pair("A3", :west)]) == [:objects, :agrees]
 }
+
+test "a witness objects to a pair that's in view, until another hides it" {
+  witness = Witness { cell: at("A5"), report: Report { foxes: 1, fled: false } }
+  oncoming = pair("D5", :west)
+  expect verdict(board_of(clearing, [oncoming]), witness) == :objects
+  expect verdict(board_of(clearing, [oncoming, pair("C4", :north)]), witness) == :waits
+  expect verdict(board_of(clearing, [oncoming, pair("C5", :south)]), witness) == :agrees
+}
