@@ -17,11 +17,27 @@ pub type Progress {
 
 pub Progress is Json
 
-pub fn Progress.new() -> Progress { Progress {} }
+pub fn Progress.new() -> Progress {
+  claim every walk: Walk { not result.has_solved(walk) }
+
+  Progress {}
+}
 
 pub fn Progress.record(edit self, walk: Walk, sheet: Sheet) {
   // Playing a puzzle again never takes away the credit for it, or for any other.
   claim every id in old @solved { @solved.has(id) }
+
+  // Solving a puzzle earns its seal, and nothing else does.
+  claim @has_solved(walk) == ((old self).has_solved(walk) or sight.is_solved(sheet.board))
+  claim @last_played == walk.id()
+  claim @sheets.get(walk.id()) is some(saved)
+    and saved.pairs == sheet.board.pairs
+    and identical(saved.notes, sheet.notes)
+  claim every id: Text {
+    id == walk.id()
+      or (@solved.has(id) == (old @solved).has(id)
+        and identical(@sheets.get(id), (old @sheets).get(id)))
+  }
 
   @last_played = walk.id()
   @sheets[walk.id()] = SavedSheet { pairs: sheet.board.pairs, notes: sheet.notes }
@@ -32,6 +48,8 @@ pub fn Progress.has_solved(self, walk: Walk) -> Bool { @solved.has(walk.id()) }
 
 // A saved game is replayed move by move, so one that has been tampered with can't break a rule.
 pub fn Progress.sheet_for(self, walk: Walk, take forest: Forest) -> Sheet {
+  claim result.board.forest == forest
+
   var sheet = Sheet(forest)
   saved = @sheets.get(walk.id()) else return sheet
   for cell, note in saved.notes { sheet.set_note(cell, note) }

@@ -39,6 +39,9 @@ pub fn Walk.from_id(id: Str) -> Walk? {
   }
 }
 
+// A link opens the puzzle that it was made for, and so no two puzzles share a save or a seal.
+pub proof fn an_id_reads_back(walk: Walk) { claim Walk.from_id(walk.id()) == walk }
+
 pub fn Walk.chapter(self) -> Chapter? {
   if self is :tale(number) { chapters[number - 1] } else { none }
 }
