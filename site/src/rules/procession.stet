@@ -12,18 +12,33 @@ pub type Procession {
 }
 
 pub fn Procession.new(take solution: Board) -> Procession {
+  claim result.board == solution and result.runaways.size == 0 and result.beat == 0
+
   Procession { board: solution, runaways: Map(), beat: 0 }
 }
 
 // On the first beat nobody walks, so that it shows just what the witnesses reported.
 pub fn Procession.advance(edit self) {
-  if @beat > 0 { stroll(edit @board) }
-  for witness in @board.forest.witnesses() {
-    danger = Heading.all.first_where(
-      toward => sight.sighting(@board, witness.cell, toward) == :oncoming_fox
-    )
-    if danger is some(toward) { @runaways[witness.cell] = toward.opposite() }
+  claim if old @beat == 0 { @board.pairs == old @board.pairs }
+
+  // On any beat, a witness runs exactly if it sees a pair coming once they've all taken their step.
+  // Nobody comes back.
+  claim every walked: Board {
+    if walked.forest == old @board.forest and walked.pairs == @board.pairs {
+      every cell: Cell {
+        @runaways.has(cell) == ((old @runaways).has(cell) or is_frightened(walked, cell))
+      }
+    }
   }
+
+  // The runaways leave grass behind, and the trees and the other witnesses stay.
+  claim every cell: Cell {
+    @board.forest.tile(cell)
+      == if @runaways.has(cell) { :grass } else { (old @board.forest).tile(cell) }
+  }
+
+  if @beat > 0 { stroll(edit @board) }
+  add_runaways(edit @runaways, @board)
 
   // They leave only once all have looked, since one may be hiding the pair from another.
   for cell, _ in @runaways { @board.vacate(cell) }
@@ -31,8 +46,43 @@ pub fn Procession.advance(edit self) {
   @beat += 1
 }
 
+spec fn is_frightened(board: Board, cell: Cell) -> Bool {
+  board.forest.tile(cell) is :witness(_) and sight.testimony(board, cell).fled
+}
+
+fn add_runaways(edit runaways: Map<Cell, Heading>, board: Board) {
+  claim every cell: Cell {
+    runaways.has(cell) == ((old runaways).has(cell) or is_frightened(board, cell))
+  }
+
+  witnesses = board.forest.witnesses()
+  for i, witness in witnesses {
+    invariant every cell: Cell {
+      has_looked = any done in witnesses[..i] { done.cell == cell }
+      runaways.has(cell)
+        == ((old runaways).has(cell) or (has_looked and is_frightened(board, cell)))
+    }
+
+    if way_to_run(board, witness.cell) is some(away) { runaways[witness.cell] = away }
+  }
+}
+
+// An animal runs directly away from a pair that it sees coming.
+fn way_to_run(board: Board, cell: Cell) -> Heading? {
+  require board.forest.has(cell)
+  claim (result is not none) == sight.testimony(board, cell).fled
+  claim if result is some(away) {
+    sight.sighting(board, cell, away.opposite()) == :oncoming_fox
+  }
+
+  danger = Heading.all.first_where(toward => sight.sighting(board, cell, toward) == :oncoming_fox)
+  (try danger).opposite()
+}
+
 // Each pair goes to the end of the list in turn, so they finish in the order that they began.
 fn stroll(edit board: Board) {
+  claim board.forest == old board.forest
+
   for pair in copy board.pairs {
     heading = way_on(board, pair)
     board.remove_at(pair.fox)

@@ -19,6 +19,16 @@ test "a solution starts the procession, and comes back when it's over" {
   expect holds(tab, "B2") == "fox heading south"
 }
 
+test "a calm witness is drawn running, once the fox turns toward it" {
+  tab = open_tab("/?forest=tale-3")
+  place(tab, "B2", "south")
+  wait(800ms)
+  expect tab.count(css(".runaway")) == 1
+  wait(700ms)
+  expect tab.attribute(css(".runaway.east"), "transform") == "translate(300 100)"
+  expect tab.count(css(".runaway")) == 2 and tab.count(css(".bystander")) == 0
+}
+
 test "a full board that's wrong starts nothing" {
   tab = open_tab("/?forest=tale-3")
   place(tab, "B3", "south")
