@@ -1,5 +1,7 @@
 import ../solver/brute_force { all_solutions }
 import ../solver/deduce
+import ../solver/hint { hint_for }
+import ../solver/scenes { partway_to }
 import ./published { published }
 
 test "an id reads back" (walk: Walk) { expect Walk.from_id(walk.id()) == walk }
@@ -32,3 +34,12 @@ test "a saved game or a shared link still names the same forest" {
 }
 
 expect Wood.all.all(wood => published.any(((id, _)) => id.starts_with(wood.name)))
+
+test "hints finish a grown forest of each size" {
+  (_, forest) = published[each(0..published.size)]
+  solution = deduce.solve(forest) else panic("it needs a guess")
+  var sheet = partway_to(solution, each(0..8))
+  while hint_for(sheet) is some(next) { next.apply(edit sheet) }
+
+  expect Set.of(sheet.board.pairs) == Set.of(solution.pairs)
+}

@@ -1,9 +1,9 @@
 import ../rules/helpers { at, pair }
 import ./brute_force { all_solutions }
-import ./scenes { partway_to, truthful_scene }
+import ./scenes { large_scene, partway_to, truthful_scene }
 
 test "every step from a true sheet is true" (scene_seed: u32, sheet_seed: u32) {
-  truth = truthful_scene(scene_seed)
+  truth = if each(false, true) { large_scene(scene_seed) } else { truthful_scene(scene_seed) }
   var sheet = partway_to(truth, sheet_seed)
   while next_step(sheet) is some(step) { step.apply(edit sheet) }
 
@@ -11,6 +11,19 @@ test "every step from a true sheet is true" (scene_seed: u32, sheet_seed: u32) {
   for cell, note in sheet.notes {
     expect (note == :fox) == truth.pairs.any(real => real.fox == cell)
   }
+}
+
+test "all that's worked out from a blank sheet is true, in a large forest" {
+  var found = 0
+  for seed in 0..1500 {
+    truth = large_scene(seed)
+    sheet = work_out(truth.forest)
+    expect sheet.board.pairs.all(placed => truth.pairs.has(placed))
+    expect sheet.notes.all((cell, note) => (note == :fox) == truth.pairs.any(it => it.fox == cell))
+    found += sheet.board.pairs.size
+  }
+
+  expect found > 400
 }
 
 test "a puzzle that the solver finishes has no other solution" {

@@ -1,9 +1,9 @@
 import ../rules/forest { Forest }
 import ../rules/helpers { at, pair }
-import ./scenes { partway_to, truthful_scene }
+import ./scenes { large_scene, partway_to, truthful_scene }
 
 test "nobody ever objects to the truth" (scene_seed: u32, sheet_seed: u32) {
-  truth = truthful_scene(scene_seed)
+  truth = if each(false, true) { large_scene(scene_seed) } else { truthful_scene(scene_seed) }
   sheet = partway_to(truth, sheet_seed)
   outlook = Outlook(sheet)
   expect outlook.objection(truth.forest.witnesses()) is none

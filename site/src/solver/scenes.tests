@@ -7,11 +7,26 @@ import ../rules/helpers { board_of }
 import ../rules/sheet { Sheet }
 import ../rules/sight
 
+// These are up to 6 by 6 with 5 pairs, which is small enough to search.
 pub fn truthful_scene(seed: Int) -> Board {
   var rng = random.new(seed)
-  var forest = Forest(3 + rng.below(4), 1 + rng.below(5))
+  scene_in(Forest(3 + rng.below(4), 1 + rng.below(5)), edit rng, tries: 9)
+}
+
+// These are 7 by 7 or 8 by 8 with up to 7 pairs, as the page's largest are.
+pub fn large_scene(seed: Int) -> Board {
+  var rng = random.new(seed)
+  scene_in(Forest(7 + rng.below(2), 5 + rng.below(3)), edit rng, tries: 30)
+}
+
+test "large scenes often reach the page's largest size" {
+  scenes = List.filled_by(60, seed => large_scene(seed))
+  expect scenes.count(scene => scene.forest.side == 8 and scene.pairs.size == 7) >= 5
+}
+
+fn scene_in(take forest: Forest, edit rng: random.Rng, tries: Size) -> Board {
   var crowd = Board(forest)
-  for cell in rng.sample(forest.cells(), 9) {
+  for cell in rng.sample(forest.cells(), tries) {
     pair = Pair(cell, Heading.all[rng.below(4)])
     if crowd.refusal(pair) is none { crowd.add(pair) }
   }
