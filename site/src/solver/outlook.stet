@@ -5,7 +5,14 @@ import ../rules/grid { Cell, Heading, Pair }
 import ../rules/sheet { Sheet }
 
 // Why something that was supposed can't be so.
-pub type Fault = sees_too_many | sees_too_few | foxes_run_out | would_run | would_stay | no_escort
+pub type Fault =
+  | sees_too_many
+  | sees_too_few
+  | too_few_unless_it_runs
+  | foxes_run_out
+  | would_run
+  | would_stay
+  | no_escort
 
 // The cell is that of the witness, or of the fox who'd have no room for his tiger.
 pub data Objection { cell: Cell, fault: Fault }
@@ -120,8 +127,11 @@ fn Outlook.fault(self, witness: Witness) -> Fault? {
     return :would_run
   }
 
-  possible = lines.count(line => line.may_pass or (line.may_scare and report.fled))
-  if possible < report.foxes { return :sees_too_few }
+  if lines.count(line => line.may_pass or line.may_scare) < report.foxes { return :sees_too_few }
+  if not report.fled and lines.count(line => line.may_pass) < report.foxes {
+    return :too_few_unless_it_runs
+  }
+
   if lines.count(line => line.ends_at_found_fox) + @foxes_left < report.foxes {
     return :foxes_run_out
   }

@@ -90,6 +90,7 @@ fn consequence(objection: Objection) -> Text {
   match objection.fault {
     :sees_too_many => "{who} would see a fox too many"
     :sees_too_few => "{who} would see too few foxes"
+    :too_few_unless_it_runs => "{who} couldn't see enough foxes and stay calm"
     :foxes_run_out => "too few foxes would be left for {who} to see"
     :would_run => "{who} would have run"
     :would_stay => "{who} couldn't have run from a fox that it counted"

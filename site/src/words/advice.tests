@@ -31,6 +31,14 @@ test "a heading is explained by ruling out the other three" {
   ]
 }
 
+test "a witness that could see enough foxes, but only by running, isn't said to see too few" {
+  // With no fox at A4, the monkey could still see one at A2 who's heading north.
+  expect told(blank(5)) == [
+    "There's a fox at A4.",
+    "Without one, the monkey at A1 couldn't see enough foxes and stay calm.",
+  ]
+}
+
 test "a mistake comes before any step" {
   var sheet = blank(2)
   sheet.set_note(at("B1"), :no_fox)

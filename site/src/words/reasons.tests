@@ -1,0 +1,181 @@
+// Reads a hint's sentences as a player would, and checks each against every way of finishing the
+// sheet. It shares no reasoning with the solver.
+import ../puzzles/tale { chapters }
+import ../rules/board { Board }
+import ../rules/grid { Cell, Heading, Pair }
+import ../rules/helpers { at }
+import ../rules/sheet { Sheet }
+import ../rules/sight
+import ../solver/deduce
+import ../solver/scenes { large_scene, partway_to, truthful_scene }
+import ./advice { Advice, advice_for }
+
+// Every way to place the rest of the pairs that keeps to the notes, whatever the witnesses say.
+fn endings_of(sheet: Sheet) -> List<Board> {
+  var board = sheet.board, found = List<Board>()
+  fill(edit board, sheet, sheet.board.forest.cells(), edit found)
+  found
+}
+
+fn fill(edit board: Board, sheet: Sheet, cells: [Cell], edit found: List<Board>) {
+  if board.pairs.size == board.forest.pair_count {
+    if cells.all(cell => sheet.note_at(cell) != :fox) { found.push(board) }
+    return
+  }
+
+  for i, cell in cells {
+    if sheet.note_at(cell) == :no_fox { continue }
+    for heading in Heading.all {
+      if sheet.note_at(Pair(cell, heading).tiger()) == :fox { continue }
+      board.add(Pair(cell, heading)) catch _ { continue }
+      fill(edit board, sheet, cells[i + 1..], edit found)
+      board.remove_at(cell)
+    }
+
+    if sheet.note_at(cell) == :fox { return }
+  }
+}
+
+fn square_in(words: Str) -> Cell {
+  at(
+    words.words().list().first_where(word => word.size >= 2 and word[1].is_digit())
+      else panic("it names no square")
+  )
+}
+
+fn heading_in(words: Str) -> Heading? { Heading.all.first_where(way => words.contains(way.name)) }
+
+fn has_room_for_tiger(sheet: Sheet, pair: Pair) -> Bool {
+  sheet.board.is_open(pair.tiger()) and sheet.note_at(pair.tiger()) != :fox
+}
+
+// The pair that a reason asks the player to imagine, if it does.
+fn supposed_in(reason: Str, subject: Cell) -> Pair? {
+  if reason.starts_with("If he headed") { return Pair(subject, try heading_in(reason)) }
+  if not reason.starts_with("If the fox came from") { return none }
+  fox = square_in(reason)
+  offset = ((subject.x - fox.x).clamp(-1, 1), (subject.y - fox.y).clamp(-1, 1))
+  Pair(fox, try Heading.all.first_where(way => (way.dx, way.dy) == offset))
+}
+
+// Whether this befalls the witness that it names, and goes against its report.
+fn comes_true(consequence: Str, ending: Board) -> Bool {
+  witness = ending.forest.witness_at(square_in(consequence)) else return false
+  (said, seen) = (witness.report, sight.testimony(ending, witness.cell))
+  if consequence.ends_with("would see a fox too many.") { return seen.foxes > said.foxes }
+  if consequence.ends_with("would see too few foxes.") { return seen.foxes < said.foxes }
+  if consequence.starts_with("too few foxes would be left") { return seen.foxes < said.foxes }
+  if consequence.ends_with("couldn't see enough foxes and stay calm.") {
+    return not said.fled and (seen.foxes < said.foxes or seen.fled)
+  }
+
+  if consequence.ends_with("would have run.") { return seen.fled and not said.fled }
+  consequence.ends_with("couldn't have run from a fox that it counted.")
+    and said.fled
+    and (not seen.fled or seen.foxes > said.foxes)
+}
+
+fn is_true(reason: Str, advice: Advice, sheet: Sheet, endings: [Board]) -> Bool {
+  subject = advice.subject else return false
+  mentioned = advice.reasons.filter_map(other => supposed_in(other, subject))
+  if reason == "Any other way, his tiger has no room." {
+    others = Heading.all
+      .map(way => Pair(subject, way))
+      .filter(it => advice.pair != it and not mentioned.has(it))
+    return not others.is_empty() and not others.any(other => has_room_for_tiger(sheet, other))
+  }
+
+  if reason == "There's no other place left for a pair that it would see coming." {
+    return endings.all(ending => Heading.all.all(toward => {
+      seen = sight.fox_in_view(ending, subject, toward) else return true
+      seen.heading != toward.opposite() or advice.pair == seen or mentioned.has(seen)
+    }))
+  }
+
+  (condition, some(consequence)) = reason.cut_text(", ") else return false
+  if condition == "Without one" {
+    fox = square_in(advice.answer)
+    return endings.all(
+      ending => ending.pairs.any(pair => pair.fox == fox) or comes_true(consequence, ending)
+    )
+  }
+
+  supposed = supposed_in(reason, subject) else return false
+  if consequence.ends_with("would have no room for a tiger.") {
+    fox = square_in(consequence)
+    return sheet.note_at(fox) == :fox and Heading.all.all(way => {
+      supposed.covers(Pair(fox, way).tiger()) or not has_room_for_tiger(sheet, Pair(fox, way))
+    })
+  }
+
+  endings.all(ending => not ending.pairs.has(supposed) or comes_true(consequence, ending))
+}
+
+// The reasons leave no other case open.
+fn is_complete(advice: Advice) -> Bool {
+  last = advice.reasons.last() else return false
+  if advice.question.starts_with("Where could") { return last.starts_with("Without one") }
+  if advice.question.starts_with("What could") { return last.starts_with("There's no other place") }
+  told = advice.answer + advice.reasons.join(" ")
+  last.starts_with("Any other way") or Heading.all.all(way => told.contains(way.name))
+}
+
+// The answer describes the move that "Do it for me" has made.
+fn describes(answer: Str, after: Sheet) -> Bool {
+  cell = square_in(answer)
+  if heading_in(answer) is some(heading) { return after.board.pairs.has(Pair(cell, heading)) }
+  after.note_at(cell) == if answer.starts_with("There's a fox") { :fox } else { :no_fox }
+}
+
+// Checks each hint from here on that has few enough endings to list, and returns their reasons.
+fn check_hints(take sheet: Sheet) -> List<Text> {
+  var checked = List<Text>()
+  while deduce.next_step(sheet) is some(step) {
+    advice = advice_for(:step(step))
+    expect advice.subject == square_in(advice.question)
+    expect is_complete(advice)
+    missing = sheet.board.forest.pair_count - sheet.board.pairs.size
+    if missing <= if sheet.board.forest.side <= 4 { 5 } else { 2 } {
+      endings = endings_of(sheet)
+      expect not endings.is_empty()
+      expect advice.reasons.filter(reason => not is_true(reason, advice, sheet, endings)) == []
+      checked.extend(advice.reasons)
+    }
+
+    step.apply(edit sheet)
+    expect describes(advice.answer, sheet)
+  }
+
+  checked
+}
+
+const kinds: List<Text> = [
+  "If he headed",
+  "If the fox came from",
+  "Without one",
+  "Any other way",
+  "no other place",
+  "a fox too many",
+  "see too few foxes.",
+  "and stay calm",
+  "would be left",
+  "would have run",
+  "couldn't have run",
+  "no room for a tiger",
+]
+
+test "every reason that a hint gives is true" {
+  set_time_limit(5m)
+  var checked = List<Text>()
+  for seed in 0..2000 {
+    truth = if seed % 10 == 0 { large_scene(seed) } else { truthful_scene(seed) }
+    checked.append(check_hints(partway_to(truth, seed + 1000)))
+  }
+
+  expect kinds.filter(kind => checked.count(reason => reason.contains(kind)) < 3) == []
+}
+
+test "the reasons for the last pairs of each chapter are true" {
+  set_time_limit(2m)
+  expect not check_hints(Sheet(chapters[each(0..chapters.size)].forest)).is_empty()
+}
