@@ -37,6 +37,10 @@ pub fn Board.pair_at(self, cell: Cell) -> Pair? {
   @pairs.first_where(pair => pair.covers(cell))
 }
 
+pub spec fn Board.has_fox(self, cell: Cell) -> Bool {
+  any pair in @pairs { pair.fox == cell }
+}
+
 // Whether a square has neither a tree nor a creature, so that sight passes over it.
 pub fn Board.is_open(self, cell: Cell) -> Bool {
   spec is_unoccupied = every pair in @pairs { pair.fox != cell and pair.tiger() != cell }

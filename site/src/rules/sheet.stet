@@ -21,6 +21,17 @@ pub fn Sheet.note_at(self, cell: Cell) -> Note? {
   if @board.is_open(cell) { @notes.get(cell) } else { none }
 }
 
+// Every pair and note that shows on the sheet is true of that board.
+pub spec fn Sheet.is_partway_to(self, truth: Board) -> Bool {
+  opaque
+
+  truth.forest == @board.forest
+    and (every pair in @board.pairs { truth.pairs.has(pair) })
+    and every cell: Cell {
+      if @note_at(cell) is some(note) { (note == :fox) == truth.has_fox(cell) }
+    }
+}
+
 // The pair is on grass and clear of the others, and it's either a turn or a pair that's still to
 // be placed. Notes have no say in it.
 spec fn has_room_for(board: Board, pair: Pair) -> Bool {

@@ -1,8 +1,11 @@
 // What could still be true, given the pairs and notes on a sheet. An outlook is generous: it only
 // objects when no way of filling the open squares could satisfy a witness.
-import ../rules/forest { Witness }
+import ../rules/board { Board }
+import ../rules/forest { Side, Witness }
 import ../rules/grid { Cell, Heading, Pair }
 import ../rules/sheet { Sheet }
+
+part proofs/outlook
 
 // Why something that was supposed can't be so.
 pub type Fault =
@@ -19,9 +22,43 @@ pub data Objection { cell: Cell, fault: Fault }
 
 type Square = unknown | no_fox | noted_fox | fox(Heading) | blocked
 
-pub type Outlook { side: Int, squares: List<Square>, foxes_left: Int }
+pub type Outlook { side: Side, squares: List<Square>, foxes_left: Int }
+  claim @squares.size == @side * @side
+
+// This board is one of the ways that the outlook could turn out.
+pub spec fn Outlook.allows(self, truth: Board) -> Bool {
+  opaque
+
+  @side == truth.forest.side
+    and (every cell: Cell { is_true_of(@square(cell), cell, truth) })
+    and (every pair in truth.pairs { @has_or_awaits(pair) })
+    and truth.pairs.count(pair => @is_unknown(pair.fox)) <= @foxes_left
+}
+
+spec fn is_true_of(square: Square, cell: Cell, truth: Board) -> Bool {
+  match square {
+    :unknown | :no_fox => truth.forest.is_grass(cell)
+    :noted_fox => truth.has_fox(cell)
+    :fox(heading) => truth.pairs.has(Pair(cell, heading))
+    :blocked => not truth.is_open(cell)
+  }
+}
+
+spec fn Outlook.has_or_awaits(self, pair: Pair) -> Bool {
+  match (@square(pair.fox), @square(pair.tiger())) {
+    (:fox(heading), :blocked) => heading == pair.heading
+    (:unknown | :noted_fox, :unknown | :no_fox) => true
+    else => false
+  }
+}
 
 pub fn Outlook.new(sheet: Sheet) -> Outlook {
+  claim every truth: Board {
+    if sheet.is_partway_to(truth) { result.allows(truth) }
+  } by {
+    a_true_sheet_allows_the_truth(result, sheet, truth)
+  }
+
   forest = sheet.board.forest
   squares = forest.cells().map(cell => square_on(sheet, cell))
   foxes_found = squares.count(square => square is :fox(_) | :noted_fox)
@@ -38,16 +75,32 @@ fn square_on(sheet: Sheet, cell: Cell) -> Square {
   }
 }
 
+fn Outlook.has(self, cell: Cell) -> Bool { 0 <= cell.x < @side and 0 <= cell.y < @side }
+
 fn Outlook.square(self, cell: Cell) -> Square {
-  is_inside = 0 <= cell.x < @side and 0 <= cell.y < @side
-  if is_inside { @squares[cell.y * @side + cell.x] } else { :blocked }
+  if @has(cell) { @squares[cell.y * @side + cell.x] } else { :blocked }
 }
 
 pub fn Outlook.is_unknown(self, cell: Cell) -> Bool { @square(cell) is :unknown }
 
-fn Outlook.set(edit self, cell: Cell, square: Square) { @squares[cell.y * @side + cell.x] = square }
+fn Outlook.set(edit self, cell: Cell, square: Square) {
+  claim @side == old @side and @foxes_left == old @foxes_left
+  claim if @has(cell) {
+    every other: Cell {
+      @square(other) == if other == cell { square } else { (old self).square(other) }
+    }
+  }
+
+  @squares[cell.y * @side + cell.x] = square
+}
 
 pub fn Outlook.with_pair(take self, pair: Pair) -> Outlook {
+  claim every truth: Board {
+    if @allows(truth) and truth.pairs.has(pair) { result.allows(truth) }
+  } by {
+    a_true_pair_keeps_the_truth(self, result, pair, truth)
+  }
+
   if @is_unknown(pair.fox) { @foxes_left -= 1 }
   @set(pair.fox, :fox(pair.heading))
   @set(pair.tiger(), :blocked)
@@ -55,6 +108,12 @@ pub fn Outlook.with_pair(take self, pair: Pair) -> Outlook {
 }
 
 pub fn Outlook.with_no_fox(take self, cell: Cell) -> Outlook {
+  claim every truth: Board {
+    if @allows(truth) and @is_unknown(cell) and not truth.has_fox(cell) { result.allows(truth) }
+  } by {
+    a_true_note_keeps_the_truth(self, result, cell, truth)
+  }
+
   @set(cell, :no_fox)
   self
 }
