@@ -46,6 +46,10 @@ pub fn fox_in_view(board: Board, from: Cell, toward: Heading) -> Pair? {
   require board.forest.has(from)
   claim if result is some(pair) { board.pairs.has(pair) }
   claim every pair in board.pairs {
+    (result == pair) == (pair.fox == from.step(toward, distance: reach(board, from, toward)))
+  }
+
+  claim every pair in board.pairs {
     (result == pair) == is_in_view(board, from, toward, pair.fox)
   }
 
@@ -111,6 +115,11 @@ pub fn testimony(board: Board, cell: Cell) -> Report {
   }
 
   report
+}
+
+// The witness is in this board's forest, and its report is true.
+pub spec fn bears_out(board: Board, witness: Witness) -> Bool {
+  board.forest.has_witness(witness) and testimony(board, witness.cell) == witness.report
 }
 
 pub fn is_solved(board: Board) -> Bool {

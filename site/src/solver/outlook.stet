@@ -1,11 +1,13 @@
 // What could still be true, given the pairs and notes on a sheet. An outlook is generous: it only
 // objects when no way of filling the open squares could satisfy a witness.
 import ../rules/board { Board }
-import ../rules/forest { Side, Witness }
+import ../rules/forest { Report, Side, Witness }
 import ../rules/grid { Cell, Heading, Pair }
 import ../rules/sheet { Sheet }
+import ../rules/sight
 
 part proofs/outlook
+part proofs/objections
 
 // Why something that was supposed can't be so.
 pub type Fault =
@@ -131,15 +133,44 @@ pub fn Outlook.fits(self, pair: Pair) -> Bool {
 
 // The pairs that fit with their fox on this square.
 pub fn Outlook.pairs_from(self, fox: Cell) -> List<Pair> {
+  claim every pair: Pair {
+    if pair.fox == fox and @fits(pair) { result.has(pair) }
+  }
+
   Heading.all.map(heading => Pair(fox, heading)).filter(pair => @fits(pair))
+}
+
+// No creature or tree is known to stand nearer than this along the line.
+spec fn Outlook.may_reach(self, from: Cell, toward: Heading, distance: Int) -> Bool {
+  every nearer in 1..distance {
+    @square(from.step(toward, distance: nearer)) is :unknown | :no_fox
+  }
 }
 
 // The squares along a line that may hold the first fox, and don't have a pair on them yet.
 pub fn Outlook.line(self, from: Cell, toward: Heading) -> List<Cell> {
+  require @has(from)
+  claim every distance in 1..=@side {
+    end = from.step(toward, distance: distance)
+    if @may_reach(from, toward, distance) and @square(end) is :unknown | :noted_fox {
+      result.has(end)
+    }
+  }
+
   var cells = List<Cell>(), cell = from.step(toward)
+  spec var walked = 1
   while @square(cell) is :unknown | :no_fox {
+    invariant 1 <= walked <= @side + 1 and cell == from.step(toward, distance: walked)
+    invariant @may_reach(from, toward, walked)
+    invariant every distance in 1..walked {
+      passed = from.step(toward, distance: distance)
+      if @is_unknown(passed) { cells.has(passed) }
+    }
+
+    prove @has(from.step(toward))
     if @is_unknown(cell) { cells.push(cell) }
     cell = cell.step(toward)
+    spec walked += 1
   }
 
   if @square(cell) is :noted_fox { cells.push(cell) }
@@ -154,11 +185,46 @@ type Prospect {
   ends_at_found_fox: Bool = false,
 }
 
+// The prospect has room for all that could be seen, if this square were the first that isn't empty.
+spec fn Outlook.is_foreseen(self, prospect: Prospect, cell: Cell, toward: Heading) -> Bool {
+  square = @square(cell)
+  (if square is :blocked { prospect.may_miss })
+    and (if square is :fox(_) | :noted_fox { prospect.ends_at_found_fox })
+    and every heading: Heading {
+      is_oncoming = heading == toward.opposite()
+      may_be_fox = square == :fox(heading) or (heading != toward and @fits(Pair(cell, heading)))
+      may_be_tiger = not is_oncoming and @fits(Pair(cell.step(heading), heading))
+      (if may_be_fox {
+        if is_oncoming { prospect.may_scare } else { prospect.may_pass }
+      }) and (if may_be_tiger { prospect.may_miss })
+    }
+}
+
+spec fn Outlook.foresees_line(self, prospect: Prospect, from: Cell, toward: Heading) -> Bool {
+  opaque
+
+  every distance in 1..=@side {
+    if @may_reach(from, toward, distance) {
+      @is_foreseen(prospect, from.step(toward, distance: distance), toward)
+    }
+  }
+}
+
 fn Outlook.prospect(self, from: Cell, toward: Heading) -> Prospect {
+  require @has(from)
+  claim @foresees_line(result, from, toward)
+
   (back, right) = (toward.opposite(), toward.right())
   left = back.right()
   var prospect = Prospect {}, cell = from.step(toward)
+  spec var walked = 1
   loop {
+    invariant 1 <= walked <= @side + 1 and cell == from.step(toward, distance: walked)
+    invariant @may_reach(from, toward, walked)
+    invariant every distance in 1..walked {
+      @is_foreseen(prospect, from.step(toward, distance: distance), toward)
+    }
+
     square = @square(cell)
     if square is :blocked { return Prospect { ..prospect, may_miss: true } }
     if square is :fox(heading) {
@@ -173,12 +239,27 @@ fn Outlook.prospect(self, from: Cell, toward: Heading) -> Prospect {
     prospect.may_miss = prospect.may_miss
       or [toward, left, right].any(heading => @fits(Pair(cell.step(heading), heading)))
     cell = cell.step(toward)
+    spec walked += 1
   }
 }
 
 fn Outlook.fault(self, witness: Witness) -> Fault? {
-  report = witness.report
+  claim every truth: Board {
+    if @allows(truth) and sight.bears_out(truth, witness) { result is none }
+  }
+
   lines = Heading.all.map(toward => @prospect(witness.cell, toward))
+  fault = fault_in(lines, witness.report, @foxes_left)
+  prove every truth: Board {
+    if @allows(truth) and sight.bears_out(truth, witness) { fault is none }
+  } by {
+    the_truth_has_no_fault(self, lines, witness, truth)
+  }
+
+  fault
+}
+
+fn fault_in(lines: [Prospect], report: Report, foxes_left: Int) -> Fault? {
   certain = lines.count(line => not line.may_miss)
   if certain > report.foxes { return :sees_too_many }
   if not report.fled
@@ -191,7 +272,7 @@ fn Outlook.fault(self, witness: Witness) -> Fault? {
     return :too_few_unless_it_runs
   }
 
-  if lines.count(line => line.ends_at_found_fox) + @foxes_left < report.foxes {
+  if lines.count(line => line.ends_at_found_fox) + foxes_left < report.foxes {
     return :foxes_run_out
   }
 
@@ -206,10 +287,24 @@ fn Outlook.fault(self, witness: Witness) -> Fault? {
 
 // The first reason that this outlook can't lead to a solution, if one is plain to see.
 pub fn Outlook.objection(self, witnesses: [Witness]) -> Objection? {
+  claim every truth: Board {
+    if @allows(truth) and every witness in witnesses { sight.bears_out(truth, witness) } {
+      result is none
+    }
+  }
+
   for i, square in @squares {
     if square is not :noted_fox { continue }
     cell = Cell(i % @side, i / @side)
-    if @pairs_from(cell).is_empty() { return Objection { cell, fault: :no_escort } }
+    escorted = @pairs_from(cell)
+    prove @square(cell) == :noted_fox
+    prove every truth: Board {
+      if @allows(truth) { not escorted.is_empty() }
+    } by {
+      a_noted_fox_fits(self, cell, truth)
+    }
+
+    if escorted.is_empty() { return Objection { cell, fault: :no_escort } }
   }
 
   for witness in witnesses {

@@ -9,7 +9,7 @@ proof fn each_needs_a_pair<T: Exact>(
   is_offered: fn(Pair) -> Bool,
   item_of: fn(Pair) -> T,
 ) {
-  require items.all_distinct(item => item)
+  require items.filter(is_wanted).all_distinct(item => item)
   require every item in items {
     if is_wanted(item) {
       any pair in pairs { is_offered(pair) and item_of(pair) == item }
