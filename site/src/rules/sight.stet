@@ -1,6 +1,6 @@
 // What the witnesses see, and whether a board solves its puzzle.
 import ./board { Board }
-import ./forest { Report, Witness }
+import ./forest { Forest, Report, Witness }
 import ./grid { Cell, Heading, Pair }
 
 // How many squares away the first tree or creature is. Sight stops there.
@@ -131,6 +131,19 @@ pub fn is_solved(board: Board) -> Bool {
 
   board.pairs.size == board.forest.pair_count
     and board.forest.witnesses().all(witness => testimony(board, witness.cell) == witness.report)
+}
+
+pub spec fn solves(board: Board, forest: Forest) -> Bool {
+  board.forest == forest and is_solved(board)
+}
+
+// Any other solution has the same pairs, though perhaps in another order.
+pub spec fn is_only_solution(board: Board, forest: Forest) -> Bool {
+  solves(board, forest) and every other: Board {
+    if solves(other, forest) {
+      every pair: Pair { other.pairs.has(pair) == board.pairs.has(pair) }
+    }
+  }
 }
 
 // How a witness's report compares with the board so far. A witness that hasn't seen enough yet only

@@ -61,6 +61,14 @@ pub fn Outlook.new(sheet: Sheet) -> Outlook {
     a_true_sheet_allows_the_truth(result, sheet, truth)
   }
 
+  claim every truth: Board {
+    if sheet.is_partway_to(truth) {
+      every pair in truth.pairs { sheet.board.pairs.has(pair) or result.fits(pair) }
+    }
+  } by {
+    a_true_sheet_allows_the_truth(result, sheet, truth)
+  }
+
   forest = sheet.board.forest
   squares = forest.cells().map(cell => square_on(sheet, cell))
   foxes_found = squares.count(square => square is :fox(_) | :noted_fox)
@@ -137,6 +145,22 @@ pub fn Outlook.pairs_from(self, fox: Cell) -> List<Pair> {
     if pair.fox == fox and @fits(pair) { result.has(pair) }
   }
 
+  claim every pair in result { pair.fox == fox and @fits(pair) }
+
+  // If any pair fits there, the one that's really there does.
+  claim every truth: Board {
+    if @allows(truth) and not result.is_empty() {
+      every pair in truth.pairs { pair.fox != fox or result.has(pair) }
+    }
+  } by {
+    prove @fits(result[0]) and result[0].fox == fox
+    prove every pair in truth.pairs {
+      if pair.fox == fox { @fits(pair) }
+    } by {
+      a_missing_pair_fits(self, pair, truth)
+    }
+  }
+
   Heading.all.map(heading => Pair(fox, heading)).filter(pair => @fits(pair))
 }
 
@@ -155,6 +179,17 @@ pub fn Outlook.line(self, from: Cell, toward: Heading) -> List<Cell> {
     if @may_reach(from, toward, distance) and @square(end) is :unknown | :noted_fox {
       result.has(end)
     }
+  }
+
+  // So the fox that's really seen is on one of them, unless he has been placed.
+  claim every truth: Board {
+    if @allows(truth) and truth.forest.has(from) {
+      if sight.fox_in_view(truth, from, toward) is some(pair) and @fits(pair) {
+        result.has(pair.fox)
+      }
+    }
+  } by {
+    true_sight_is_possible(self, from, toward, truth)
   }
 
   var cells = List<Cell>(), cell = from.step(toward)

@@ -1,7 +1,7 @@
 // Why nobody objects to an outlook that allows a solution.
 part of outlook
 
-pub proof fn a_missing_pair_fits(outlook: Outlook, pair: Pair, truth: Board) {
+proof fn a_missing_pair_fits(outlook: Outlook, pair: Pair, truth: Board) {
   require outlook.allows(truth), truth.pairs.has(pair), outlook.square(pair.fox) is not :fox(_)
   claim outlook.fits(pair)
 

@@ -68,6 +68,7 @@ proof fn a_true_sheet_allows_the_truth(outlook: Outlook, sheet: Sheet, truth: Bo
   require outlook.foxes_left == sheet.board.forest.pair_count - found
 
   claim outlook.allows(truth)
+  claim every pair in truth.pairs { sheet.board.pairs.has(pair) or outlook.fits(pair) }
 
   prove truth.forest == sheet.board.forest by { unfold sheet.is_partway_to(truth) }
   prove every cell: Cell { outlook.square(cell) == square_on(sheet, cell) } by {
@@ -83,7 +84,12 @@ proof fn a_true_sheet_allows_the_truth(outlook: Outlook, sheet: Sheet, truth: Bo
   }
 
   found_foxes_are_real(outlook, cells, truth)
-  unfold outlook.allows(truth)
+  prove outlook.allows(truth) by { unfold outlook.allows(truth) }
+  prove every pair in truth.pairs {
+    if not sheet.board.pairs.has(pair) { outlook.fits(pair) }
+  } by {
+    a_missing_pair_fits(outlook, pair, truth)
+  }
 }
 
 proof fn found_foxes_are_real(outlook: Outlook, cells: [Cell], truth: Board) {
