@@ -1,6 +1,8 @@
 // A walk is one puzzle that can be played. Its id goes in the address, and names its saved game.
 import time
 import ../rules/forest { Forest, Side }
+import ../rules/sight
+import ../solver/deduce
 import ../solver/grow { Recipe }
 import ./tale { Chapter, chapters }
 
@@ -52,6 +54,9 @@ pub fn Walk.next_chapter(self) -> Walk? {
 }
 
 pub fn Walk.forest(self) -> Forest {
+  // A test says the same of each chapter.
+  claim self is :tale(_) or (sight.has_one_solution(result) and deduce.needs_no_guess(result))
+
   match self {
     :tale(number) => chapters[number - 1].forest
     :daily(date) => grow.grow(Wood.thicket.recipe(), seed_count + date.day_number())

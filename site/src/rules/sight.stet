@@ -146,6 +146,10 @@ pub spec fn is_only_solution(board: Board, forest: Forest) -> Bool {
   }
 }
 
+pub spec fn has_one_solution(forest: Forest) -> Bool {
+  any board: Board { is_only_solution(board, forest) }
+}
+
 // How a witness's report compares with the board so far. A witness that hasn't seen enough yet only
 // objects once every pair is out.
 pub type Verdict = agrees | waits | objects

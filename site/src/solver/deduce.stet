@@ -280,3 +280,9 @@ pub fn solve(forest: Forest) -> Board? {
 
   sheet.board
 }
+
+pub fn needs_no_guess(forest: Forest) -> Bool {
+  claim if result { sight.has_one_solution(forest) }
+
+  solve(forest) is not none
+}

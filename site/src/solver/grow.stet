@@ -15,13 +15,18 @@ const patience = 250
 
 // Saved games and shared links name a puzzle by its seed, so a seed must keep giving the same one.
 pub fn grow(recipe: Recipe, seed: Int) -> Forest {
+  claim sight.has_one_solution(result) and deduce.needs_no_guess(result)
+
   var rng = random.new(seed)
   loop {
     var draft = scatter(recipe, edit rng)
     if not make_solvable(edit draft, edit rng) { continue }
     polish(edit draft, recipe.polish, edit rng)
     forest = draft.forest
-    if forest.witnesses().any(witness => witness.report.fled) { return forest }
+    has_runner = forest.witnesses().any(witness => witness.report.fled)
+
+    // Nothing is proved about the search, so the solver has the last word.
+    if has_runner and deduce.needs_no_guess(forest) { return forest }
   }
 }
 
