@@ -234,9 +234,13 @@ fn with_steps(take sheet: Sheet, steps: [Step]) -> Sheet {
 // The most useful step from a sheet that has no mistakes. If squares have to be ruled out first, it
 // picks one that leads to a discovery.
 pub fn next_step(sheet: Sheet) -> Step? {
+  claim if result is some(step) { is_forced(step, sheet) }
+
   if discovery(sheet) is some(step) { return step }
   var needed = exclusions(sheet)
   for i in reverse 0..needed.size {
+    invariant every step in needed { is_forced(step, sheet) }
+
     others = needed[..i] + needed[i + 1..]
     if discovery(with_steps(copy sheet, others)) is not none { needed = others }
   }

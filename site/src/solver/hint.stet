@@ -1,11 +1,29 @@
 // What to tell a player who asks for help: a mistake if they've made one, and else the next step.
+import ../rules/board { Board }
 import ../rules/grid { Cell, Pair }
 import ../rules/sheet { Note, Sheet }
+import ../rules/sight
 import ./deduce { Step }
 
 pub type Hint = wrong_pair(Pair) | wrong_note(Cell, Note) | step(Step)
 
+// What's called a mistake is on the sheet and is one, and a step comes only when there are none.
+spec fn is_right(hint: Hint, sheet: Sheet, solution: Board) -> Bool {
+  match hint {
+    :wrong_pair(pair) => sheet.board.pairs.has(pair) and not solution.pairs.has(pair)
+    :wrong_note(cell, note) =>
+      sheet.note_at(cell) == note and (note == :fox) != solution.has_fox(cell)
+    :step(step) => sheet.is_partway_to(solution) and step.is_true_of(solution)
+  }
+}
+
 pub fn hint_for(sheet: Sheet) -> Hint? {
+  claim every truth: Board {
+    if result is some(hint) and sight.solves(truth, sheet.board.forest) {
+      is_right(hint, sheet, truth)
+    }
+  }
+
   solution = try deduce.solve(sheet.board.forest)
   for pair in sheet.board.pairs {
     if not solution.pairs.has(pair) { return :wrong_pair(pair) }
@@ -17,10 +35,34 @@ pub fn hint_for(sheet: Sheet) -> Hint? {
     if has_fox != (note == :fox) { return :wrong_note(cell, note) }
   }
 
+  prove every cell: Cell {
+    if sheet.note_at(cell) is some(note) { (note == :fox) == solution.has_fox(cell) }
+  }
+
+  prove every truth: Board {
+    if sight.solves(truth, sheet.board.forest) { sheet.is_partway_to(truth) }
+  } by {
+    unfold sheet.is_partway_to(truth)
+  }
+
   :step(try deduce.next_step(sheet))
 }
 
 pub fn Hint.apply(self, edit sheet: Sheet) {
+  claim sheet.board.forest == old sheet.board.forest
+
+  // Following a hint never costs the player a right pair, or gives them a wrong one.
+  claim every truth: Board {
+    if is_right(self, old sheet, truth) {
+      (every pair in old sheet.board.pairs {
+        if truth.pairs.has(pair) { sheet.board.pairs.has(pair) }
+      })
+        and every pair in sheet.board.pairs {
+          truth.pairs.has(pair) or (old sheet).board.pairs.has(pair)
+        }
+    }
+  }
+
   match self {
     :wrong_pair(pair) => sheet.erase(pair.fox)
     :wrong_note(cell, _) => sheet.erase(cell)
