@@ -29,6 +29,17 @@ test "a heading with no room for the tiger is refused, and another can be tried"
   expect holds(tab, "C2") == "tiger heading south"
 }
 
+test "just the arrows that would be refused are dimmed" {
+  tab = open_tab("/")
+  tab.click(square("C2"))
+  headings = ["north", "east", "south", "west"]
+  expect headings.map(heading => tab.count(css(".arrow.blocked.{heading}"))) == [0, 0, 0, 1]
+  tab.hover("Head west")
+  expect tab.count(css(".preview.blocked")) == 1
+  tab.hover("Head east")
+  expect tab.count(css(".preview")) == 1 and tab.count(css(".preview.blocked")) == 0
+}
+
 test "a pair too many is refused" {
   tab = open_tab("/")
   place(tab, "C3", "east")
