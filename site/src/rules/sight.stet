@@ -104,6 +104,7 @@ pub fn testimony(board: Board, cell: Cell) -> Report {
 
   var report = Report { foxes: 0, fled: false }
   for i, toward in Heading.all {
+    // The report is right about the directions that it has looked in so far.
     invariant report.foxes == Heading.all[..i].count(done => has_fox_in_view(board, cell, done))
     invariant report.fled
       == any done in Heading.all[..i] { is_visibly_approached(board, cell, done) }

@@ -217,16 +217,7 @@ fn with_steps(take sheet: Sheet, steps: [Step]) -> Sheet {
     }
   }
 
-  for step in steps {
-    invariant sheet.board.forest == old sheet.board.forest
-    invariant every truth: Board {
-      if (old sheet).is_partway_to(truth) and every other in steps { other.is_true_of(truth) } {
-        sheet.is_partway_to(truth)
-      }
-    }
-
-    step.apply(edit sheet)
-  }
+  for step in steps { step.apply(edit sheet) }
 
   sheet
 }

@@ -13,7 +13,6 @@ proof fn a_placed_pair_stays_in_view(
   require truth.forest.has(from), sight.fox_in_view(truth, from, toward) == pair
   claim sheet.board.forest.has(from) and sight.fox_in_view(sheet.board, from, toward) == pair
 
-  unfold sheet.is_partway_to(truth)
   prove every cell: Cell {
     if truth.is_open(cell) { sheet.board.is_open(cell) }
   }
@@ -35,7 +34,6 @@ proof fn an_unexplained_fright_is_a_missing_pair(sheet: Sheet, witness: Witness,
       }
     }
   } by {
-    prove sight.sighting(sheet.board, witness.cell, toward) != :oncoming_fox
     if sight.fox_in_view(truth, witness.cell, toward) is some(pair) {
       if sheet.board.pairs.has(pair) {
         a_placed_pair_stays_in_view(sheet, witness.cell, toward, pair, truth)
@@ -50,6 +48,5 @@ proof fn a_full_sheet_has_every_pair(sheet: Sheet, truth: Board) {
   require sheet.is_partway_to(truth), sheet.board.pairs.size == truth.pairs.size
   claim every pair: Pair { truth.pairs.has(pair) == sheet.board.pairs.has(pair) }
 
-  unfold sheet.is_partway_to(truth)
   pigeonhole(sheet.board.pairs, pair => pair, truth.pairs)
 }

@@ -12,23 +12,12 @@ proof fn a_missing_pair_fits(outlook: Outlook, pair: Pair, truth: Board) {
 proof fn a_noted_fox_fits(outlook: Outlook, cell: Cell, truth: Board) {
   require outlook.allows(truth), outlook.square(cell) == :noted_fox
   claim any pair in truth.pairs { pair.fox == cell and outlook.fits(pair) }
-
-  prove truth.has_fox(cell) by { unfold outlook.allows(truth) }
-
-  if truth.pairs.first_where(pair => pair.fox == cell) is some(pair) {
-    a_missing_pair_fits(outlook, pair, truth)
-  }
 }
 
 proof fn true_sight_is_possible(outlook: Outlook, from: Cell, toward: Heading, truth: Board) {
   require outlook.allows(truth), truth.forest.has(from)
   claim outlook.side == truth.forest.side
   claim outlook.may_reach(from, toward, sight.reach(truth, from, toward))
-
-  unfold outlook.allows(truth)
-  prove every cell: Cell {
-    if truth.is_open(cell) { outlook.square(cell) is :unknown | :no_fox }
-  }
 }
 
 // The prospect has room for what's really seen, and a fox that it doesn't end at is a new one.
@@ -111,7 +100,6 @@ proof fn new_foxes_are_enough(outlook: Outlook, from: Cell, seen: [Pair?], truth
 
   claim seen.count(it => is_new_fox(outlook, it)) <= outlook.foxes_left
 
-  unfold outlook.allows(truth)
   each_needs_a_pair(
     seen,
     it => is_new_fox(outlook, it),

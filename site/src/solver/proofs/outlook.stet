@@ -40,8 +40,6 @@ proof fn counts_add_up<T: Exact>(xs: [T], f: fn(T) -> Bool, g: fn(T) -> Bool) {
 proof fn a_true_sheet_has_true_squares(sheet: Sheet, truth: Board, cell: Cell) {
   require sheet.is_partway_to(truth)
   claim is_true_of(square_on(sheet, cell), cell, truth)
-
-  unfold sheet.is_partway_to(truth)
 }
 
 proof fn a_true_sheet_leaves_room(outlook: Outlook, sheet: Sheet, truth: Board, pair: Pair) {
@@ -131,10 +129,8 @@ proof fn a_true_pair_keeps_the_truth(was: Outlook, now: Outlook, pair: Pair, tru
 
   claim now.allows(truth)
 
-  unfold was.allows(truth)
   prove was.has(pair.fox) and was.has(pair.tiger())
-  prove every cell: Cell { is_true_of(now.square(cell), cell, truth) }
-  prove every other in truth.pairs { now.has_or_awaits(other) }
+
   if truth.pairs.find(pair) is some(at) {
     count_differs_at(
       truth.pairs,
@@ -156,9 +152,5 @@ proof fn a_true_note_keeps_the_truth(was: Outlook, now: Outlook, noted: Cell, tr
 
   claim now.allows(truth)
 
-  unfold was.allows(truth)
-  prove every cell: Cell { is_true_of(now.square(cell), cell, truth) }
-  prove every pair in truth.pairs { now.has_or_awaits(pair) }
   count_same(truth.pairs, pair => was.is_unknown(pair.fox), pair => now.is_unknown(pair.fox))
-  unfold now.allows(truth)
 }
