@@ -41,6 +41,8 @@ test "a witness that could see enough foxes, but only by running, isn't said to 
 
 test "a mistake comes before any step" {
   var sheet = blank(2)
+  sheet.set_note(at("C1"), :fox)
+  expect told(sheet) == ["There's no fox at C1, so that note is wrong."]
   sheet.set_note(at("B1"), :no_fox)
   expect told(sheet) == ["There is a fox at B1, so that note is wrong."]
   sheet.place(pair("B1", :west))

@@ -120,6 +120,14 @@ fn is_complete(advice: Advice) -> Bool {
   last.starts_with("Any other way") or Heading.all.all(way => told.contains(way.name))
 }
 
+// The rings go around whoever the reasons name, or around the fox that's been found.
+fn squares_to_ring(advice: Advice) -> List<Cell> {
+  if advice.question.starts_with("Where could") { return [square_in(advice.answer)] }
+  advice.reasons
+    .filter(reason => reason.starts_with("If"))
+    .filter_map(reason => square_in(try reason.cut_text(", ").1))
+}
+
 // The answer describes the move that "Do it for me" has made.
 fn describes(answer: Str, after: Sheet) -> Bool {
   cell = square_in(answer)
@@ -134,6 +142,7 @@ fn check_hints(take sheet: Sheet) -> List<Text> {
     advice = advice_for(:step(step))
     expect advice.subject == square_in(advice.question)
     expect is_complete(advice)
+    expect advice.evidence == squares_to_ring(advice)
     missing = sheet.board.forest.pair_count - sheet.board.pairs.size
     if missing <= if sheet.board.forest.side <= 4 { 5 } else { 2 } {
       endings = endings_of(sheet)
