@@ -87,8 +87,10 @@ fn square_on(sheet: Sheet, cell: Cell) -> Square {
 
 fn Outlook.has(self, cell: Cell) -> Bool { 0 <= cell.x < @side and 0 <= cell.y < @side }
 
+// This repeats `has`, since calling it here makes a forest about a quarter slower to grow.
 fn Outlook.square(self, cell: Cell) -> Square {
-  if @has(cell) { @squares[cell.y * @side + cell.x] } else { :blocked }
+  is_inside = 0 <= cell.x < @side and 0 <= cell.y < @side
+  if is_inside { @squares[cell.y * @side + cell.x] } else { :blocked }
 }
 
 pub fn Outlook.is_unknown(self, cell: Cell) -> Bool { @square(cell) is :unknown }
@@ -302,9 +304,10 @@ fn fault_in(lines: [Prospect], report: Report, foxes_left: Int) -> Fault? {
     return :would_run
   }
 
-  if lines.count(line => line.may_pass or line.may_scare) < report.foxes { return :sees_too_few }
-  if not report.fled and lines.count(line => line.may_pass) < report.foxes {
-    return :too_few_unless_it_runs
+  possible = lines.count(line => line.may_pass or (line.may_scare and report.fled))
+  if possible < report.foxes {
+    if_it_ran = lines.count(line => line.may_pass or line.may_scare)
+    return if if_it_ran < report.foxes { :sees_too_few } else { :too_few_unless_it_runs }
   }
 
   if lines.count(line => line.ends_at_found_fox) + foxes_left < report.foxes {
