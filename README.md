@@ -24,24 +24,32 @@ The brief leaves these open, and this is what the page does.
 - A puzzle says how many pairs it has, and no more can be placed.
 - Pairs may touch, and a fox may face a tree or the edge.
 - Every puzzle has one solution, which can be reached without a guess.
+- A witness objects as soon as it sees more than it reported, even if the pair is right and a later one will hide it. One that has seen too little waits until every pair is out.
 - In the procession, those who said that they ran go first. The pairs then wander, and a calm animal runs too once it sees one coming.
 - A solved puzzle keeps its seal, even if it was solved by hints or is cleared afterward.
 
 ## What's proved
 
-These hold of every call that returns. That the code never panics, and always ends, is only tested.
+These hold of every call that returns. That the code never panics, and always ends, is only tested. The proofs stop short of the page's vars and views, so that the page calls these rules and draws their answers is only tested too.
 
-- A tiger is one square behind his fox. On every board, including the procession's and one that's loaded from a save, no two pairs share a square, every pair is on grass, and there are no more pairs than the puzzle has.
-- A board refuses a new pair only if it would break one of those rules. A refused move changes nothing, and removing a pair leaves the others.
-- A witness sees a fox exactly when he's in line with it and there's only empty grass between them. Its count is the number of directions in which it sees one, and it runs exactly when one that it sees is heading for it.
-- A puzzle counts as solved exactly when all its pairs are out and every report is true.
-- Recording a move never takes a puzzle off the list of solved ones.
+- **The forest.** A square holds what was last put on it, setting one changes no other, and there's no grass beyond the edge.
+- **Pairs.** A tiger is one square behind his fox. On every board, including the procession's and one that's loaded from a save, no two pairs share a square, every pair is on grass, and there are no more pairs than the puzzle has.
+- **Moves.** Placing or turning a pair is refused exactly when it would break one of those rules, and the test that dims an arrow gives the same answer. A refused move changes nothing. Placing or removing a pair leaves the other pairs and the notes, a note leaves the pairs, and no move changes the puzzle.
+- **Sight.** A witness sees a fox exactly when he's in line with it and there's only empty grass between them. Its count is the number of directions in which it sees one, and it runs exactly when one that it sees is heading for it.
+- **Winning.** A puzzle counts as solved exactly when all its pairs are out and every report is true. A witness agrees, waits or objects as the rule above says, and on a full board that's wrong, at least one objects.
+- **One solution.** Each of the solver's steps is true of every solution, so a forest that it finishes has exactly one, whatever its size. Nothing is proved about the grower's search. It has the solver check its forest on every call, and tries again if that fails, so every daily or wild forest has one solution.
+- **Hints.** What a hint calls a mistake is one. It gives a step only when there's no mistake, and that step is true of the solution. Following a hint never removes a right pair or adds a wrong one.
+- **The procession.** On each beat, the witnesses who run are exactly those who then see a pair coming, and none comes back. Nobody walks on the first beat.
+- **Seals and links.** Recording a move seals its puzzle if it solves it, gives no other seal, takes none away, and leaves the other puzzles' saves. A puzzle's id reads back as that puzzle, so no two share a save.
 
 ## What's only tested
 
-- **One solution.** An exhaustive search confirms it for every chapter, and for a sample of grown forests of each size. Any other forest is offered only once the solver has finished it by forced steps. That those steps are sound is tested on random boards.
-- **Hints** lead to the solution from random positions, with mistakes or without.
-- **The procession** keeps each tiger with his own fox, and the right animals run first.
+- **The chapters.** The solver finishes all fifteen. An exhaustive search that shares no reasoning with it finds the same single solution for each, and for a sample of grown forests of each size.
+- **The grower** finds a forest. One seed of each size, and one day, still give the same trees and reports, in the browser too.
+- **There's always a hint,** until the puzzle is solved. That's tried from random positions in every chapter and a grown forest of each size, and with mistakes in the first eleven chapters.
+- **A hint's words and rings.** Each reason is checked against every way of finishing the sheet, on random boards and through the chapters. On a board larger than 4 by 4, that's only done once two pairs or fewer are left.
+- **The procession** keeps each tiger with his own fox, and an animal runs away from the pair that it sees.
+- **A save** gives back the pairs, the notes and the seal. Its pairs are checked each time that it's loaded, but its seals are taken on trust.
 - **The page:** what it draws and says, the mouse, touch and keys, interrupted gestures, Undo, links, saving, two tabs at once, and fitting a phone.
 
 Nothing checks how the music sounds, or how smooth the animation is.
@@ -51,12 +59,12 @@ Nothing checks how the music sounds, or how smooth the animation is.
 | In site/src | |
 |-|-|
 | rules/ | The forest, the board, sight and the procession, with their claims |
-| solver/ | Deduction, hints, and growing a puzzle from a seed |
+| solver/ | Deduction, hints, and growing a puzzle from a seed. Its lemmas are in solver/proofs/ |
 | puzzles/ | The chapters, the puzzles' ids, and saved progress |
 | words/ | The sentences that describe a board or explain a hint |
 | state/ | The page's vars, and what changes them |
 | views/, art/ | The markup and the SVG drawings |
 
-Links and saved games name a grown forest by its seed. A change to the solver or the grower can change what a seed gives, so a test pins two of them.
+Links and saved games name a grown forest by its seed. A change to the solver or the grower can change what a seed gives, so puzzles/published.tests pins five of them.
 
 Of Stet's parts, it uses the look, icons, dialog, toasts, shortcuts and extra/undo. It leaves tooltips, since a press hides one and a witness has to speak when it's tapped. It leaves list_keys, since on the board an arrow key is also a heading.
