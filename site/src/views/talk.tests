@@ -39,3 +39,12 @@ test "the goal says how many pairs to place" {
   expect open_tab("/").is_visible("Place a fox and his tiger so that every report is true.")
   expect open_tab("/?forest=tale-7").is_visible("Place 3 pairs so that every report is true.")
 }
+
+test "nobody objects to a right pair that a later one will hide" {
+  tab = open_tab("/?forest=tale-7")
+  place(tab, "B2", "east")
+  expect tab.count(css(".witness.objects")) == 0
+  place(tab, "E4", "north")
+  place(tab, "C3", "south")
+  expect tab.is_visible("Every report is true!")
+}
