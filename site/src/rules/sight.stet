@@ -174,3 +174,10 @@ pub proof fn a_full_board_is_solved_or_objected_to(board: Board) {
   claim is_solved(board)
     == every witness in board.forest.witnesses() { verdict(board, witness) != :objects }
 }
+
+// A player who has made no mistake is never told of one, in whatever order they place the pairs.
+pub proof fn nobody_objects_to_right_pairs(board: Board, truth: Board, witness: Witness) {
+  require solves(truth, board.forest), board.forest.has_witness(witness)
+  require every pair in board.pairs { truth.pairs.has(pair) }
+  claim verdict(board, witness) != :objects
+}
