@@ -24,7 +24,7 @@ The brief leaves these open, and this is what the page does.
 - A puzzle says how many pairs it has, and no more can be placed.
 - Pairs may touch, and a fox may face a tree or the edge.
 - Every puzzle has one solution, which can be reached without a guess.
-- A witness objects as soon as it sees more than it reported, even if the pair is right and a later one will hide it. One that has seen too little waits until every pair is out.
+- Until every pair is out, a witness objects (“!”) only if the foxes right beside it are already more than it reported, or one of them would make it run when it didn't. If it sees too much from further off, it doubts (“?”), since a later pair may hide that. If it has seen too little, it waits.
 - In the procession, those who said that they ran go first. The pairs then wander, and a calm animal runs too once it sees one coming.
 - A solved puzzle keeps its seal, even if it was solved by hints or is cleared afterward.
 
@@ -36,7 +36,7 @@ These hold of every call that returns. That the code never panics, and always en
 - **Pairs.** A tiger is one square behind his fox. On every board, including the procession's and one that's loaded from a save, no two pairs share a square, every pair is on grass, and there are no more pairs than the puzzle has.
 - **Moves.** Placing or turning a pair is refused exactly when it would break one of those rules, and the test that dims an arrow gives the same answer. A refused move changes nothing. Placing or removing a pair leaves the other pairs and the notes, a note leaves the pairs, and no move changes the puzzle.
 - **Sight.** A witness sees a fox exactly when he's in line with it and there's only empty grass between them. Its count is the number of directions in which it sees one, and it runs exactly when one that it sees is heading for it.
-- **Winning.** A puzzle counts as solved exactly when all its pairs are out and every report is true. A witness agrees, waits or objects as the rule above says, and on a full board that's wrong, at least one objects.
+- **Winning.** A puzzle counts as solved exactly when all its pairs are out and every report is true. A witness agrees, waits, doubts or objects as the rule above says. None objects while every pair that's out is right, and on a full board that's wrong, at least one does.
 - **One solution.** Each of the solver's steps is true of every solution, so a forest that it finishes has exactly one, whatever its size. Nothing is proved about the grower's search. It has the solver check its forest on every call, and tries again if that fails, so every daily or wild forest has one solution.
 - **Hints.** What a hint calls a mistake is one. It gives a step only when there's no mistake, and that step is true of the solution. Following a hint never removes a right pair or adds a wrong one.
 - **The procession.** On each beat, the witnesses who run are exactly those who then see a pair coming, and none comes back. Nobody walks on the first beat.

@@ -151,21 +151,39 @@ pub spec fn has_one_solution(forest: Forest) -> Bool {
   any board: Board { is_only_solution(board, forest) }
 }
 
-// How a witness's report compares with the board so far. A witness that hasn't seen enough yet only
-// objects once every pair is out.
-pub type Verdict = agrees | waits | objects
+// How a witness's report compares with the board so far. Until every pair is out, one that has seen
+// too little waits, and one that has seen too much only doubts, if a later pair could hide it.
+pub type Verdict = agrees | waits | doubts | objects
 
 pub fn verdict(board: Board, witness: Witness) -> Verdict {
   spec now = testimony(board, witness.cell)
   spec is_short = now.foxes <= witness.report.foxes and (witness.report.fled or not now.fled)
+  spec is_unfinished = board.pairs.size < board.forest.pair_count
+  spec foxes_beside = Heading.all.count(toward => board.has_fox(witness.cell.step(toward)))
+  spec is_faced = any pair in board.pairs { pair.fox.step(pair.heading) == witness.cell }
+  spec may_be_hidden =
+    foxes_beside <= witness.report.foxes and (witness.report.fled or not is_faced)
   claim (result == :agrees) == (now == witness.report)
-  claim (result == :waits)
-    == (now != witness.report and is_short and board.pairs.size < board.forest.pair_count)
+  claim (result == :waits) == (now != witness.report and is_short and is_unfinished)
+  claim (result == :doubts) == (not is_short and may_be_hidden and is_unfinished)
 
   seen = testimony(board, witness.cell)
   if seen == witness.report { return :agrees }
-  is_too_much = seen.foxes > witness.report.foxes or (seen.fled and not witness.report.fled)
-  if is_too_much or board.pairs.size == board.forest.pair_count { :objects } else { :waits }
+  if board.pairs.size == board.forest.pair_count { return :objects }
+  if not exceeds(seen, witness.report) { return :waits }
+  if exceeds(point_blank(board, witness.cell), witness.report) { :objects } else { :doubts }
+}
+
+fn exceeds(seen: Report, said: Report) -> Bool {
+  seen.foxes > said.foxes or (seen.fled and not said.fled)
+}
+
+// What's seen of the foxes on the next squares, where no other pair can come between.
+fn point_blank(board: Board, cell: Cell) -> Report {
+  Report {
+    foxes: Heading.all.count(toward => board.pairs.any(pair => pair.fox == cell.step(toward))),
+    fled: board.pairs.any(pair => pair.fox.step(pair.heading) == cell),
+  }
 }
 
 // A player who has placed every pair has either won, or is shown a witness that objects.
@@ -180,4 +198,36 @@ pub proof fn nobody_objects_to_right_pairs(board: Board, truth: Board, witness: 
   require solves(truth, board.forest), board.forest.has_witness(witness)
   require every pair in board.pairs { truth.pairs.has(pair) }
   claim verdict(board, witness) != :objects
+
+  prove testimony(truth, witness.cell) == witness.report
+
+  if board.pairs.size == truth.pairs.size {
+    pigeonhole(board.pairs, pair => pair, truth.pairs)
+    prove every pair: Pair { board.pairs.has(pair) == truth.pairs.has(pair) }
+    prove every cell: Cell { board.is_open(cell) == truth.is_open(cell) }
+    prove every toward: Heading {
+      sighting(board, witness.cell, toward) == sighting(truth, witness.cell, toward)
+    } by {
+      prove reach(board, witness.cell, toward) == reach(truth, witness.cell, toward)
+      prove fox_in_view(board, witness.cell, toward) == fox_in_view(truth, witness.cell, toward)
+      unfold has_fox_in_view(board, witness.cell, toward)
+      unfold has_fox_in_view(truth, witness.cell, toward)
+      unfold is_visibly_approached(board, witness.cell, toward)
+      unfold is_visibly_approached(truth, witness.cell, toward)
+    }
+  } else {
+    prove every toward: Heading {
+      every pair in board.pairs {
+        if pair.fox == witness.cell.step(toward) {
+          has_fox_in_view(truth, witness.cell, toward)
+            and (pair.heading != toward.opposite()
+              or is_visibly_approached(truth, witness.cell, toward))
+        }
+      }
+    } by {
+      unfold has_fox_in_view(truth, witness.cell, toward)
+      unfold is_visibly_approached(truth, witness.cell, toward)
+      prove is_in_view(truth, witness.cell, toward, witness.cell.step(toward))
+    }
+  }
 }

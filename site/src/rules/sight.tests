@@ -53,16 +53,16 @@ fn verdicts(pairs: [Pair]) -> List<Verdict> {
   riddle.witnesses().map(witness => verdict(board, witness))
 }
 
-test "a witness objects to too much at once, and to too little when every pair is out" {
+test "a witness objects to too much beside it at once, and to too little when every pair is out" {
   expect verdicts([]) == [:waits, :agrees]
   expect verdicts([pair("B3", :east)]) == [:waits, :objects]
   expect verdicts([pair("B1", :north), pair("A3", :west)]) == [:objects, :agrees]
 }
 
-test "a witness objects to a pair that's in view, until another hides it" {
+test "a witness doubts a pair that's in view, until another hides it" {
   witness = Witness { cell: at("A5"), report: Report { foxes: 1, fled: false } }
   oncoming = pair("D5", :west)
-  expect verdict(board_of(clearing, [oncoming]), witness) == :objects
+  expect verdict(board_of(clearing, [oncoming]), witness) == :doubts
   expect verdict(board_of(clearing, [oncoming, pair("C4", :north)]), witness) == :waits
   expect verdict(board_of(clearing, [oncoming, pair("C5", :south)]), witness) == :agrees
 }

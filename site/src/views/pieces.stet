@@ -37,6 +37,14 @@ pub view Ground(forest: Forest) {
   }
 }
 
+// A tick, a question mark or an exclamation mark.
+table mark(verdict: Verdict) -> Str? {
+  :agrees  => "M-5 0 l4 4 6 -8"
+  :waits   => none
+  :doubts  => "M-3.5 -3.5 a3.5 3.2 0 1 1 3.5 3.2 v1.3 m0 5.2 v0.1"
+  :objects => "M0 -6 v6 m0 5.5 v0.1"
+}
+
 pub view WitnessPiece(witness: Witness, verdict: Verdict) {
   <g class="witness {verdict.name}" class.fled={witness.report.fled} transform={onto(witness.cell)}>
     <rect class="patch" x="-46" y="-46" width="92" height="92" rx="16"/>
@@ -44,10 +52,10 @@ pub view WitnessPiece(witness: Witness, verdict: Verdict) {
       <Animal species={species_at(witness.cell)} is_afraid={witness.report.fled}/>
     </g>
     <g class="sign"><ReportSign report={witness.report}/></g>
-    if verdict != :waits {
+    if mark(verdict) is some(outline) {
       <g class="verdict" transform="translate(32 32)">
         <circle r="11"/>
-        <path d={if verdict == :agrees { "M-5 0 l4 4 6 -8" } else { "M0 -6 v6 m0 5.5 v0.1" }}/>
+        <path d={outline}/>
       </g>
     }
   </g>

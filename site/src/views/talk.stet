@@ -73,6 +73,9 @@ view Statement(witness: Witness) {
     <div>
       <h3>{phrases.statement(witness.report)}</h3>
       <p>{phrases.comparison(witness.report, sight.testimony(game.board, witness.cell))}</p>
+      if sight.verdict(game.board, witness) == :doubts {
+        <p>"Something has to move, unless another pair blocks its view."</p>
+      }
     </div>
   </div>
 }

@@ -30,9 +30,12 @@ test "lines of sight stop at the first thing, and show what it is" {
 test "each witness shows whether it agrees" {
   tab = open_tab("/?forest=tale-7")
   place(tab, "C3", "west")
-  expect tab.attribute(css(".witness.objects"), "transform") == "translate(0 200)"
+  expect tab.attribute(css(".witness.doubts"), "transform") == "translate(0 200)"
   expect tab.attribute(css(".witness.agrees"), "transform") == "translate(300 100)"
   expect tab.count(css(".witness.waits")) == 3
+  tab.click(square("C3"))
+  place(tab, "B3", "west")
+  expect tab.attribute(css(".witness.objects"), "transform") == "translate(0 200)"
 }
 
 test "the goal says how many pairs to place" {
@@ -44,6 +47,11 @@ test "nobody objects to a right pair that a later one will hide" {
   tab = open_tab("/?forest=tale-7")
   place(tab, "B2", "east")
   expect tab.count(css(".witness.objects")) == 0
+  tab.hover(square("D2"))
+  expect tab.texts(css(".statement p")) == [
+    "As the board stands, it would see 1 fox and run.",
+    "Something has to move, unless another pair blocks its view.",
+  ]
   place(tab, "E4", "north")
   place(tab, "C3", "south")
   expect tab.is_visible("Every report is true!")
