@@ -24,6 +24,18 @@ test "a move that changes nothing leaves nothing to undo" {
   expect tab.is_disabled("Undo")
 }
 
+test "turning a fox the way that he's already heading isn't a move" {
+  tab = open_tab("/?forest=tale-8")
+  player.place(tab, "B2", "east")
+  player.place(tab, "D3", "south")
+  tab.right_click(square("D1"))
+  tab.click("Undo")
+  tab.press_in(square("B2"), "shift+right")
+  expect not tab.is_disabled("Redo")
+  tab.click("Undo")
+  expect holds(tab, "D3") == "grass"
+}
+
 test "pairs and notes outlast a reload, and belong to one puzzle" {
   tab = open_tab("/")
   player.place(tab, "C3", "east")
