@@ -9,6 +9,12 @@ pub type Note = fox | no_fox
 pub type Sheet { pub readonly board: Board, pub readonly notes: Map<Cell, Note> }
   // No move changes a tree, a report or the number of pairs to find.
   claim every method { @board.forest == old @board.forest }
+  // A move that leaves the same pairs doesn't reorder them, which would cost the player their Redo.
+  claim every method {
+    if every pair: Pair { @board.pairs.has(pair) == (old @board.pairs).has(pair) } {
+      @board.pairs == old @board.pairs
+    }
+  }
 
 pub fn Sheet.new(take forest: Forest) -> Sheet {
   claim result.board.forest == forest and result.board.pairs.is_empty() and result.notes.size == 0
