@@ -60,6 +60,7 @@ pub fn Sheet.place(edit self, pair: Pair) {
   claim every other in @board.pairs { other == pair or (old @board.pairs).has(other) }
   claim identical(@notes, old @notes)
 
+  if @board.pairs.has(pair) { return }
   var changed = without_fox(@board, pair.fox)
   changed.add(pair)
   @board = changed
