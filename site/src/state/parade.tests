@@ -1,5 +1,5 @@
 import test_tabs { css, open_tab, wait }
-import ../player { follow_hints_to_the_end, holds, pairs_drawn, place }
+import ../player { follow_hints_to_the_end, holds, pairs_drawn, place, square }
 
 with test_tabs
 
@@ -44,6 +44,18 @@ test "the procession can be stopped, and watched again" {
   expect tab.count(css(".marchers")) == 0
   tab.click("Watch them go")
   expect tab.count(css(".marchers")) == 1
+}
+
+test "Space doesn't take a pair off the board while it's out walking" {
+  tab = open_tab("/")
+  place(tab, "B2", "west")
+  wait(3s)
+  expect tab.is_focused(square("B2"))
+  tab.press("space")
+  expect holds(tab, "B2") == "fox heading west" and tab.count(css(".marchers")) == 1
+  tab.click("Stop the walk")
+  tab.press_in(square("B2"), "space")
+  expect holds(tab, "B2") == "grass"
 }
 
 test "leaving the solution stops its procession" {
