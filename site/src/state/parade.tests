@@ -58,6 +58,26 @@ test "Space doesn't take a pair off the board while it's out walking" {
   expect holds(tab, "B2") == "grass"
 }
 
+test "nothing that's done to a square changes the sheet during the procession" {
+  set_time_limit(2m)
+  tab = open_tab("/")
+  place(tab, "B2", "west")
+  saved = tab.stored(:local, "progress")
+  keys = ["enter", "space", "delete", "f", "x", "shift+up", "shift+down", "shift+right"]
+  for tool in ["1", "2", "3"] {
+    for name in ["B2", "C2", "C3"] {
+      tab.press(tool)
+      for key in keys {
+        tab.press_in(square(name), key)
+        expect tab.stored(:local, "progress") == saved
+      }
+
+      tab.fire_event(square(name), "contextmenu")
+      expect tab.stored(:local, "progress") == saved and tab.count(css(".marchers")) == 1
+    }
+  }
+}
+
 test "leaving the solution stops its procession" {
   tab = open_tab("/")
   place(tab, "B2", "west")
