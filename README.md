@@ -25,7 +25,7 @@ The brief leaves these open, and this is what the page does.
 - Pairs may touch, and a fox may face a tree or the edge.
 - Every puzzle has one solution, which can be reached without a guess.
 - Until every pair is out, a witness objects (“!”) only if the foxes right beside it are already more than it reported, or one of them would make it run when it didn't. If it sees too much from further off, it doubts (“?”), since a later pair may hide that. If it has seen too little, it waits.
-- In the procession, those who said that they ran go first. The pairs then wander, and a calm animal runs too once it sees one coming.
+- In the procession, those who said that they ran go first. The pairs then wander, and a calm animal runs too once it sees one coming. The squares can't be changed until it ends or is stopped, though Undo and Clear still work.
 - A solved puzzle keeps its seal, even if it was solved by hints or is cleared afterward.
 
 ## What's proved

@@ -11,6 +11,7 @@ import ../rules/sheet { Note, Sheet }
 import ../rules/sight
 import ../words/phrases { why_refused }
 import ./address
+import ./parade
 import ./sound
 
 live saved = storage.slot("progress", Progress(), on.outside_change: catch_up())
@@ -27,6 +28,9 @@ pub live board = @sheet.board
 pub live forest = @board.forest
 pub live is_solved = sight.is_solved(@board)
 pub live is_blank = @sheet == Sheet(@forest)
+
+// While the pairs are away from their squares, nothing that's done to a square counts.
+pub live is_roped_off = parade.showing is not none
 
 fn addressed_walk() -> Walk? { Walk.from_id(try address.asked_for) }
 
@@ -64,6 +68,7 @@ fn resume(take found: Sheet) {
 
 // Returns false, and tells the player why, if the pair can't stand there.
 pub fn place(pair: Pair) -> ignorable Bool {
+  if @is_roped_off { return false }
   var changed = @sheet
   changed.place(pair) catch refusal {
     refuse(refusal)
@@ -83,6 +88,7 @@ pub fn cycle_note(cell: Cell) { change(it => it.cycle_note(cell)) }
 pub fn clear() { play(Sheet(@forest)) }
 
 pub fn change(make_change: fn(edit Sheet)) {
+  if @is_roped_off { return }
   var changed = @sheet
   make_change(edit changed)
   play(changed)

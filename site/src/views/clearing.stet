@@ -32,8 +32,7 @@ pub view Clearing() {
         }
       </svg>
       <Squares/>
-      // While the pairs are away from their squares, a press mustn't take one off the board.
-      if parade.showing is not none { <div class="rope"></div> }
+      if game.is_roped_off { <div class="rope"></div> }
     </div>
   </div>
 }
