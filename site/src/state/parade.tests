@@ -78,6 +78,14 @@ test "nothing that's done to a square changes the sheet during the procession" {
   }
 }
 
+test "a note on a solved board doesn't start the procession again" {
+  tab = open_tab("/")
+  place(tab, "B2", "west")
+  tab.reload()
+  tab.right_click(square("C1"))
+  expect holds(tab, "C1") == "marked no fox" and tab.count(css(".marchers")) == 0
+}
+
 test "leaving the solution stops its procession" {
   tab = open_tab("/")
   place(tab, "B2", "west")
