@@ -1,3 +1,4 @@
+import random
 import test_tabs { css, open_tab, wait }
 import ../player { follow_hints_to_the_end, holds, pairs_drawn, place, square }
 
@@ -84,6 +85,33 @@ test "a note on a solved board doesn't start the procession again" {
   tab.reload()
   tab.right_click(square("C1"))
   expect holds(tab, "C1") == "marked no fox" and tab.count(css(".marchers")) == 0
+}
+
+test "the procession starts by itself just when a move turns an unsolved board into a solved one" {
+  set_time_limit(2m)
+  tab = open_tab("/")
+  moves = [
+    ("B2", "shift+left"),
+    ("B2", "delete"),
+    ("C3", "x"),
+    ("C3", "delete"),
+    ("C3", "ctrl+z"),
+    ("C3", "ctrl+shift+z"),
+  ]
+  var rng = random.new(1), wins = 0
+  for _ in 0..60 {
+    (name, key) = moves[rng.below(moves.size)]
+    was_solved = tab.count(css(".ending")) == 1
+    tab.press_in(square(name), key)
+    is_win = not was_solved and tab.count(css(".ending")) == 1
+    expect tab.is_visible("Stop the walk") == is_win
+    if is_win {
+      wins += 1
+      tab.click("Stop the walk")
+    }
+  }
+
+  expect wins >= 3
 }
 
 test "leaving the solution stops its procession" {
