@@ -21,7 +21,7 @@ pub var walk = addressed_walk() else @progress.walk_to_resume()
 pub var sheet = @progress.sheet_for(@walk, @walk.forest())
 pub var history = undo.History<Sheet>.new()
 
-// This is false for a puzzle that was already solved when it was opened.
+// Whether the latest move was the one that solved the puzzle.
 pub var was_just_solved = false
 
 pub live board = @sheet.board
@@ -113,6 +113,6 @@ pub fn redo_move() {
 fn adopt(take changed: Sheet) {
   played = @walk
   @saved.change(it => it.record(played, changed))
+  @was_just_solved = sight.is_solved(changed.board) and not @is_solved
   @sheet = changed
-  @was_just_solved = @is_solved
 }
