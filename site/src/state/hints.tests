@@ -39,3 +39,13 @@ test "a move puts the hint away, and the next one starts with its question" {
   tab.click("Hint")
   expect tab.is_visible("Something on the board is wrong.")
 }
+
+test "a solved puzzle has no hint, even with a wrong note left on it" {
+  tab = open_tab("/")
+  tab.press_in(square("C1"), "f")
+  place(tab, "B2", "west")
+  tab.click("Stop the walk")
+  tab.press("h")
+  tab.press("h")
+  expect tab.is_disabled("Hint") and tab.count(css(".subject, .evidence")) == 0
+}
