@@ -38,7 +38,7 @@ These hold of every call that returns. That the code never panics, and always en
 - **Sight.** A witness sees a fox exactly when he's in line with it and there's only empty grass between them. Its count is the number of directions in which it sees one, and it runs exactly when one that it sees is heading for it.
 - **Winning.** A puzzle counts as solved exactly when all its pairs are out and every report is true. A witness agrees, waits, doubts or objects as the rule above says. None objects while every pair that's out is right, and on a full board that's wrong, at least one does.
 - **One solution.** Each of the solver's steps is true of every solution, so a forest that it finishes has exactly one, whatever its size. Nothing is proved about the grower's search. It has the solver check its forest on every call, and tries again if that fails, so every daily or wild forest has one solution.
-- **Hints.** What a hint calls a mistake is one. It gives a step only when there's no mistake, and that step is true of the solution. Following a hint never removes a right pair or adds a wrong one.
+- **Hints.** What a hint calls a mistake is one. It gives a step only when there's no mistake, and that step is true of the solution. A solved board gets none. Following a hint never removes a right pair or adds a wrong one.
 - **The procession.** On each beat, the witnesses who run are exactly those who then see a pair coming, and none comes back. Nobody walks on the first beat.
 - **Seals and links.** Recording a move seals its puzzle if it solves it, gives no other seal, takes none away, and leaves the other puzzles' saves. A puzzle's id reads back as that puzzle, so no two share a save.
 

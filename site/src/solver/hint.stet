@@ -27,6 +27,7 @@ pub fn hint_for(sheet: Sheet) -> Hint? {
   // Notes don't count toward a win, so they aren't worth a hint afterward.
   claim if sight.is_solved(sheet.board) { result is none }
 
+  if sight.is_solved(sheet.board) { return none }
   solution = try deduce.solve(sheet.board.forest)
   for pair in sheet.board.pairs {
     if not solution.pairs.has(pair) { return :wrong_pair(pair) }
