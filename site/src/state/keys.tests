@@ -48,3 +48,11 @@ test "Tab still reaches the board after a move to a smaller one" {
   tab.click("1. The Boast")
   expect tab.attribute(square("A1"), "tabindex") == "0"
 }
+
+test "holding H gives the hint's question, and not its answer" {
+  tab = open_tab("/")
+  tab.key_down("h")
+  tab.key_repeat("h")
+  tab.key_up("h")
+  expect tab.is_visible("Tell me")
+}
