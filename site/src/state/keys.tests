@@ -56,3 +56,27 @@ test "holding H gives the hint's question, and not its answer" {
   tab.key_up("h")
   expect tab.is_visible("Tell me")
 }
+
+test "a held key acts once, unless it moves the focus or undoes" {
+  set_time_limit(2m)
+  tab = open_tab("/?forest=tale-8")
+
+  // There's a pair over a note at B2, and a note at D3.
+  tab.press_in(square("B2"), "f")
+  tab.press("shift+right")
+  tab.press_in(square("D3"), "x")
+  for key in ["h", "f", "x", "enter", "delete", "backspace", "1", "2", "3", "escape"] {
+    for name in ["D3", "B2"] {
+      tab.focus(square(name))
+      tab.key_down(key)
+      pressed = tab.screen()
+      tab.key_repeat(key)
+      expect tab.screen() == pressed
+      tab.key_up(key)
+      tab.press("escape")
+    }
+
+    // This puts back whatever the key took away.
+    tab.press_in(square("B2"), "shift+right")
+  }
+}
