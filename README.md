@@ -4,7 +4,7 @@ A logic puzzle after the old Chinese fable, in which a fox walks ahead of a tige
 
 There's a tale of fifteen chapters, a daily forest, and wild forests in four sizes. The address names the puzzle, so a link shares it. Progress is kept in the browser.
 
-Pick the fox's square and then an arrow, or drag from it the way he walks. Press a pair to remove it, and point at a witness to see what it sees. Hint asks you a question first, and then gives the answer with its reasons. How to play lists the keys.
+Pick the fox's square and then an arrow, or drag from it the way he walks. Press a pair to remove it, and point at a witness to see what it sees. Hint asks you a question first, and then gives the answer with its reasons. How to play lists the keys, of which only the arrows, Undo and Redo repeat when held.
 
     stet run --watch    # serves the page
     stet test           # runs the tests, which need Node 22.15 or later, and Chromium

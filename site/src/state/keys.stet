@@ -34,6 +34,7 @@ pub fn focus(cell: Cell) {
 
 pub fn press_anywhere(event: KeyEvent) {
   order = @listener.press(event, commands) else return
+  if event.repeat and order is not :undo | :redo { return }
   match order {
     :pick_up(tool) => hand.pick_up(tool)
     :undo => game.undo_move()
@@ -48,6 +49,7 @@ pub fn press_anywhere(event: KeyEvent) {
 
 pub fn press_on(cell: Cell, event: KeyEvent) {
   if event.ctrl or event.meta or event.alt { return }
+  if event.repeat and not event.key.starts_with("Arrow") { return }
   match event.key {
     "ArrowUp" => steer(cell, :north, event)
     "ArrowRight" => steer(cell, :east, event)

@@ -80,3 +80,17 @@ test "a held key acts once, unless it moves the focus or undoes" {
     tab.press_in(square("B2"), "shift+right")
   }
 }
+
+test "a held arrow goes on moving, and a held Undo goes on undoing" {
+  tab = open_tab("/")
+  tab.press_in(square("B3"), "x")
+  tab.key_down("right")
+  tab.key_repeat("right")
+  tab.key_up("right")
+  tab.press("x")
+  expect holds(tab, "B3") == "marked no fox" and holds(tab, "D3") == "marked no fox"
+  tab.key_down("ctrl")
+  tab.key_down("z")
+  tab.key_repeat("z")
+  expect holds(tab, "B3") == "grass" and holds(tab, "D3") == "grass"
+}
