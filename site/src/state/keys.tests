@@ -94,3 +94,13 @@ test "a held arrow goes on moving, and a held Undo goes on undoing" {
   tab.key_repeat("z")
   expect holds(tab, "B3") == "grass" and holds(tab, "D3") == "grass"
 }
+
+test "Escape on an arrow goes back to its square" {
+  tab = open_tab("/")
+  tab.press_in(square("C3"), "enter")
+  tab.press("tab")
+  expect tab.is_focused("Head north")
+  tab.press("escape")
+  tab.press("enter")
+  expect tab.is_focused(square("C3")) and tab.is_visible("Head north")
+}
