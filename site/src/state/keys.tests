@@ -104,3 +104,14 @@ test "Escape on an arrow goes back to its square" {
   tab.press("enter")
   expect tab.is_focused(square("C3")) and tab.is_visible("Head north")
 }
+
+test "however the arrows are put away, the focus goes back to their square" {
+  tab = open_tab("/")
+  for key in ["escape", "x", "delete", "2", "ctrl+z", "enter", "right"] {
+    tab.press("1")
+    if key == "right" { tab.press_in(square("C3"), "delete") }
+    tab.press_in(square("C3"), "enter")
+    tab.press_in("Head east", key)
+    expect not tab.is_visible("Head east") and tab.is_focused(square("C3"))
+  }
+}
