@@ -66,6 +66,17 @@ test "two tabs share a puzzle, and Undo in one can't erase the other's move" {
   expect first.is_disabled("Undo") and not elsewhere.is_disabled("Undo")
 }
 
+const saved_elsewhere =
+  `{"sheets":{"tale-8":{"pairs":[{"fox":{"x":1,"y":1},"heading":"east"}]}},"solved":["tale-1"]}`
+
+test "a tab that was frozen doesn't save over what another did meanwhile" {
+  tab = open_tab("/?forest=tale-8")
+  tab.store(:local, "progress", saved_elsewhere, is_heard: false)
+  tab.right_click(square("D1"))
+  tab.reload()
+  expect holds(tab, "B2") == "fox heading east" and holds(tab, "D1") == "marked no fox"
+}
+
 test "a saved game that breaks the rules loses just the pairs that break them" {
   tab = open_tab("/?forest=tale-4")
   pairs = [
