@@ -77,6 +77,28 @@ test "a tab that was frozen doesn't save over what another did meanwhile" {
   expect holds(tab, "B2") == "fox heading east" and holds(tab, "D1") == "marked no fox"
 }
 
+test "no kind of move loses a pair that another tab has saved unheard" {
+  set_time_limit(3m)
+  tab = open_tab("/?forest=tale-8")
+  for move in ["shift+up", "x", "f", "delete", "ctrl+z", "ctrl+shift+z", "enter", "hint", "clear"] {
+    // This leaves a note to erase, a move to undo and one to redo.
+    tab.store(:local, "progress", `{}`)
+    tab.press_in(square("D2"), "x")
+    tab.press_in(square("D1"), "x")
+    tab.press("ctrl+z")
+    tab.press("3")
+    tab.store(:local, "progress", saved_elsewhere, is_heard: false)
+    match move {
+      "hint" => for button in ["Hint", "Tell me", "Do it for me"] { tab.click(button) }
+      "clear" => for button in ["Clear", "Undo"] { tab.click(button) }
+      else => tab.press_in(square("D2"), move)
+    }
+
+    tab.reload()
+    expect holds(tab, "B2") == "fox heading east"
+  }
+}
+
 test "a saved game that breaks the rules loses just the pairs that break them" {
   tab = open_tab("/?forest=tale-4")
   pairs = [
