@@ -110,7 +110,20 @@ pub fn redo_move() {
   if @history.redo(edit later) { adopt(later) }
 }
 
+// A tab that's frozen doesn't hear what the others save, so it has to look before it saves.
+fn was_overtaken() -> Bool {
+  before = copy @sheet
+  @saved.read_again()
+  catch_up()
+  @sheet != before
+}
+
 fn adopt(take changed: Sheet) {
+  if was_overtaken() {
+    toasts.show("This puzzle has changed in another tab, so that move wasn't made.")
+    return
+  }
+
   played = @walk
   @saved.change(it => it.record(played, changed))
   @was_just_solved = sight.is_solved(changed.board) and not @is_solved

@@ -73,6 +73,9 @@ test "a tab that was frozen doesn't save over what another did meanwhile" {
   tab = open_tab("/?forest=tale-8")
   tab.store(:local, "progress", saved_elsewhere, is_heard: false)
   tab.right_click(square("D1"))
+  expect tab.is_visible("This puzzle has changed in another tab, so that move wasn't made.")
+  expect holds(tab, "B2") == "fox heading east" and holds(tab, "D1") == "grass"
+  tab.right_click(square("D1"))
   tab.reload()
   expect holds(tab, "B2") == "fox heading east" and holds(tab, "D1") == "marked no fox"
 }
@@ -90,7 +93,7 @@ test "no kind of move loses a pair that another tab has saved unheard" {
     tab.store(:local, "progress", saved_elsewhere, is_heard: false)
     match move {
       "hint" => for button in ["Hint", "Tell me", "Do it for me"] { tab.click(button) }
-      "clear" => for button in ["Clear", "Undo"] { tab.click(button) }
+      "clear" => tab.click("Clear")
       else => tab.press_in(square("D2"), move)
     }
 
@@ -114,6 +117,11 @@ test "a saved game that breaks the rules loses just the pairs that break them" {
 test "the game goes on when nothing can be saved" {
   tab = open_tab("/")
   tab.set_storage_full(true)
+  tab.right_click(square("C1"))
   player.place(tab, "B2", "west")
-  expect tab.count(css(".ending")) == 1
+  expect tab.count(css(".ending")) == 1 and holds(tab, "C1") == "marked no fox"
+  tab.click("Next chapter")
+  tab.right_click(square("B1"))
+  tab.back()
+  expect holds(tab, "B2") == "fox heading west"
 }
