@@ -47,7 +47,7 @@ These hold of every call that returns. That the code never panics, and always en
 - **The chapters.** The solver finishes all fifteen. An exhaustive search that shares no reasoning with it finds the same single solution for each, and for a sample of grown forests of each size.
 - **The grower** finds a forest. One seed of each size, and one day, still give the same trees and reports, in the browser too.
 - **There's always a hint,** until the puzzle is solved. That's tried from random positions in every chapter and a grown forest of each size, and with mistakes in the first eleven chapters.
-- **A hint's words and rings.** Each reason is checked against every way of finishing the sheet, on random boards and through the chapters. On a board larger than 4 by 4, that's only done once two pairs or fewer are left.
+- **A hint's words and rings.** Each reason is checked against every way of finishing the sheet, on random boards and through the chapters. On a board larger than 4 by 4 with more than two pairs left, it's checked against a random sample of them, in the chapters and the five pinned forests.
 - **The procession** keeps each tiger with his own fox, and an animal runs away from the pair that it sees.
 - **A save** gives back the pairs, the notes and the seal. Its pairs are checked each time that it's loaded, but its seals are taken on trust.
 - **The page:** what it draws and says, the mouse, touch and keys, interrupted gestures, Undo, links, saving, two tabs at once, and fitting a phone.

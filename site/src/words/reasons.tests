@@ -1,5 +1,7 @@
 // Reads a hint's sentences as a player would, and checks each against every way of finishing the
 // sheet. It shares no reasoning with the solver.
+import random
+import ../puzzles/published { published }
 import ../puzzles/tale { chapters }
 import ../rules/board { Board }
 import ../rules/grid { Cell, Heading, Pair }
@@ -34,6 +36,28 @@ fn fill(edit board: Board, sheet: Sheet, cells: [Cell], edit found: List<Board>)
 
     if sheet.note_at(cell) == :fox { return }
   }
+}
+
+// One way to finish the sheet with these pairs on it, unless the draw runs into trouble.
+fn random_ending(sheet: Sheet, supposed: [Pair], edit rng: random.Rng) -> Board? {
+  var board = sheet.board
+  for pair in supposed {
+    board.add(pair) catch _ { return none }
+  }
+
+  var cells = board.forest.cells().filter(cell => sheet.note_at(cell) != :no_fox)
+  rng.shuffle(edit cells)
+  cells.sort_by(cell => sheet.note_at(cell) != :fox)
+  for cell in cells {
+    ways = Heading.all
+      .map(way => Pair(cell, way))
+      .filter(it => board.refusal(it) is none and has_room_for_tiger(sheet, it))
+    if rng.choice(ways) is some(pair) { board.add(pair) }
+  }
+
+  keeps_notes =
+    cells.all(cell => sheet.note_at(cell) != :fox or board.pairs.any(it => it.fox == cell))
+  if keeps_notes and board.pairs.size == board.forest.pair_count { board } else { none }
 }
 
 fn square_in(words: Str) -> Cell {
@@ -187,4 +211,30 @@ test "every reason that a hint gives is true" {
 test "the reasons for the last pairs of each chapter are true" {
   set_time_limit(2m)
   expect not check_hints(Sheet(chapters[each(0..chapters.size)].forest)).is_empty()
+}
+
+test "where there are too many endings to list, no reason is false of a random one" {
+  set_time_limit(5m)
+  forests = chapters.map(chapter => chapter.forest) + published.map(((_, forest)) => forest)
+  var rng = random.new(1), tried = 0
+  for forest in forests {
+    var sheet = Sheet(forest)
+    while deduce.next_step(sheet) is some(step) and forest.pair_count - sheet.board.pairs.size > 2 {
+      advice = advice_for(:step(step))
+      for reason in advice.reasons {
+        supposed = [reason].filter_map(it => supposed_in(it, try advice.subject))
+        var endings = List<Board>()
+        for _ in 0..200 {
+          if random_ending(sheet, supposed, edit rng) is some(ending) { endings.push(ending) }
+        }
+
+        expect is_true(reason, advice, sheet, endings)
+        tried += endings.size
+      }
+
+      step.apply(edit sheet)
+    }
+  }
+
+  expect tried > 20_000
 }
