@@ -13,6 +13,13 @@ Pick the fox's square and then an arrow, or drag from it the way he walks. Press
 
 It's written in Stet, whose pages are experimental. It has only been tried in Chromium.
 
+## Open questions
+
+- **Should Forests list unfinished wild and daily forests?** Their saves are kept, but once another is opened, only Back or the link leads to them. Nothing ever removes those saves either.
+- **Should a wildwood say that it's growing?** The page stands still meanwhile, for about a second, and for over three at the worst of 2,000 seeds. Growing it in a worker would avoid that.
+- **Do seals need to be trusted?** A save that's edited by hand can award them. Only a server could stop that, and hints will solve any puzzle anyway.
+- **Should a damaged save keep its seals?** If any part can't be read, the page starts afresh, and keeps the old text under "progress.unread". It could instead drop just that puzzle.
+
 ## The rules
 
 - Every fox has exactly one tiger directly behind him, and no creature belongs to two pairs.
@@ -27,6 +34,7 @@ The brief leaves these open, and this is what the page does.
 - Until every pair is out, a witness objects (“!”) only if the foxes right beside it are already more than it reported, or one of them would make it run when it didn't. If it sees too much from further off, it doubts (“?”), since a later pair may hide that. If it has seen too little, it waits.
 - In the procession, those who said that they ran go first. The pairs then wander, and a calm animal runs too once it sees one coming. The squares can't be changed until it ends or is stopped, though Undo and Clear still work.
 - A solved puzzle keeps its seal, even if it was solved by hints or is cleared afterward.
+- Tabs share each puzzle. One that has missed another's save, as a frozen tab does, drops its next move and shows the newer board.
 
 ## What's proved
 
@@ -34,13 +42,13 @@ These hold of every call that returns. That the code never panics, and always en
 
 - **The forest.** A square holds what was last put on it, setting one changes no other, and there's no grass beyond the edge.
 - **Pairs.** A tiger is one square behind his fox. On every board, including the procession's and one that's loaded from a save, no two pairs share a square, every pair is on grass, and there are no more pairs than the puzzle has.
-- **Moves.** Placing or turning a pair is refused exactly when it would break one of those rules, and the test that dims an arrow gives the same answer. A refused move changes nothing. Placing or removing a pair leaves the other pairs and the notes, a note leaves the pairs, and no move changes the puzzle.
+- **Moves.** Placing or turning a pair is refused exactly when it would break one of those rules, and the test that dims an arrow gives the same answer. A refused move changes nothing, and nor does placing a pair where it already stands. Placing or removing a pair leaves the other pairs and the notes, a note leaves the pairs, and no move changes the puzzle.
 - **Sight.** A witness sees a fox exactly when he's in line with it and there's only empty grass between them. Its count is the number of directions in which it sees one, and it runs exactly when one that it sees is heading for it.
 - **Winning.** A puzzle counts as solved exactly when all its pairs are out and every report is true. A witness agrees, waits, doubts or objects as the rule above says. None objects while every pair that's out is right, and on a full board that's wrong, at least one does.
 - **One solution.** Each of the solver's steps is true of every solution, so a forest that it finishes has exactly one, whatever its size. Nothing is proved about the grower's search. It has the solver check its forest on every call, and tries again if that fails, so every daily or wild forest has one solution.
 - **Hints.** What a hint calls a mistake is one. It gives a step only when there's no mistake, and that step is true of the solution. A solved board gets none. Following a hint never removes a right pair or adds a wrong one.
 - **The procession.** On each beat, the witnesses who run are exactly those who then see a pair coming, and none comes back. Nobody walks on the first beat.
-- **Seals and links.** Recording a move seals its puzzle if it solves it, gives no other seal, takes none away, and leaves the other puzzles' saves. A puzzle's id reads back as that puzzle, so no two share a save.
+- **Seals and links.** Recording a sheet under a puzzle seals that puzzle if the sheet is solved, gives no other seal, takes none away, and leaves the other puzzles' saves. That the sheet is that puzzle's, and is the newest, is only tested. A puzzle's id reads back as that puzzle, so no two share a save.
 
 ## What's only tested
 
@@ -48,9 +56,10 @@ These hold of every call that returns. That the code never panics, and always en
 - **The grower** finds a forest. One seed of each size, and one day, still give the same trees and reports, in the browser too.
 - **There's always a hint,** until the puzzle is solved. That's tried from random positions in every chapter and a grown forest of each size, and with mistakes in the first eleven chapters.
 - **A hint's words and rings.** Each reason is checked against every way of finishing the sheet, on random boards and through the chapters. On a board larger than 4 by 4 with more than two pairs left, it's checked against a random sample of them, in the chapters and the five pinned forests.
-- **The procession** keeps each tiger with his own fox, and an animal runs away from the pair that it sees.
+- **What a move writes:** which note a stroke or a right click leaves, and that following a hint does what it said.
+- **The procession** moves every pair on each later beat, keeps each tiger with his own fox, and an animal runs away from the pair that it sees.
 - **A save** gives back the pairs, the notes and the seal. Its pairs are checked each time that it's loaded, but its seals are taken on trust.
-- **The page:** what it draws and says, the mouse, touch and keys, interrupted gestures, Undo, links, saving, two tabs at once, and fitting a phone.
+- **The page:** what it draws and says, the mouse, touch and keys, the focus, interrupted gestures, Undo, links, saving, two tabs at once, and fitting a phone.
 
 Nothing checks how the music sounds, or how smooth the animation is.
 

@@ -202,6 +202,7 @@ pub proof fn nobody_objects_to_right_pairs(board: Board, truth: Board, witness: 
   prove testimony(truth, witness.cell) == witness.report
 
   if board.pairs.size == truth.pairs.size {
+    // A full board of right pairs is the solution, in some order, so it looks the same.
     pigeonhole(board.pairs, pair => pair, truth.pairs)
     prove every pair: Pair { board.pairs.has(pair) == truth.pairs.has(pair) }
     prove every cell: Cell { board.is_open(cell) == truth.is_open(cell) }
@@ -216,6 +217,7 @@ pub proof fn nobody_objects_to_right_pairs(board: Board, truth: Board, witness: 
       unfold is_visibly_approached(truth, witness.cell, toward)
     }
   } else {
+    // A fox beside the witness is in view in the solution too.
     prove every toward: Heading {
       every pair in board.pairs {
         if pair.fox == witness.cell.step(toward) {

@@ -13,7 +13,11 @@ pub view Squares() {
       <div role="row">
         for x in 0..game.forest.side {
           // The cell gets the focus when an arrow that had it is put away.
-          <div role="gridcell" on.focus={keys.focus(Cell(x, y))} on.keydown={keys.press_on(Cell(x, y), event)}>
+          <div
+            role="gridcell"
+            on.focus={keys.focus(Cell(x, y))}
+            on.keydown={keys.press_on(Cell(x, y), event)}
+          >
             <Square cell={Cell(x, y)}/>
             if hand.aiming == Cell(x, y) { <Compass fox={Cell(x, y)}/> }
           </div>
