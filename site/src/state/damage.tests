@@ -1,0 +1,64 @@
+// What the page does with a save that has been damaged.
+import test_tabs { BrowserTab, css, open_tab }
+import ../player { holds, pairs_drawn, place }
+
+with test_tabs
+
+const notice =
+  "Something in your saved progress couldn't be read. Whatever could be read is still here."
+
+// Solves chapters 1 and 2, begins chapter 7, and returns the text that's saved.
+fn play_three_chapters(tab: BrowserTab) -> Text {
+  for (chapter, fox, heading) in [(1, "B2", "west"), (2, "B1", "north"), (7, "B2", "east")] {
+    tab.visit("/?forest=tale-{chapter}")
+    place(tab, fox, heading)
+  }
+
+  tab.stored(:local, "progress") else panic("nothing was saved")
+}
+
+fn seals(tab: BrowserTab) -> List<Text> {
+  tab.click("Forests")
+  sealed = tab.texts(css(".choice:has(.seal) span"))
+  expect tab.is_visible("{sealed.size} of 15 solved")
+  tab.click("Close")
+  sealed
+}
+
+fn expect_only_chapter_2_lost(tab: BrowserTab) {
+  expect seals(tab) == ["1. The Boast", "2. Passing By"]
+  tab.visit("/?forest=tale-1")
+  expect holds(tab, "B2") == "fox heading west"
+  tab.visit("/?forest=tale-7")
+  expect holds(tab, "B2") == "fox heading east"
+  tab.visit("/?forest=tale-2")
+  expect pairs_drawn(tab) == 0
+}
+
+test "a heading that can't be read costs just that chapter's board" {
+  tab = open_tab("/")
+  damaged = play_three_chapters(tab).replace("north", "up")
+  tab.store(:local, "progress", damaged, is_heard: false)
+  tab.reload()
+  expect_only_chapter_2_lost(tab)
+  expect tab.is_visible(notice)
+
+  tab.visit("/?forest=tale-4")
+  place(tab, "B2", "south")
+  tab.reload()
+  expect holds(tab, "B2") == "fox heading south" and not tab.is_visible(notice)
+  expect_only_chapter_2_lost(tab)
+  expect tab.stored(:local, "progress.unread") == damaged
+}
+
+test "a save that's cut off halfway starts afresh, and is kept aside" {
+  tab = open_tab("/")
+  expect not tab.is_visible(notice)
+  whole = play_three_chapters(tab)
+  damaged = whole[..whole.size / 2]
+  tab.store(:local, "progress", damaged, is_heard: false)
+  tab.visit("/?forest=tale-1")
+  expect tab.is_visible(notice) and seals(tab) == [] and pairs_drawn(tab) == 0
+  place(tab, "C3", "east")
+  expect tab.stored(:local, "progress.unread") == damaged
+}
