@@ -1,6 +1,9 @@
 // What the page does with a save that has been damaged.
+import json
+import random
 import test_tabs { BrowserTab, css, open_tab }
-import ../player { holds, pairs_drawn, place }
+import ../player { holds, pairs_drawn, place, square }
+import ../puzzles/damaged { boards, mangle, sealed, save_with }
 
 with test_tabs
 
@@ -19,10 +22,10 @@ fn play_three_chapters(tab: BrowserTab) -> Text {
 
 fn seals(tab: BrowserTab) -> List<Text> {
   tab.click("Forests")
-  sealed = tab.texts(css(".choice:has(.seal) span"))
-  expect tab.is_visible("{sealed.size} of 15 solved")
+  titles = tab.texts(css(".choice:has(.seal) span"))
+  expect tab.is_visible("{titles.size} of 15 solved")
   tab.click("Close")
-  sealed
+  titles
 }
 
 fn expect_only_chapter_2_lost(tab: BrowserTab) {
@@ -61,4 +64,35 @@ test "a save that's cut off halfway starts afresh, and is kept aside" {
   expect tab.is_visible(notice) and seals(tab) == [] and pairs_drawn(tab) == 0
   place(tab, "C3", "east")
   expect tab.stored(:local, "progress.unread") == damaged
+}
+
+test "whatever befalls one board, the next move saves every seal and every other board" {
+  set_time_limit(3m)
+  tab = open_tab("/?forest=tale-4")
+  var rng = random.new(1)
+  for round in 0..45 {
+    (victim, board) = boards[round % boards.size]
+    tab.store(:local, "progress.unread", none)
+    damaged = save_with(victim, mangle(board, edit rng))
+
+    // The page may find the damage as it loads, hear of it, or come on it as it saves.
+    way = rng.below(3)
+    tab.store(:local, "progress", damaged, is_heard: way == 0)
+    if way == 1 { tab.reload() }
+
+    // A board that changes unheard drops the first move, and this one was emptied.
+    tab.press_in(square("A1"), "x")
+    tab.press_in(square("B1"), "x")
+    saved = json.parse(tab.stored(:local, "progress") else panic("nothing was saved"))
+    expect saved.at("sheets").at("tale-4").has_value()
+    expect saved.at("solved").decode<List<Text>>() == sealed
+    for (id, text) in boards {
+      expect id == victim or saved.at("sheets").at(id).json() == text
+    }
+
+    // Some damage leaves a board that can still be read.
+    if not saved.at("sheets").at(victim).has_value() {
+      expect tab.is_visible(notice) and tab.stored(:local, "progress.unread") == damaged
+    }
+  }
 }
