@@ -17,8 +17,6 @@ It's written in Stet, whose pages are experimental. It has only been tried in Ch
 
 - **Should Forests list unfinished wild and daily forests?** Their saves are kept, but once another is opened, only Back or the link leads to them. Nothing ever removes those saves either.
 - **Should a wildwood say that it's growing?** The page stands still meanwhile, for about a second, and for over three at the worst of 2,000 seeds. Growing it in a worker would avoid that.
-- **Do seals need to be trusted?** A save that's edited by hand can award them. Only a server could stop that, and hints will solve any puzzle anyway.
-- **Should a damaged save keep its seals?** If any part can't be read, the page starts afresh, and keeps the old text under "progress.unread". It could instead drop just that puzzle.
 
 ## The rules
 
@@ -33,7 +31,8 @@ The brief leaves these open, and this is what the page does.
 - Every puzzle has one solution, which can be reached without a guess.
 - Until every pair is out, a witness objects (“!”) only if the foxes right beside it are already more than it reported, or one of them would make it run when it didn't. If it sees too much from further off, it doubts (“?”), since a later pair may hide that. If it has seen too little, it waits.
 - In the procession, those who said that they ran go first. The pairs then wander, and a calm animal runs too once it sees one coming. The squares can't be changed until it ends or is stopped, though Undo and Clear still work.
-- A solved puzzle keeps its seal, even if it was solved by hints or is cleared afterward.
+- A solved puzzle keeps its seal, even if it was solved by hints or is cleared afterward. Seals are taken on trust, so a save that's edited by hand can award them.
+- A puzzle whose saved board can't be read starts empty. Every other board, and every seal that can be read, is kept, even if the damage is a stray quote or bracket. Only a save that can't be read at all, such as one that's cut off, starts afresh. Either way the page says so, until that's dismissed, and keeps the latest damaged text under "progress.unread" if there's room. A pair that can be read but breaks a rule is dropped alone, without a word.
 - Tabs share each puzzle. One that has missed another's save, as a frozen tab does, drops its next move and shows the newer board.
 
 ## What's proved
@@ -59,6 +58,7 @@ These hold of every call that returns. That the code never panics, and always en
 - **What a move writes:** which note a stroke or a right click leaves, and that following a hint does what it said.
 - **The procession** moves every pair on each later beat, keeps each tiger with his own fox, and an animal runs away from the pair that it sees.
 - **A save** gives back the pairs, the notes and the seal. Its pairs are checked each time that it's loaded, but its seals are taken on trust.
+- **A damaged save** keeps its seals and its other boards. That's tried with junk at every position of three boards, and at random through the page.
 - **The page:** what it draws and says, the mouse, touch and keys, the focus, interrupted gestures, Undo, links, saving, two tabs at once, and fitting a phone.
 
 Nothing checks how the music sounds, or how smooth the animation is.

@@ -96,3 +96,26 @@ test "whatever befalls one board, the next move saves every seal and every other
     }
   }
 }
+
+test "what's left of a damaged save lasts through moves that can't be saved" {
+  tab = open_tab("/?forest=tale-4")
+  damaged = save_with("tale-2", "7")
+  tab.store(:local, "progress", damaged)
+  tab.set_storage_full(true)
+  tab.press_in(square("A1"), "x")
+  expect tab.stored(:local, "progress") == damaged
+  tab.set_storage_full(false)
+  tab.press_in(square("B1"), "x")
+  tab.reload()
+  expect holds(tab, "A1") == "marked no fox" and holds(tab, "B1") == "marked no fox"
+  expect seals(tab) == ["1. The Boast", "2. Passing By"]
+  expect tab.stored(:local, "progress.unread") == damaged
+}
+
+test "a damaged save that's erased doesn't come back" {
+  tab = open_tab("/?forest=tale-4")
+  tab.store(:local, "progress", save_with("tale-2", "7"))
+  tab.store(:local, "progress", none, is_heard: each(true, false))
+  tab.press_in(square("A1"), "x")
+  expect seals(tab) == []
+}

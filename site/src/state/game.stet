@@ -11,10 +11,13 @@ import ../rules/sheet { Note, Sheet }
 import ../rules/sight
 import ../words/phrases { why_refused }
 import ./address
+import ./damage
 import ./parade
 import ./sound
 
-live saved = storage.slot("progress", Progress(), on.outside_change: catch_up())
+live saved =
+  storage.slot(damage.save_key, Progress(), from_text: Progress.read, on.outside_change: catch_up())
+
 pub live progress = @saved.value
 
 pub var walk = addressed_walk() else @progress.walk_to_resume()
@@ -56,6 +59,7 @@ fn open(next: Walk) {
 
 // Takes in what another tab has done to this puzzle.
 fn catch_up() {
+  damage.check()
   theirs = @progress.sheet_for(@walk, @forest)
   if theirs != @sheet { resume(theirs) }
 }
