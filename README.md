@@ -13,11 +13,6 @@ Pick the fox's square and then an arrow, or drag from it the way he walks. Press
 
 It's written in Stet, whose pages are experimental. It has only been tried in Chromium.
 
-## Open questions
-
-- **Should Forests list unfinished wild and daily forests?** Their saves are kept, but once another is opened, only Back or the link leads to them. Nothing ever removes those saves either.
-- **Should a wildwood say that it's growing?** The page stands still meanwhile, for about a second, and for over three at the worst of 2,000 seeds. Growing it in a worker would avoid that.
-
 ## The rules
 
 - Every fox has exactly one tiger directly behind him, and no creature belongs to two pairs.
@@ -33,6 +28,11 @@ The brief leaves these open, and this is what the page does.
 - In the procession, those who said that they ran go first. The pairs then wander, and a calm animal runs too once it sees one coming. The squares can't be changed until it ends or is stopped, though Undo and Clear still work.
 - A solved puzzle keeps its seal, even if it was solved by hints or is cleared afterward. Seals are taken on trust, so a save that's edited by hand can award them.
 - A puzzle whose saved board can't be read starts empty. Every other board, and every seal that can be read, is kept, even if the damage is a stray quote or bracket. Only a save that can't be read at all, such as one that's cut off, starts afresh. Either way the page says so, until that's dismissed, and keeps the latest damaged text under "progress.unread" if there's room. A pair that can be read but breaks a rule is dropped alone, without a word.
+- Forests lists as “Unfinished” each wild or daily forest that has a pair or a note on it, and no seal. Dailies come first, latest first, and then wild forests by size and number. Nothing ever removes a save.
+- While a wild or daily forest grows, the page says so and takes no move, but the rest of it works. Going to another puzzle drops the one that was growing.
+- A move is saved only under the puzzle that it was made on, and can seal no other.
+- A speech in the procession covers neither of the speaker's pair, and stays inside the forest.
+- On a phone that's held sideways, the whole board shows beside its tools.
 - Tabs share each puzzle. One that has missed another's save, as a frozen tab does, drops its next move and shows the newer board.
 
 ## What's proved
