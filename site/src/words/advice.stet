@@ -45,7 +45,7 @@ fn explain(step: Step) -> Advice {
       question: "What could {animal(witness)} have run from?",
       subject: witness,
       answer: "A fox at {pair.fox.name()}, heading {pair.heading.name}, made {animal(witness)} run.",
-      reasons: against_frights(rejected),
+      reasons: against_frights(witness, rejected),
       evidence: objectors(rejected),
       pair,
     }
@@ -74,10 +74,10 @@ fn against_headings(rejected: [Rejection], out_of: Int) -> List<Text> {
   reasons
 }
 
-fn against_frights(rejected: [Rejection]) -> List<Text> {
+fn against_frights(witness: Cell, rejected: [Rejection]) -> List<Text> {
   var reasons =
     rejected.map(it => "If the fox came from {it.pair.fox.name()}, {consequence(it.objection)}.")
-  reasons.push("There's no other place left for a pair that it would see coming.")
+  reasons.push("There's no other place left for a pair that {animal(witness)} would see coming.")
   reasons
 }
 
@@ -93,7 +93,7 @@ fn consequence(objection: Objection) -> Text {
     :too_few_unless_it_runs => "{who} couldn't see enough foxes and stay calm"
     :foxes_run_out => "too few foxes would be left for {who} to see"
     :would_run => "{who} would have run"
-    :would_stay => "{who} couldn't have run from a fox that it counted"
+    :would_stay => "{who} would have stayed calm, or else seen too many foxes"
     :no_escort => "the fox at {objection.cell.name()} would have no room for a tiger"
   }
 }

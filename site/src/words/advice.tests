@@ -18,7 +18,14 @@ expect told(blank(3)) == [
   "A fox at B2, heading south, made the hare at B4 run.",
   "If the fox came from B3, the monkey at D2 would see too few foxes.",
   "If the fox came from C4, the monkey at D2 would see too few foxes.",
-  "There's no other place left for a pair that it would see coming.",
+  "There's no other place left for a pair that the hare at B4 would see coming.",
+]
+
+expect told(blank(15)) == [
+  "A fox at D6, heading west, made the monkey at A6 run.",
+  "If the fox came from B6, the panda at C7 would have stayed calm, or else seen too many foxes.",
+  "If the fox came from C6, the panda at C7 would have stayed calm, or else seen too many foxes.",
+  "There's no other place left for a pair that the monkey at A6 would see coming.",
 ]
 
 test "a heading is explained by ruling out the other three" {

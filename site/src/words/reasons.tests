@@ -1,6 +1,7 @@
 // Reads a hint's sentences as a player would, and checks each against every way of finishing the
 // sheet. It shares no reasoning with the solver.
 import random
+import ../art/animals { species_at }
 import ../puzzles/published { published }
 import ../puzzles/tale { chapters }
 import ../rules/board { Board }
@@ -94,7 +95,7 @@ fn comes_true(consequence: Str, ending: Board) -> Bool {
   }
 
   if consequence.ends_with("would have run.") { return seen.fled and not said.fled }
-  consequence.ends_with("couldn't have run from a fox that it counted.")
+  consequence.ends_with("would have stayed calm, or else seen too many foxes.")
     and said.fled
     and (not seen.fled or seen.foxes > said.foxes)
 }
@@ -109,7 +110,8 @@ fn is_true(reason: Str, advice: Advice, sheet: Sheet, endings: [Board]) -> Bool 
     return not others.is_empty() and not others.any(other => has_room_for_tiger(sheet, other))
   }
 
-  if reason == "There's no other place left for a pair that it would see coming." {
+  witness = "the {species_at(subject).name} at {subject.name()}"
+  if reason == "There's no other place left for a pair that {witness} would see coming." {
     return endings.all(ending => Heading.all.all(toward => {
       seen = sight.fox_in_view(ending, subject, toward) else return true
       seen.heading != toward.opposite() or advice.pair == seen or mentioned.has(seen)
@@ -193,7 +195,7 @@ const kinds: List<Text> = [
   "and stay calm",
   "would be left",
   "would have run",
-  "couldn't have run",
+  "would have stayed calm",
   "no room for a tiger",
 ]
 
