@@ -44,8 +44,8 @@ pub const chapters: List<Chapter> = [
   Chapter {
     title: "A Cousin Tries It",
     story: "Good ideas travel fast among foxes. By noon there were two.",
-    lesson: "A witness sees at most one fox each way. So one that saw two, and has only two "
-      + "ways to look, has a fox in each.",
+    lesson: "A witness sees at most one fox each way. The one at D2 saw two, and only two of "
+      + "its three ways have room for a pair, so there's a fox in each of those.",
     forest: Forest.from_map(2, """
       .  .  .  .
       1  .  .  2
