@@ -7,6 +7,7 @@ import ../state/keys
 import ./beams { Beams }
 import ./pieces { Ground, PairPiece, WitnessPiece, view_box }
 import ./scroll { Scroll }
+import ./verdicts { Verdicts }
 
 data Example { key caption: Text, board: Board }
 
@@ -39,6 +40,12 @@ pub view Help(on.close) {
     <div class="examples">
       for shown in examples { <Figure shown={shown}/> }
     </div>
+    <p>"A mark on a witness compares its report with the pairs that you've placed."</p>
+    <Verdicts/>
+    <p>
+      "A tick speaks only of the board as it stands, and the next pair may take it away. "
+      "That's why a witness that saw no fox starts with one."
+    </p>
     <div class="columns">
       <Gestures/>
       <shortcuts.Sheet commands={keys.commands}/>

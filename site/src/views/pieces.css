@@ -8,8 +8,8 @@
 @media (max-width: 32rem) { .sign { translate: 23px -23px; scale: 1.3 } }
 
 .verdict { fill: #2c7a4b; stroke: #fff; stroke-width: 2 }
-.doubts .verdict { fill: #9a6200 }
-.objects .verdict { fill: #6b2fa8 }
+.verdict.doubts { fill: #9a6200 }
+.verdict.objects { fill: #6b2fa8 }
 .objects .patch { stroke: #6b2fa8; stroke-width: 4; opacity: 0.9 }
 .verdict path { fill: none; stroke-width: 3; stroke-linecap: round; stroke-linejoin: round }
 

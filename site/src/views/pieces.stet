@@ -52,13 +52,17 @@ pub view WitnessPiece(witness: Witness, verdict: Verdict) {
       <Animal species={species_at(witness.cell)} is_afraid={witness.report.fled}/>
     </g>
     <g class="sign"><ReportSign report={witness.report}/></g>
-    if mark(verdict) is some(outline) {
-      <g class="verdict" transform="translate(32 32)">
-        <circle r="11"/>
-        <path d={outline}/>
-      </g>
-    }
+    <g transform="translate(32 32)"><VerdictSign verdict={verdict}/></g>
   </g>
+}
+
+pub view VerdictSign(verdict: Verdict) {
+  if mark(verdict) is some(outline) {
+    <g class="verdict {verdict.name}">
+      <circle r="11"/>
+      <path d={outline}/>
+    </g>
+  }
 }
 
 pub view PairPiece(pair: Pair) {

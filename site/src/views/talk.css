@@ -9,4 +9,5 @@
 .legend p { display: flex; align-items: center; gap: 0.5rem }
 .legend svg { flex: none; width: 5.5rem; height: 2rem }
 .legend p:first-child svg { height: 2.75rem }
+.legend p:last-of-type { margin-bottom: 0.5rem }
 .legend, .muted { font-size: 0.9rem }

@@ -11,6 +11,7 @@ import ../words/phrases
 import ./ending { Ending }
 import ./hinting { HintLeaf }
 import ./pieces { PairPiece, view_box }
+import ./verdicts { Verdicts }
 
 const wild_story =
   "Somebody has been frightening the neighbors, and the foxes are taking the credit."
@@ -62,6 +63,7 @@ view Legend() {
         {phrases.statement(report)}
       </p>
     }
+    <Verdicts/>
   </div>
 }
 
