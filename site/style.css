@@ -11,8 +11,7 @@
   --rule: light-dark(#dccca6, #3b4f46);
 }
 
-/* The words beside the board come and go, and a scroll bar that did too would shift the squares. */
-html { background: var(--paper); scrollbar-gutter: stable }
+html { background: var(--paper) }
 body { background: none }
 h2, h3 { font-family: var(--font-heading) }
 

@@ -1,7 +1,8 @@
 .page {
   --board: clamp(22rem, min(100dvh - 7rem, 100vw - 28rem), 50rem);
   width: fit-content;
-  margin-inline: auto;
+  /* It's centered on the window, so the squares stay put when a long leaf brings a scroll bar. */
+  margin-inline: max(0px, (100vw - var(--board) - 27.25rem) / 2) 0;
   padding: 0 1rem 1.5rem;
   outline: none;
 }
@@ -19,10 +20,30 @@ main {
 }
 
 @media (max-width: 52rem) {
-  .page { width: auto; max-width: 36rem; padding-inline: 0.6rem; overflow-x: clip }
+  .page { width: auto; max-width: 36rem; margin-inline: auto; padding-inline: 0.6rem; overflow-x: clip }
   .masthead { height: 3.5rem; gap: 0.4rem }
   .masthead > svg { width: 2rem }
   h1 { font-size: 1.05rem }
   nav button { padding-inline: 0.6rem }
   main { grid-template: "title" "board" "controls" "talk" / minmax(0, 1fr); gap: 0.7rem }
+}
+
+/* On a phone that's held sideways, the board has the whole height, and all else scrolls beside it. */
+@media (orientation: landscape) and (max-height: 30rem) {
+  .page {
+    --board: min(100dvh - 1rem, 100vw - 19rem);
+    display: grid;
+    grid-template: "board masthead" auto "board title" auto "board controls" auto "board talk" 1fr / var(--board) minmax(0, 1fr);
+    gap: 0.4rem 0.9rem;
+    width: auto;
+    max-width: 54rem;
+    margin-inline: auto;
+    padding: 0.5rem 0.6rem;
+  }
+  main { display: contents }
+  .masthead { grid-area: masthead; height: auto }
+  .masthead > svg { width: 2rem }
+  h1 { font-size: 1.05rem }
+  nav button { padding-inline: 0.6rem }
+  nav span { display: none }
 }

@@ -14,6 +14,10 @@
   -webkit-user-select: none;
 }
 
+@media (orientation: landscape) and (max-height: 30rem) {
+  .clearing { --rim: 1.2rem; position: sticky; top: 0.5rem }
+}
+
 .letters, .digits { display: grid; place-items: center; line-height: 1 }
 .letters { grid-area: letters; grid-auto-flow: column; grid-auto-columns: 1fr }
 .digits { grid-area: digits; grid-auto-rows: 1fr }

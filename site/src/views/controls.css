@@ -12,3 +12,8 @@ button { padding-inline: 0.25rem; gap: 0.3rem }
 
 /* On a phone, this brings the ending up into view. */
 @media (max-width: 52rem) { .tools.finished { display: none } }
+
+@media (orientation: landscape) and (max-height: 30rem) and (max-width: 44rem) {
+  button { gap: 0.15rem; font-size: 0.8rem }
+  .tools svg { width: 1.3rem; height: 1.3rem }
+}

@@ -31,3 +31,5 @@ button { position: absolute; min-width: 0; min-height: 0; padding: 0; -webkit-ta
 .arrow.south { top: calc(50% + var(--out)) }
 .arrow.west { left: calc(50% - var(--out)) }
 .arrow.east { left: calc(50% + var(--out)) }
+
+@media (orientation: landscape) and (max-height: 30rem) { .arrow { --out: max(50%, 1.5rem); width: 2rem; height: 2rem } }

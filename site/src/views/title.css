@@ -8,7 +8,7 @@ h2 { margin: 0; font-size: 2.2rem; line-height: 1.1 }
 .tally svg { width: 1.9rem; transition: filter 0.3s, opacity 0.3s }
 .tally .missing { filter: grayscale(1); opacity: 0.3 }
 
-@media (max-width: 52rem) {
+@media (max-width: 52rem), (orientation: landscape) and (max-height: 30rem) {
   .title { grid-template-columns: 1fr auto; align-items: end; padding-inline: 0.3rem }
   h2 { font-size: 1.4rem }
   .tally { flex-direction: column; align-items: end; font-size: 0.85rem }
