@@ -4,9 +4,11 @@ import ./board { Board }
 import ./grid { Cell, Heading, Pair }
 import ./sight
 
-// `runaways` has the square of each witness that has run, and which way it went.
+// `runaways` has the square of each witness that has run, and which way it went. `came_from` has
+// the pairs as they stood a beat ago, in the same order.
 pub type Procession {
   pub readonly board: Board,
+  pub readonly came_from: List<Pair>,
   pub readonly runaways: Map<Cell, Heading>,
   pub readonly beat: Int,
 }
@@ -14,12 +16,13 @@ pub type Procession {
 pub fn Procession.new(take solution: Board) -> Procession {
   claim result.board == solution and result.runaways.size == 0 and result.beat == 0
 
-  Procession { board: solution, runaways: Map(), beat: 0 }
+  Procession { came_from: solution.pairs, board: solution, runaways: Map(), beat: 0 }
 }
 
 // On the first beat nobody walks, so that it shows just what the witnesses reported.
 pub fn Procession.advance(edit self) {
   claim if old @beat == 0 { @board.pairs == old @board.pairs }
+  claim @came_from == old @board.pairs
 
   // On any beat, a witness runs exactly if it sees a pair coming once they've all taken their step.
   // Nobody comes back.
@@ -37,6 +40,7 @@ pub fn Procession.advance(edit self) {
       == if @runaways.has(cell) { :grass } else { (old @board.forest).tile(cell) }
   }
 
+  @came_from = @board.pairs
   if @beat > 0 { stroll(edit @board) }
   add_runaways(edit @runaways, @board)
 

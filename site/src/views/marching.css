@@ -1,4 +1,5 @@
-.speech path { fill: #fffdf6; stroke: #38261d; stroke-width: 2; stroke-linejoin: round }
+.gliding { scale: var(--size) }
+.speech :is(rect, path) { fill: #fffdf6; stroke: #38261d; stroke-width: 2; stroke-linejoin: round }
 .speech text { fill: #38261d; font: italic 600 19px var(--font-heading); text-anchor: middle }
 
 .runaway.north { --away: 0 -260px }
@@ -8,7 +9,8 @@
 .bolt { opacity: 0 }
 
 @media (prefers-reduced-motion: no-preference) {
-  .walker, .speech { transition: translate 0.7s linear }
+  .walker { transition: translate 0.7s linear }
+  .gliding { animation: glide 0.7s linear }
   .speech { animation: appear 0.25s }
   .bob { animation: bob 0.175s ease-in-out infinite alternate }
   .bob :global(.leg) {
@@ -24,6 +26,7 @@
 }
 
 @keyframes appear { from { opacity: 0 } }
+@keyframes glide { from { translate: var(--from) } }
 @keyframes bob { to { translate: 0 -3.5px } }
 @keyframes swing { from { rotate: -12deg } to { rotate: 12deg } }
 @keyframes bolt {

@@ -1,10 +1,12 @@
 // The procession, as it's drawn on the board.
 import ../art/animals { Animal, species_at }
 import ../art/fox { Fox }
+import ../art/marks { degrees }
 import ../art/tiger { Tiger }
 import ../rules/grid { Cell }
 import ../rules/procession { Procession }
 import ../state/parade
+import ./bubble { Point, Speaker }
 import ./pieces { onto, unit }
 
 const boasts: List<Text> = [
@@ -40,12 +42,10 @@ pub view Marching(procession: Procession) {
       <g class="bolt"><Animal species={species_at(cell)} is_afraid={true}/></g>
     </g>
   }
-  if @pairs.last() is some(speakers) {
-    if 2 <= procession.beat < 6 {
-      <Speech from={speakers.fox} side={@forest.side} words={boasts[@script % boasts.size]}/>
-    } else if procession.beat >= parade.beats - 5 {
-      <Speech from={speakers.tiger()} side={@forest.side} words={marvels[@script % marvels.size]}/>
-    }
+  if 2 <= procession.beat < 6 {
+    <Speech procession={procession} speaker={:fox} words={boasts[@script % boasts.size]}/>
+  } else if procession.beat >= parade.beats - 5 {
+    <Speech procession={procession} speaker={:tiger} words={marvels[@script % marvels.size]}/>
   }
 }
 
@@ -56,25 +56,26 @@ view Walker(cell: Cell, children: view()) {
   </g>
 }
 
-// A bubble is larger in a large forest, so that it can still be read. It leans inward near the
-// edges, and hangs below a speaker in the top row.
-view Speech(from: Cell, side: Int, words: Str) {
-  live percent = max(100, side * 20)
-  live lean = overhang(from.x, @percent) - overhang(side - 1 - from.x, @percent)
-  live up = if from.y == 0 { -1 } else { 1 }
+// The last pair does the talking.
+view Speech(procession: Procession, speaker: Speaker, words: Str) {
+  was = procession.came_from.last() else return
+  now = procession.board.pairs.last() else return
+  side = procession.board.forest.side
+  glide = bubble.glide(speaker, was, now, side)
 
-  <g class="speech" style.translate="{from.x * unit}px {from.y * unit}px" style.scale="{@percent}%">
-    <path
-      transform="scale(1 {@up})"
-      d="M0 -34 L-8 -52 H{@lean - 88} a19 19 0 0 1 0 -38 h176 a19 19 0 0 1 0 38 H8 Z"
-    />
-    <text x={@lean} y={6 - 71 * @up}>{words}</text>
+  <g class="speech" key={glide.way} style.--size="{bubble.fifths(side) * 20}%">
+    <Gliding key={procession.beat} from={glide.from.middle} to={glide.to.middle}>
+      <rect x="-109" y="-19" width="218" height="38" rx="19"/>
+      <text y="6">{words}</text>
+    </Gliding>
+    <Gliding key={procession.beat} from={glide.from.tip} to={glide.to.tip}>
+      <path transform="rotate({degrees(glide.way)})" d="M-6 -17.5 L0 -1 L6 -17.5"/>
+    </Gliding>
   </g>
 }
 
-const half_bubble_width = 110
-
-fn overhang(squares_to_edge: Int, percent: Int) -> Int {
-  room = squares_to_edge * unit + unit / 2
-  max(0, half_bubble_width - room * 100 / percent)
+view Gliding(from: Point, to: Point, children: view()) {
+  <g class="gliding" style.--from="{from.x}px {from.y}px" style.translate="{to.x}px {to.y}px">
+    children()
+  </g>
 }
