@@ -115,3 +115,42 @@ pub fn Progress.walk_to_resume(self) -> Walk {
   next = last.next_chapter() else return last
   if sight.is_solved(@sheet_for(last, last.forest()).board) { next } else { last }
 }
+
+spec fn is_listed_before(first: Walk, second: Walk) -> Bool {
+  match (first, second) {
+    (:daily(a), :daily(b)) => a.day_number() >= b.day_number()
+    (:daily(_), :wild(_, _)) => true
+    (:wild(a, m), :wild(b, n)) => a.side < b.side or (a == b and m <= n)
+    else => false
+  }
+}
+
+// The wild and daily forests that have been begun and have no seal. None has to be grown for this.
+pub fn Progress.unfinished(self) -> List<Walk> {
+  claim every walk: Walk {
+    is_begun = @sheets.get(walk.id()) is some(saved) and saved.pairs.size + saved.notes.size > 0
+    result.has(walk) == (walk is not :tale(_) and is_begun and not @has_solved(walk))
+  }
+
+  claim every i in 1..result.size { is_listed_before(result[i - 1], result[i]) }
+
+  @sheets.keys().filter_map(id => @unfinished_walk(id)).sorted_by(place_in_list)
+}
+
+fn Progress.unfinished_walk(self, id: Str) -> Walk? {
+  walk = try Walk.from_id(id)
+  saved = try @sheets.get(id)
+  is_blank = saved.pairs.is_empty() and saved.notes.size == 0
+
+  // Another spelling of an id, such as "glade-007", isn't the save that would be opened.
+  if walk is :tale(_) or walk.id() != id or is_blank or @has_solved(walk) { return none }
+  walk
+}
+
+fn place_in_list(walk: Walk) -> (Int, Int) {
+  match walk {
+    :tale(_) => panic("a chapter is never listed")
+    :daily(date) => (0, -date.day_number())
+    :wild(wood, seed) => (wood.side, seed)
+  }
+}

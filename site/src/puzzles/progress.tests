@@ -60,3 +60,15 @@ test "a save that's cut off anywhere starts afresh" {
   whole = save_with("", "")
   for size in 0..whole.size { expect Progress.read(whole[..size]) is none }
 }
+
+test "unfinished forests go by date and size, and not by how their ids are spelled" {
+  ids = [
+    "thicket-2", "grove-10", "day-2026-12-31", "glade-9", "grove-9", "day-2027-01-01",
+    "wildwood-1", "tale-3", "glade-009", "swamp-1",
+  ]
+  begun = SavedSheet { pairs: [Pair(Cell(1, 0), :east)] }
+  progress = Progress { sheets: Map.of(ids, id => (Text(id), begun)) }
+  expect progress.unfinished().map(walk => walk.id()) == [
+    "day-2027-01-01", "day-2026-12-31", "glade-9", "grove-9", "grove-10", "thicket-2", "wildwood-1",
+  ]
+}

@@ -25,6 +25,7 @@ h3 small { margin-left: 0.4rem; color: var(--muted-foreground); font: 0.85rem va
 .choice:hover, .choice[aria-current] { border-color: var(--primary) }
 .choice[aria-current] { background: light-dark(#fdeaa8, #4a3a22) }
 strong { font: 700 1.1rem var(--font-heading) }
+.unfinished strong { font-size: 0.95rem }
 
 .thumbnail { width: 4rem; padding: 0.2rem; border-radius: 0.4rem; background: #bcd38b }
 .tree { fill: #2f6b50 }

@@ -8,11 +8,13 @@ import ../state/address
 import ../state/game
 import ./pieces { onto, view_box }
 import ./scroll { Scroll }
+import ./title { names_of }
 
 pub view Atlas(on.close) {
   var today = locale.local_date(Clock.now())
   live tale = List.filled_by(chapter_count, i => Walk.tale(i + 1))
   live solved = @tale.count(walk => game.progress.has_solved(walk))
+  live unfinished = game.progress.unfinished()
 
   <Scroll title="Forests" on.close={on.close()}>
     <h3>"The tale " <small>"{@solved} of {chapter_count} solved"</small></h3>
@@ -45,6 +47,14 @@ pub view Atlas(on.close) {
         </button>
       }
     </div>
+    if not @unfinished.is_empty() {
+      <h3>"Unfinished"</h3>
+      <div class="choices unfinished">
+        for walk in @unfinished key walk.id() {
+          <Choice walk={walk} on.choose={on.close()}><strong>{names_of(walk).1}</strong></Choice>
+        }
+      </div>
+    }
   </Scroll>
 }
 

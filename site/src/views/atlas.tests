@@ -1,5 +1,5 @@
-import test_tabs { css, open_tab }
-import ../player { place }
+import test_tabs { BrowserTab, css, open_tab }
+import ../player { holds, place, square }
 
 with test_tabs
 
@@ -25,4 +25,57 @@ test "choosing a forest opens it, and Back returns" {
   expect tab.is_visible(heading) and tab.is_visible(tally) and tab.count(css("dialog")) == 0
   tab.back()
   expect tab.is_visible("The Boast")
+}
+
+fn unfinished(tab: BrowserTab) -> List<Text> {
+  tab.click("Forests")
+  entries = tab.texts(css(".unfinished .choice"))
+  expect tab.is_visible("Unfinished") == not entries.is_empty()
+  tab.click("Close")
+  entries
+}
+
+test "unfinished forests are listed in order, until they're solved or cleared" {
+  set_time_limit(5m)
+  tab = open_tab("/")
+  expect unfinished(tab) == []
+  for id in ["wildwood-10", "day-2027-01-08", "glade-0", "day-2027-01-07"] {
+    tab.visit("/?forest={id}")
+    name = ["A1", "B1", "C1", "D1", "E1"].first_where(it => holds(tab, it) == "grass")
+    tab.right_click(square(name else panic("the top row has no grass")))
+  }
+
+  tab.visit("/?forest=wildwood-3")
+  place(tab, "A6", "south")
+  tab.visit("/?forest=tale-7")
+  place(tab, "B2", "east")
+  tab.visit("/?forest=grove-12")
+  expect unfinished(tab) == ["Jan 8, 2027", "Jan 7, 2027", "Glade 0", "Wildwood 3", "Wildwood 10"]
+  tab.click("Forests")
+  tab.click("Wildwood 3")
+  expect holds(tab, "A6") == "fox heading south" and tab.is_visible("1 of 7 pairs")
+
+  for move in ["B5 west", "B8 east", "E1 north", "E6 west", "F3 south", "H3 south"] {
+    place(tab, move[..2], move[3..])
+  }
+
+  rest: List<Text> = ["Jan 8, 2027", "Jan 7, 2027", "Glade 0", "Wildwood 10"]
+  expect unfinished(tab) == rest
+  tab.click("Stop the walk")
+  tab.click(square("A6"))
+  expect tab.is_visible("6 of 7 pairs") and unfinished(tab) == rest
+
+  tab.visit("/?forest=glade-0")
+  tab.click("Clear")
+  expect unfinished(tab) == ["Jan 8, 2027", "Jan 7, 2027", "Wildwood 10"]
+  tab.click("Undo")
+  expect unfinished(tab) == rest
+}
+
+// To grow them would take far longer than a test may.
+test "a hundred unfinished wildwoods are listed without being grown" {
+  sheets = List.filled_by(100, i => "\"wildwood-{99 - i}\":" + `{"notes":[[{"x":0,"y":0},"fox"]]}`)
+  tab = open_tab("/")
+  tab.store(:local, "progress", `{"sheets":{` + sheets.join(",") + `}}`)
+  expect unfinished(tab) == List.filled_by(100, i => "Wildwood {i}")
 }

@@ -28,7 +28,7 @@ pub view Title() {
   </div>
 }
 
-fn names_of(walk: Walk) -> (Text, Text) {
+pub fn names_of(walk: Walk) -> (Text, Text) {
   match walk {
     :tale(number) => ("Chapter {number} of {chapter_count}", chapters[number - 1].title)
     :daily(date) => ("The daily forest", locale.date(date))
