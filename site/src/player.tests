@@ -1,5 +1,5 @@
 // What the page tests do and read, in a player's terms.
-import test_tabs { BrowserTab, css }
+import test_tabs { BrowserTab, becomes_true, css }
 
 pub fn square(name: Str) -> Text { css(".square[aria-label^='{name},']") }
 
@@ -12,6 +12,10 @@ pub fn holds(tab: BrowserTab, name: Str) -> Text {
 pub fn place(tab: BrowserTab, fox: Str, heading: Str) {
   tab.click(square(fox))
   tab.click("Head {heading}")
+}
+
+pub fn wait_for_forest(tab: BrowserTab) {
+  expect becomes_true(1s, () => tab.count(css(".square")) > 0)
 }
 
 pub fn pairs_drawn(tab: BrowserTab) -> Int { tab.count(css(".field .pair")) }

@@ -4,7 +4,7 @@ import ../rules/forest { Forest }
 import ../rules/grid { Cell, Pair }
 import ../rules/sheet { Note, Sheet }
 import ../rules/sight
-import ./walk { Walk }
+import ./walk { Puzzle, Walk }
 
 data SavedSheet { pairs: List<Pair> = [], notes: Map<Cell, Note> = Map() }
 
@@ -71,7 +71,24 @@ fn pick_out(text: Str) -> Progress? {
   progress
 }
 
-pub fn Progress.record(edit self, walk: Walk, sheet: Sheet) {
+// This is the only way that the page can save a move.
+pub fn Progress.record_move(edit self, puzzle: Puzzle, sheet: Sheet) {
+  require sheet.board.forest == puzzle.forest
+
+  // A move seals a puzzle only by solving that puzzle's own forest, and changes no other's save.
+  claim every walk: Walk {
+    is_won = walk == puzzle.walk and sight.solves(sheet.board, walk.forest())
+    @has_solved(walk) == ((old self).has_solved(walk) or is_won)
+  }
+
+  claim every walk: Walk {
+    walk == puzzle.walk or identical(@sheets.get(walk.id()), (old @sheets).get(walk.id()))
+  }
+
+  @record(puzzle.walk, sheet)
+}
+
+fn Progress.record(edit self, walk: Walk, sheet: Sheet) {
   // Playing a puzzle again never takes away the credit for it, or for any other.
   claim every id in old @solved { @solved.has(id) }
 

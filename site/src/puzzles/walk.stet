@@ -63,3 +63,13 @@ pub fn Walk.forest(self) -> Forest {
     :wild(wood, seed) => grow.grow(wood.recipe(), seed)
   }
 }
+
+// A forest can take seconds to grow, so it's kept together with the walk that it belongs to.
+pub type Puzzle { pub readonly walk: Walk, pub readonly forest: Forest }
+  claim @forest == @walk.forest()
+
+pub fn Puzzle.new(walk: Walk) -> Puzzle {
+  claim result.walk == walk
+
+  Puzzle { walk, forest: walk.forest() }
+}

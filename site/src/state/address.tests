@@ -1,12 +1,16 @@
 import test_tabs { css, open_tab }
-import ../player { place, square }
+import ../player { place, square, wait_for_forest }
 import ../puzzles/published { published }
 import ../rules/sheet { Sheet }
 import ../words/phrases { square_label }
 
 with test_tabs
 
-fn heading_at(address: Str) -> List<Text> { open_tab(address).texts(css(".title p, .title h2")) }
+fn heading_at(address: Str) -> List<Text> {
+  tab = open_tab(address)
+  wait_for_forest(tab)
+  tab.texts(css(".title p, .title h2"))
+}
 
 test "the address chooses the puzzle" {
   expect heading_at("/") == ["Chapter 1 of 15", "The Boast", "0 of 1 pair"]
@@ -32,6 +36,7 @@ test "the tally counts the pairs that are out" {
 test "the browser grows the same forest from a seed as the other tests do" {
   (id, forest) = published[each(0..published.size)]
   tab = open_tab("/?forest={id}")
+  wait_for_forest(tab)
   expect tab.count(css(".square")) == forest.cells().size
   for cell in forest.cells() {
     expect tab.attribute(square(cell.name()), "aria-label") == square_label(Sheet(forest), cell)

@@ -1,11 +1,13 @@
 // The puzzle that's being played.
 import router
 import storage
+import worker
 import extra/undo
 import widgets/toasts
 import ../puzzles/progress { Progress }
-import ../puzzles/walk { Walk }
+import ../puzzles/walk { Puzzle, Walk }
 import ../rules/board { Refusal }
+import ../rules/forest { Forest }
 import ../rules/grid { Cell, Pair }
 import ../rules/sheet { Note, Sheet }
 import ../rules/sight
@@ -21,7 +23,12 @@ live saved =
 pub live progress = @saved.value
 
 pub var walk = addressed_walk() else @progress.walk_to_resume()
-pub var sheet = @progress.sheet_for(@walk, @walk.forest())
+
+// This is none until the walk's forest has grown.
+var puzzle = chapter_puzzle(@walk)
+pub live is_growing = @puzzle is none
+
+pub var sheet = saved_sheet()
 pub var history = undo.History<Sheet>.new()
 
 // Whether the latest move was the one that solved the puzzle.
@@ -54,13 +61,35 @@ task follow_address {
 
 fn open(next: Walk) {
   @walk = next
-  resume(@progress.sheet_for(next, next.forest()))
+  @puzzle = chapter_puzzle(next)
+  resume(saved_sheet())
+}
+
+fn chapter_puzzle(asked: Walk) -> Puzzle? { if asked is :tale(_) { Puzzle(asked) } else { none } }
+
+// Opening another puzzle stops this, along with its worker.
+task grow_forest {
+  run while @is_growing
+  restart on @walk
+
+  wanted = @walk
+  grown = await worker.run(() => Puzzle(wanted))
+
+  // If the worker can't be loaded, as when the page has gone offline, the page stands still for it.
+  @puzzle = grown else Puzzle(wanted)
+  resume(saved_sheet())
+}
+
+// While a forest grows, one square of grass stands in for it, where no pair fits.
+fn saved_sheet() -> Sheet {
+  shown = @puzzle else return Sheet(Forest(1, 1))
+  @progress.sheet_for(shown.walk, shown.forest)
 }
 
 // Takes in what another tab has done to this puzzle.
 fn catch_up() {
   damage.check()
-  theirs = @progress.sheet_for(@walk, @forest)
+  theirs = saved_sheet()
   if theirs != @sheet { resume(theirs) }
 }
 
@@ -123,13 +152,13 @@ fn was_overtaken() -> Bool {
 }
 
 fn adopt(take changed: Sheet) {
+  played = @puzzle else return
   if was_overtaken() {
     toasts.show("This puzzle has changed in another tab, so that move wasn't made.")
     return
   }
 
-  played = @walk
-  @saved.change(it => it.record(played, changed))
+  @saved.change(it => it.record_move(played, changed))
   @was_just_solved = sight.is_solved(changed.board) and not @is_solved
   @sheet = changed
 }

@@ -48,6 +48,13 @@ task drop_stale_gesture {
   let_go()
 }
 
+// The squares go while a forest grows, and don't hear the pointer or the focus leave them.
+task stop_listening {
+  run while game.is_growing
+
+  listen(none)
+}
+
 pub fn pick_up(chosen: Tool) {
   let_go()
   @tool = chosen

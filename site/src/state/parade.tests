@@ -1,6 +1,6 @@
 import random
 import test_tabs { css, open_tab, wait }
-import ../player { follow_hints_to_the_end, holds, pairs_drawn, place, square }
+import ../player { follow_hints_to_the_end, holds, pairs_drawn, place, square, wait_for_forest }
 
 with test_tabs
 
@@ -137,5 +137,6 @@ test "the last chapter ends the tale, and leads into the wild" {
   expect tab.has_text(css(".ending"), "6 witnesses ran, and the foxes take all the credit.")
   expect tab.has_text(css(".ending"), "That's the end of the tale.")
   tab.click("Another forest")
+  wait_for_forest(tab)
   expect tab.is_visible("A wild forest") and tab.is_visible("0 of 5 pairs")
 }

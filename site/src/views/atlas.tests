@@ -1,5 +1,5 @@
 import test_tabs { BrowserTab, css, open_tab }
-import ../player { holds, place, square }
+import ../player { holds, place, square, wait_for_forest }
 
 with test_tabs
 
@@ -22,6 +22,7 @@ test "choosing a forest opens it, and Back returns" {
   tab = open_tab("/")
   tab.click("Forests")
   tab.click(css(".choice > *", text: choice))
+  wait_for_forest(tab)
   expect tab.is_visible(heading) and tab.is_visible(tally) and tab.count(css("dialog")) == 0
   tab.back()
   expect tab.is_visible("The Boast")
@@ -41,18 +42,22 @@ test "unfinished forests are listed in order, until they're solved or cleared" {
   expect unfinished(tab) == []
   for id in ["wildwood-10", "day-2027-01-08", "glade-0", "day-2027-01-07"] {
     tab.visit("/?forest={id}")
+    wait_for_forest(tab)
     name = ["A1", "B1", "C1", "D1", "E1"].first_where(it => holds(tab, it) == "grass")
     tab.right_click(square(name else panic("the top row has no grass")))
   }
 
   tab.visit("/?forest=wildwood-3")
+  wait_for_forest(tab)
   place(tab, "A6", "south")
   tab.visit("/?forest=tale-7")
   place(tab, "B2", "east")
   tab.visit("/?forest=grove-12")
+  wait_for_forest(tab)
   expect unfinished(tab) == ["Jan 8, 2027", "Jan 7, 2027", "Glade 0", "Wildwood 3", "Wildwood 10"]
   tab.click("Forests")
   tab.click("Wildwood 3")
+  wait_for_forest(tab)
   expect holds(tab, "A6") == "fox heading south" and tab.is_visible("1 of 7 pairs")
 
   for move in ["B5 west", "B8 east", "E1 north", "E6 west", "F3 south", "H3 south"] {
@@ -66,6 +71,7 @@ test "unfinished forests are listed in order, until they're solved or cleared" {
   expect tab.is_visible("6 of 7 pairs") and unfinished(tab) == rest
 
   tab.visit("/?forest=glade-0")
+  wait_for_forest(tab)
   tab.click("Clear")
   expect unfinished(tab) == ["Jan 8, 2027", "Jan 7, 2027", "Wildwood 10"]
   tab.click("Undo")

@@ -23,6 +23,18 @@
 .digits { grid-area: digits; grid-auto-rows: 1fr }
 .field { grid-area: field; position: relative }
 .field > svg { display: block; width: 100%; border-radius: 0.4rem }
+.growing:not(.sr-only) {
+  grid-area: field;
+  display: flex;
+  align-items: center;
+  justify-content: center;
+  gap: 0.5rem;
+  aspect-ratio: 1;
+  border-radius: 0.4rem;
+  background: light-dark(#cfdf9f, #a9c48e);
+  color: #21402f;
+  font: italic 600 1.3rem var(--font-heading);
+}
 
 .preview { opacity: 0.75 }
 .preview.blocked { opacity: 0.4; filter: grayscale(1) }

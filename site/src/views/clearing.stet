@@ -1,4 +1,5 @@
 // The board in its frame.
+import icons { Icon }
 import ../art/marks { NoteSign }
 import ../rules/grid { column_name }
 import ../rules/sight
@@ -13,27 +14,34 @@ import ./pieces { Ground, PairPiece, WitnessPiece, onto, view_box }
 import ./squares { Squares }
 
 pub view Clearing() {
+  <div class="clearing">
+    <div class="growing" class.sr-only={not game.is_growing} role="status">
+      if game.is_growing { <Icon name={icons.sprout}/>"Growing the forest…" }
+    </div>
+    if not game.is_growing { <Field/> }
+  </div>
+}
+
+view Field() {
   live side = game.forest.side
 
-  <div class="clearing">
-    <div class="letters" aria-hidden="true">
-      for x in 0..@side { <span>{column_name(x)}</span> }
-    </div>
-    <div class="digits" aria-hidden="true">
-      for y in 1..=@side { <span>"{y}"</span> }
-    </div>
-    <div class="field">
-      <svg viewBox={view_box(@side, @side)} aria-hidden="true">
-        <Ground forest={game.forest}/>
-        if parade.showing is some(procession) {
-          <Marching procession={procession}/>
-        } else {
-          <Pieces/>
-        }
-      </svg>
-      <Squares/>
-      if game.is_roped_off { <div class="rope"></div> }
-    </div>
+  <div class="letters" aria-hidden="true">
+    for x in 0..@side { <span>{column_name(x)}</span> }
+  </div>
+  <div class="digits" aria-hidden="true">
+    for y in 1..=@side { <span>"{y}"</span> }
+  </div>
+  <div class="field">
+    <svg viewBox={view_box(@side, @side)} aria-hidden="true">
+      <Ground forest={game.forest}/>
+      if parade.showing is some(procession) {
+        <Marching procession={procession}/>
+      } else {
+        <Pieces/>
+      }
+    </svg>
+    <Squares/>
+    if game.is_roped_off { <div class="rope"></div> }
   </div>
 }
 

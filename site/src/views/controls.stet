@@ -28,7 +28,7 @@ pub view Controls() {
       <button class="ghost" disabled={game.is_blank} on.click={game.clear()}>
         <Icon name={icons.eraser}/>"Clear"
       </button>
-      <button class="ghost" disabled={game.is_solved} on.click={hints.ask()}>
+      <button class="ghost" disabled={game.is_solved or game.is_growing} on.click={hints.ask()}>
         <Icon name={icons.lightbulb}/>"Hint"
       </button>
     </div>

@@ -35,7 +35,7 @@ pub view Talk() {
       <HintLeaf advice={shown}/>
     } else if game.board.pairs.size == game.forest.pair_count {
       <Objections/>
-    } else if @speaker is none {
+    } else if @speaker is none and not game.is_growing {
       <div class="leaf">
         <h3>{phrases.goal(game.forest)}</h3>
         <p>{@chapter?.lesson else wild_lesson}</p>

@@ -3,6 +3,7 @@ hgroup p { margin: 0; color: var(--primary-text); font-size: 0.75rem; font-weigh
 h2 { margin: 0; font-size: 2.2rem; line-height: 1.1 }
 
 .tally { display: flex; align-items: center; gap: 0 0.6rem }
+.tally.unknown { visibility: hidden }
 .tally div { display: flex; gap: 0.1rem }
 .tally p { margin: 0; font-weight: 600; white-space: nowrap }
 .tally svg { width: 1.9rem; transition: filter 0.3s, opacity 0.3s }

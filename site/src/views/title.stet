@@ -15,7 +15,7 @@ pub view Title() {
       <p>{kind}</p>
       <h2>{name}</h2>
     </hgroup>
-    <div class="tally">
+    <div class="tally" class.unknown={game.is_growing}>
       <div>
         for i in 0..@wanted {
           <svg class.missing={i >= @placed} viewBox="-27 -32 54 54" aria-hidden="true">
