@@ -29,7 +29,7 @@ The brief leaves these open, and this is what the page does.
 - A solved puzzle keeps its seal, even if it was solved by hints or is cleared afterward. Seals are taken on trust, so a save that's edited by hand can award them.
 - A puzzle whose saved board can't be read starts empty. Every other board, and every seal that can be read, is kept, even if the damage is a stray quote or bracket. Only a save that can't be read at all, such as one that's cut off, starts afresh. Either way the page says so, until that's dismissed, and keeps the latest damaged text under "progress.unread" if there's room. A pair that can be read but breaks a rule is dropped alone, without a word.
 - Forests lists as “Unfinished” each wild or daily forest that has a pair or a note on it, and no seal. Dailies come first, latest first, and then wild forests by size and number. Nothing ever removes a save.
-- While a wild or daily forest grows, the page says so and takes no move, but the rest of it works. Going to another puzzle drops the one that was growing.
+- While a wild or daily forest grows, the page says so and takes no move, but the rest of it works. Going to another puzzle drops the one that was growing. If the worker that grows it can't be loaded, as when the page has gone offline, the page stands still meanwhile.
 - A move is saved only under the puzzle that it was made on, and can seal no other.
 - A speech in the procession covers neither of the speaker's pair, and stays inside the forest.
 - On a phone that's held sideways, the whole board shows beside its tools.
@@ -46,8 +46,9 @@ These hold of every call that returns. That the code never panics, and always en
 - **Winning.** A puzzle counts as solved exactly when all its pairs are out and every report is true. A witness agrees, waits, doubts or objects as the rule above says. None objects while every pair that's out is right, and on a full board that's wrong, at least one does.
 - **One solution.** Each of the solver's steps is true of every solution, so a forest that it finishes has exactly one, whatever its size. Nothing is proved about the grower's search. It has the solver check its forest on every call, and tries again if that fails, so every daily or wild forest has one solution.
 - **Hints.** What a hint calls a mistake is one. It gives a step only when there's no mistake, and that step is true of the solution. A solved board gets none. Following a hint never removes a right pair or adds a wrong one.
-- **The procession.** On each beat, the witnesses who run are exactly those who then see a pair coming, and none comes back. Nobody walks on the first beat.
-- **Seals and links.** Recording a sheet under a puzzle seals that puzzle if the sheet is solved, gives no other seal, takes none away, and leaves the other puzzles' saves. That the sheet is that puzzle's, and is the newest, is only tested. A puzzle's id reads back as that puzzle, so no two share a save.
+- **The procession.** On each beat, the witnesses who run are exactly those who then see a pair coming, and none comes back. Nobody walks on the first beat. The place that's chosen for a speech is clear of both of its pair's squares, before and after their step. It's inside any forest of 4 by 4 or more, given that the tiger steps into the fox's square. That it's drawn there, at that size, is only tested.
+- **Seals and links.** Saving a move under a puzzle seals that puzzle if the move solves its forest, gives no other seal, takes none away, and leaves the other puzzles' saves. That the sheet has that puzzle's forest is checked on every call, and that it's the newest is only tested. A puzzle's id reads back as that puzzle, so no two share a save. A save that decodes as a whole is read as just that, with nothing dropped.
+- **Unfinished forests.** The list has exactly the wild and daily forests whose save has a pair or a note and no seal, in the order given above.
 
 ## What's only tested
 
@@ -59,7 +60,7 @@ These hold of every call that returns. That the code never panics, and always en
 - **The procession** moves every pair on each later beat, keeps each tiger with his own fox, and an animal runs away from the pair that it sees.
 - **A save** gives back the pairs, the notes and the seal. Its pairs are checked each time that it's loaded, but its seals are taken on trust.
 - **A damaged save** keeps its seals and its other boards. That's tried with junk at every position of three boards, and at random through the page.
-- **The page:** what it draws and says, the mouse, touch and keys, the focus, interrupted gestures, Undo, links, saving, two tabs at once, and fitting a phone.
+- **The page:** what it draws and says, the mouse, touch and keys, the focus, interrupted gestures, Undo, links, saving, two tabs at once, leaving a forest while it grows, and fitting a phone either way up. The tests' browser only pretends to have a worker, so the real one, and doing without it, were tried by hand.
 
 Nothing checks how the music sounds, or how smooth the animation is.
 
@@ -72,7 +73,7 @@ Nothing checks how the music sounds, or how smooth the animation is.
 | puzzles/ | The chapters, the puzzles' ids, and saved progress |
 | words/ | The sentences that describe a board or explain a hint |
 | state/ | The page's vars, and what changes them |
-| views/, art/ | The markup and the SVG drawings |
+| views/, art/ | The markup and the SVG drawings, and where a speech goes |
 
 Links and saved games name a grown forest by its seed. A change to the solver or the grower can change what a seed gives, so puzzles/published.tests pins five of them.
 
