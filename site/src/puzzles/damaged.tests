@@ -3,10 +3,7 @@ import random { Rng }
 
 pub const boards: List<(Text, Text)> = [
   ("tale-2", `{"pairs":[{"fox":{"x":1,"y":0},"heading":"north"}],"notes":[]}`),
-  (
-    "day-2027-01-08",
-    `{"pairs":[],"notes":[[{"x":1,"y":0},"no_fox"],[{"x":2,"y":0},"fox"]]}`,
-  ),
+  ("day-2027-01-08", `{"pairs":[],"notes":[[{"x":1,"y":0},"no_fox"],[{"x":2,"y":0},"fox"]]}`),
   (
     "wildwood-3",
     `{"pairs":[{"fox":{"x":0,"y":5},"heading":"south"}],"notes":[[{"x":1,"y":4},"fox"]]}`,

@@ -65,7 +65,9 @@ fn open(next: Walk) {
   resume(saved_sheet())
 }
 
-fn chapter_puzzle(asked: Walk) -> Puzzle? { if asked is :tale(_) { Puzzle(asked) } else { none } }
+fn chapter_puzzle(asked: Walk) -> Puzzle? {
+  if asked is :tale(_) { Puzzle(asked) } else { none }
+}
 
 // Opening another puzzle stops this, along with its worker.
 task grow_forest {

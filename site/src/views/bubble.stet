@@ -34,7 +34,8 @@ spec fn is_beyond(bubble: Bubble, way: Heading, cell: Cell, side: Side) -> Bool 
 fn is_inside(bubble: Bubble, side: Side) -> Bool {
   (across, down) = (half_width * fifths(side), half_height * fifths(side))
   (start, end) = (-unit / 2, side * unit - unit / 2)
-  start + across <= bubble.middle.x <= end - across and start + down <= bubble.middle.y <= end - down
+  start + across <= bubble.middle.x <= end - across
+    and start + down <= bubble.middle.y <= end - down
 }
 
 pub fn glide(speaker: Speaker, was: Pair, now: Pair, side: Side) -> Glide {
