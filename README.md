@@ -27,7 +27,7 @@ The brief leaves these open, and this is what the page does.
 - Until every pair is out, a witness objects (“!”) only if the foxes right beside it are already more than it reported, or one of them would make it run when it didn't. If it sees too much from further off, it doubts (“?”), since a later pair may hide that. If it has seen too little, it waits.
 - In the procession, those who said that they ran go first. The pairs then wander, and a calm animal runs too once it sees one coming. The squares can't be changed until it ends or is stopped, though Undo and Clear still work.
 - A solved puzzle keeps its seal, even if it was solved by hints or is cleared afterward. Seals are taken on trust, so a save that's edited by hand can award them.
-- A puzzle whose saved board can't be read starts empty. Every other board, and every seal that can be read, is kept, even if the damage is a stray quote or bracket. Only a save that can't be read at all, such as one that's cut off, starts afresh. Either way the page says so, until that's dismissed, and keeps the latest damaged text under "progress.unread" if there's room. A pair that can be read but breaks a rule is dropped alone, without a word.
+- A puzzle whose saved board can't be read starts empty. Every other board, and every seal that can be read, is kept, even if the damage is a stray quote or bracket. Only a save that can't be read at all, such as one that's cut off, starts afresh. Either way the page says so, until that's dismissed, and keeps the latest damaged text under "progress.unread" if there's room. A name that the page doesn't know counts as damage, but costs only what's under it. A pair that can be read but breaks a rule is dropped alone, without a word.
 - Forests lists as “Unfinished” each wild or daily forest that has a pair or a note on it, and no seal. Dailies come first, latest first, and then wild forests by size and number. Nothing ever removes a save.
 - While a wild or daily forest grows, the page says so and takes no move, but the rest of it works. Going to another puzzle drops the one that was growing. If the worker that grows it can't be loaded, as when the page has gone offline, the page stands still meanwhile.
 - A move is saved only under the puzzle that it was made on, and can seal no other.
