@@ -35,6 +35,18 @@ The brief leaves these open, and this is what the page does.
 - On a phone that's held sideways, the whole board shows beside its tools.
 - Tabs share each puzzle. One that has missed another's save, as a frozen tab does, drops its next move and shows the newer board.
 
+### Making a forest
+
+Forests offers “Make a forest”, which opens your one draft. It's 4 by 4 to 8 by 8, with up to seven pairs, and its witnesses always say what they truly see.
+
+- Nothing can go on a taken square, and a refusal says why. A change of size keeps whatever still fits, and drops whole a pair that loses either square.
+- The draft is saved apart from the puzzles, and tabs share it as they do a puzzle. One that can't be read starts empty, and the page says so. Making earns no seal, starts no procession and changes no puzzle's save.
+- After each change the page says “Place a pair”, “Ready” if the hints solve the puzzle from an empty board, “More than one solution” if it finds another, or else “The hints can't finish it”. Until it knows, it says “Checking…”, and never an earlier draft's verdict.
+- Up to 5 by 5, another solution is always found if there is one. Above that, the search may give up.
+- “Add witnesses” makes the draft Ready with none to spare, or else says that it failed. It succeeds whenever a witness on every empty square would do. It's dropped if the draft is changed or left meanwhile.
+- Only a Ready draft has a link, which holds the puzzle and not its pairs. One puzzle has one link, and no two share a link, a save or a seal. A link that's cut short, can't be read or wouldn't be Ready is refused.
+- “Unfinished” lists made forests last, smallest first and then fewest pairs.
+
 ## What's proved
 
 These hold of every call that returns. That the code never panics, and always ends, is only tested. The proofs stop short of the page's vars and views, so that the page calls these rules and draws their answers is only tested too.
