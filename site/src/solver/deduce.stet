@@ -253,6 +253,8 @@ pub fn work_out(forest: Forest) -> Sheet {
       if sight.solves(truth, forest) { sheet.is_partway_to(truth) }
     }
 
+    // A link's reports may be impossible, and could then seem to call for a pair too many.
+    if sheet.board.pairs.size == forest.pair_count { return sheet }
     steps: List<Step> = if discovery(sheet) is some(step) { [step] } else { exclusions(sheet) }
     if steps.is_empty() { return sheet }
     sheet = with_steps(sheet, steps)
