@@ -30,6 +30,17 @@ pub fn Board.new(take forest: Forest) -> Board {
   Board { forest, pairs: [] }
 }
 
+// The same pairs in another forest, without any that aren't on its grass.
+pub fn Board.moved_to(self, take forest: Forest) -> Board {
+  proved require @pairs.size <= forest.pair_count
+  claim result.forest == forest and result.pairs.size <= @pairs.size
+  claim every pair: Pair { result.pairs.has(pair) == (@pairs.has(pair) and is_on_grass(pair, forest)) }
+  claim if every pair in @pairs { is_on_grass(pair, forest) } { result.pairs == @pairs }
+
+  pairs = @pairs.filter(pair => forest.is_grass(pair.fox) and forest.is_grass(pair.tiger()))
+  Board { forest, pairs }
+}
+
 pub fn Board.pair_at(self, cell: Cell) -> Pair? {
   claim if result is some(pair) { @pairs.has(pair) }
   claim every pair in @pairs { (result == pair) == pair.covers(cell) }

@@ -18,6 +18,15 @@ pub fn Forest.new(side: Side, pair_count: Size) -> Forest {
   Forest { side, pair_count, tiles: List.filled(side * side, Tile.grass) }
 }
 
+pub fn Forest.filled_by(side: Side, pair_count: Size, tile_at: pure fn(Cell) -> Tile) -> Forest {
+  claim result.side == side and result.pair_count == pair_count
+  claim every cell: Cell {
+    if result.has(cell) { result.tile(cell) == tile_at(cell) }
+  }
+
+  Forest { side, pair_count, tiles: Forest(side, pair_count).cells().map(cell => tile_at(cell)) }
+}
+
 pub fn Forest.has(self, cell: Cell) -> Bool {
   claim result == (min(cell.x, cell.y) >= 0 and max(cell.x, cell.y) < @side)
 

@@ -22,6 +22,12 @@ pub fn Sheet.new(take forest: Forest) -> Sheet {
   Sheet { board: Board(forest), notes: Map() }
 }
 
+pub fn Sheet.of(take board: Board) -> Sheet {
+  claim result.board == board and result.notes.size == 0
+
+  Sheet { board, notes: Map() }
+}
+
 // A note under a creature is hidden, and comes back if the pair is taken away.
 pub fn Sheet.note_at(self, cell: Cell) -> Note? {
   if @board.is_open(cell) { @notes.get(cell) } else { none }

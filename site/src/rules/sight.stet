@@ -118,6 +118,23 @@ pub fn testimony(board: Board, cell: Cell) -> Report {
   report
 }
 
+// A report depends on the pairs and on what blocks the view, and not on what others have said.
+pub proof fn like_boards_look_alike(board: Board, other: Board, from: Cell) {
+  require board.forest.has(from), other.forest.side == board.forest.side
+  require every pair: Pair { board.pairs.has(pair) == other.pairs.has(pair) }
+  require every cell: Cell { board.is_open(cell) == other.is_open(cell) }
+  claim testimony(board, from) == testimony(other, from)
+
+  prove every toward: Heading { sighting(board, from, toward) == sighting(other, from, toward) } by {
+    prove reach(board, from, toward) == reach(other, from, toward)
+    prove fox_in_view(board, from, toward) == fox_in_view(other, from, toward)
+    unfold has_fox_in_view(board, from, toward)
+    unfold has_fox_in_view(other, from, toward)
+    unfold is_visibly_approached(board, from, toward)
+    unfold is_visibly_approached(other, from, toward)
+  }
+}
+
 // The witness is in this board's forest, and its report is true.
 pub spec fn bears_out(board: Board, witness: Witness) -> Bool {
   board.forest.has_witness(witness) and testimony(board, witness.cell) == witness.report
