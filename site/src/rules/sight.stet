@@ -151,6 +151,19 @@ pub fn is_solved(board: Board) -> Bool {
     and board.forest.witnesses().all(witness => testimony(board, witness.cell) == witness.report)
 }
 
+// The order of the pairs makes no difference.
+pub proof fn like_boards_are_solved_alike(board: Board, other: Board) {
+  require board.forest == other.forest, board.pairs.size == other.pairs.size
+  require every pair: Pair { board.pairs.has(pair) == other.pairs.has(pair) }
+  claim is_solved(board) == is_solved(other)
+
+  prove every cell: Cell {
+    if board.forest.has(cell) { testimony(board, cell) == testimony(other, cell) }
+  } by {
+    like_boards_look_alike(board, other, cell)
+  }
+}
+
 pub spec fn solves(board: Board, forest: Forest) -> Bool {
   board.forest == forest and is_solved(board)
 }

@@ -44,9 +44,18 @@ proof fn an_unexplained_fright_is_a_missing_pair(sheet: Sheet, witness: Witness,
   }
 }
 
-proof fn a_full_sheet_has_every_pair(sheet: Sheet, truth: Board) {
+pub proof fn a_full_sheet_has_every_pair(sheet: Sheet, truth: Board) {
   require sheet.is_partway_to(truth), sheet.board.pairs.size == truth.pairs.size
   claim every pair: Pair { truth.pairs.has(pair) == sheet.board.pairs.has(pair) }
 
   pigeonhole(sheet.board.pairs, pair => pair, truth.pairs)
+}
+
+pub proof fn an_unfinished_sheet_lacks_a_pair(sheet: Sheet, truth: Board) {
+  require sheet.board.pairs.size < truth.pairs.size
+  claim any pair in truth.pairs { not sheet.board.pairs.has(pair) }
+
+  if every pair in truth.pairs { sheet.board.pairs.has(pair) } {
+    pigeonhole(truth.pairs, pair => pair, sheet.board.pairs)
+  }
 }
