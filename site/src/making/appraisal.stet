@@ -1,0 +1,48 @@
+// The verdict on a draft: whether its puzzle is fit to be shared, and if not, why.
+import ../rules/board { Board }
+import ../rules/grid { Pair }
+import ../rules/sight
+import ../solver/ready
+import ../solver/search { is_another }
+import ./draft { Draft }
+
+// In a forest that's larger than 5 by 5, the search gives up after this many positions.
+const search_limit = 30_000
+
+// `unreached` has the pairs that the hints don't get to.
+pub type Appraisal =
+  | no_pair
+  | ready
+  | ambiguous(other: Board)
+  | too_hard(unreached: List<Pair>, is_search_over: Bool)
+
+pub fn is_ready(draft: Draft) -> Bool {
+  claim if result { sight.is_only_solution(draft.board, draft.board.forest) }
+
+  not draft.board.pairs.is_empty() and ready.is_ready(draft.board.forest)
+}
+
+pub fn appraise(draft: Draft) -> Appraisal {
+  spec mine = draft.board
+  claim (result is :no_pair) == mine.pairs.is_empty()
+  claim (result is :ready) == is_ready(draft)
+  claim if result is :ambiguous(other) { is_another(other, mine) }
+  claim if result is :too_hard(unreached, is_search_over) {
+    (every pair: Pair {
+      unreached.has(pair)
+        == (mine.pairs.has(pair) and not ready.hinted_board(mine.forest).pairs.has(pair))
+    })
+      and (if mine.forest.side <= 5 { is_search_over })
+      and if is_search_over {
+        every other: Board { not is_another(other, mine) }
+      }
+  }
+
+  board = draft.board
+  if board.pairs.is_empty() { return :no_pair }
+  hinted = ready.hinted_board(board.forest)
+  if sight.is_solved(hinted) { return :ready }
+  finding = search.find_another(board, limit: if draft.side() > 5 { search_limit } else { none })
+  if finding is :another(other) { return :ambiguous(other) }
+  :too_hard(board.pairs.filter(pair => not hinted.pairs.has(pair)), finding is :no_other)
+}
