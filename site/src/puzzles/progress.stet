@@ -138,11 +138,14 @@ spec fn is_listed_before(first: Walk, second: Walk) -> Bool {
     (:daily(a), :daily(b)) => a.day_number() >= b.day_number()
     (:daily(_), :wild(_, _)) => true
     (:wild(a, m), :wild(b, n)) => a.side < b.side or (a == b and m <= n)
+    (:daily(_) | :wild(_, _), :made(_)) => true
+    (:made(a), :made(b)) => a.side < b.side or (a.side == b.side and a.pair_count <= b.pair_count)
     else => false
   }
 }
 
-// The wild and daily forests that have been begun and have no seal. None has to be grown for this.
+// The daily, wild and made forests that have been begun and have no seal. None has to be grown for
+// this.
 pub fn Progress.unfinished(self) -> List<Walk> {
   claim every walk: Walk {
     is_begun = @sheets.get(walk.id()) is some(saved) and saved.pairs.size + saved.notes.size > 0
@@ -164,10 +167,11 @@ fn Progress.unfinished_walk(self, id: Str) -> Walk? {
   walk
 }
 
-fn place_in_list(walk: Walk) -> (Int, Int) {
+fn place_in_list(walk: Walk) -> (Int, Int, Int) {
   match walk {
     :tale(_) => panic("a chapter is never listed")
-    :daily(date) => (0, -date.day_number())
-    :wild(wood, seed) => (wood.side, seed)
+    :daily(date) => (0, 0, -date.day_number())
+    :wild(wood, seed) => (1, wood.side, seed)
+    :made(design) => (2, design.side, design.pair_count)
   }
 }

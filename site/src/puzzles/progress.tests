@@ -72,3 +72,11 @@ test "unfinished forests go by date and size, and not by how their ids are spell
     "day-2027-01-01", "day-2026-12-31", "glade-9", "grove-9", "grove-10", "thicket-2", "wildwood-1",
   ]
 }
+
+test "made forests come last, by size and then by their number of pairs" {
+  (four, five) = ("g".repeat(16), "g".repeat(25))
+  ids: List<Text> = ["made-5-1-{five}", "made-4-3-{four}", "wildwood-9", "made-4-2-{four}"]
+  begun = SavedSheet { pairs: [Pair(Cell(1, 0), :east)] }
+  progress = Progress { sheets: Map.of(ids, id => (Text(id), begun)) }
+  expect progress.unfinished().map(walk => walk.id()) == [ids[2], ids[3], ids[1], ids[0]]
+}

@@ -1,9 +1,13 @@
 // A walk is one puzzle that can be played. Its id goes in the address, and names its saved game.
 import time
+import ../making/appraisal
+import ../making/draft { Draft }
 import ../rules/forest { Forest, Side }
 import ../rules/sight
 import ../solver/deduce
 import ../solver/grow { Recipe }
+import ../solver/ready
+import ./design { Design }
 import ./tale { Chapter, chapters }
 
 pub table Wood | title: Str | side: Side | pairs: Size | witnesses: Size | trees: Size {
@@ -22,13 +26,14 @@ pub const seed_count = 100_000
 
 pub type ChapterNumber = Int where 1 <= it <= chapter_count
 pub type Seed = Int where 0 <= it < seed_count
-pub type Walk = tale(ChapterNumber) | daily(time.Date) | wild(Wood, Seed)
+pub type Walk = tale(ChapterNumber) | daily(time.Date) | wild(Wood, Seed) | made(Design)
 
 pub fn Walk.id(self) -> Text {
   match self {
     :tale(number) => "tale-{number}"
     :daily(date) => "day-{date}"
     :wild(wood, seed) => "{wood.name}-{seed}"
+    :made(design) => "made-{design.text()}"
   }
 }
 
@@ -37,6 +42,7 @@ pub fn Walk.from_id(id: Str) -> Walk? {
   match kind {
     "tale" => :tale(try ChapterNumber.of(try rest.to_int()))
     "day" => :daily(try time.Date.parse(rest))
+    "made" => :made(try Design.parse(rest))
     else => :wild(try Wood.from_name(kind), try Seed.of(try rest.to_int()))
   }
 }
@@ -54,22 +60,36 @@ pub fn Walk.next_chapter(self) -> Walk? {
 }
 
 pub fn Walk.forest(self) -> Forest {
-  // A test says the same of each chapter.
-  claim self is :tale(_) or (sight.has_one_solution(result) and deduce.needs_no_guess(result))
+  // A test says the same of each chapter, and a made forest is checked when it becomes a Puzzle.
+  claim self is :tale(_) | :made(_) or (sight.has_one_solution(result) and deduce.needs_no_guess(result))
 
   match self {
     :tale(number) => chapters[number - 1].forest
     :daily(date) => grow.grow(Wood.thicket.recipe(), seed_count + date.day_number())
     :wild(wood, seed) => grow.grow(wood.recipe(), seed)
+    :made(design) => design.forest()
   }
 }
 
 // A forest can take seconds to grow, so it's kept together with the walk that it belongs to.
 pub type Puzzle { pub readonly walk: Walk, pub readonly forest: Forest }
   claim @forest == @walk.forest()
+  // Whatever link it came from, it has one solution. A test says the same of each chapter.
+  claim @walk is :tale(_) or (sight.has_one_solution(@forest) and deduce.needs_no_guess(@forest))
 
-pub fn Puzzle.new(walk: Walk) -> Puzzle {
-  claim result.walk == walk
+// Anyone can write a made forest's link, so there's no puzzle unless the hints solve it.
+pub fn Puzzle.of(walk: Walk) -> Puzzle? {
+  claim (result is none) == (walk is :made(_) and not ready.is_ready(walk.forest()))
+  claim if result is some(puzzle) { puzzle.walk == walk }
 
-  Puzzle { walk, forest: walk.forest() }
+  forest = walk.forest()
+  if walk is :made(_) and not ready.is_ready(forest) { return none }
+  Puzzle { walk, forest }
+}
+
+pub proof fn a_ready_drafts_link_opens_its_puzzle(draft: Draft) {
+  require appraisal.is_ready(draft)
+  claim Walk.from_id(Walk.made(Design.of(draft)).id()) is some(walk)
+    and Puzzle.of(walk) is some(puzzle)
+    and sight.is_only_solution(draft.board, puzzle.forest)
 }

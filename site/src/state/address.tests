@@ -1,5 +1,5 @@
-import test_tabs { css, open_tab }
-import ../player { place, square, wait_for_forest }
+import test_tabs { BrowserTab, css, open_tab }
+import ../player { holds, place, small_link, square, wait_for_forest }
 import ../puzzles/published { published }
 import ../rules/sheet { Sheet }
 import ../words/phrases { square_label }
@@ -41,4 +41,39 @@ test "the browser grows the same forest from a seed as the other tests do" {
   for cell in forest.cells() {
     expect tab.attribute(square(cell.name()), "aria-label") == square_label(Sheet(forest), cell)
   }
+}
+
+test "a made forest's link opens it in a browser with nothing saved" {
+  tab = open_tab(small_link)
+  wait_for_forest(tab)
+  expect tab.texts(css(".title p, .title h2")) == ["A made forest", "4 × 4", "0 of 1 pair"]
+  expect holds(tab, "D2") == "tree" and tab.count(css(".field .witness")) == 2
+  expect holds(tab, "A2").ends_with("saw 1 fox and ran")
+  expect holds(tab, "B4").ends_with("saw 1 fox and stayed calm")
+  place(tab, "B2", "west")
+  expect tab.is_visible("Every report is true!")
+}
+
+fn expect_refused(tab: BrowserTab, link: Str, instead: Str) {
+  tab.visit(link)
+  wait_for_forest(tab)
+  expect tab.is_visible("That link doesn't lead to a forest, so here's another.")
+  expect tab.address() == "/?forest={instead}"
+}
+
+test "a made forest's link is refused if it's cut short anywhere" {
+  set_time_limit(2m)
+  tab = open_tab("/")
+  for size in "/?forest=".size..small_link.size {
+    expect_refused(tab, small_link[..size], instead: "tale-1")
+  }
+}
+
+test "a made forest's link is refused if it has two solutions, or none, or is too hard" {
+  id = each("made-4-1-ggggaggtgggggggg", "made-4-1-gggg3ggtggggg1gg", "made-4-2-gtgtggatggggg00g")
+  tab = open_tab("/?forest=tale-3")
+  tab.right_click(square("A2"))
+  expect_refused(tab, "/?forest={id}", instead: "tale-3")
+  tab.store(:local, "progress", "\{\"last_played\":\"{id}\"\}")
+  expect_refused(tab, "/", instead: "tale-1")
 }

@@ -24,7 +24,7 @@ pub live progress = @saved.value
 
 pub var walk = addressed_walk() else @progress.walk_to_resume()
 
-// This is none until the walk's forest has grown.
+// This is none until the walk's forest has grown, or been checked if it's a made one.
 var puzzle = chapter_puzzle(@walk)
 pub live is_growing = @puzzle is none
 
@@ -52,11 +52,12 @@ task follow_address {
     return
   }
 
-  if address.asked_for is not none {
-    toasts.show("That link doesn't lead to a forest, so here's another.")
-  }
+  if address.asked_for is not none { refuse_link(@walk) } else { router.replace(address.link_to(@walk)) }
+}
 
-  router.replace(address.link_to(@walk))
+fn refuse_link(instead: Walk) {
+  toasts.show("That link doesn't lead to a forest, so here's another.")
+  router.replace(address.link_to(instead))
 }
 
 fn open(next: Walk) {
@@ -66,7 +67,7 @@ fn open(next: Walk) {
 }
 
 fn chapter_puzzle(asked: Walk) -> Puzzle? {
-  if asked is :tale(_) { Puzzle(asked) } else { none }
+  if asked is :tale(_) { Puzzle.of(asked) } else { none }
 }
 
 // Opening another puzzle stops this, along with its worker.
@@ -75,11 +76,16 @@ task grow_forest {
   restart on @walk
 
   wanted = @walk
-  grown = await worker.run(() => Puzzle(wanted))
+  grown = await worker.run(() => Puzzle.of(wanted))
 
   // If the worker can't be loaded, as when the page has gone offline, the page stands still for it.
-  @puzzle = grown else Puzzle(wanted)
+  @puzzle = grown else Puzzle.of(wanted)
   resume(saved_sheet())
+  if @puzzle is none {
+    // A damaged save may name the very forest that was refused.
+    last = @progress.walk_to_resume()
+    refuse_link(if last == wanted { :tale(1) } else { last })
+  }
 }
 
 // While a forest grows, one square of grass stands in for it, where no pair fits.

@@ -51,7 +51,14 @@ pub view Atlas(on.close) {
       <h3>"Unfinished"</h3>
       <div class="choices unfinished">
         for walk in @unfinished key walk.id() {
-          <Choice walk={walk} on.choose={on.close()}><strong>{names_of(walk).1}</strong></Choice>
+          <Choice walk={walk} on.choose={on.close()}>
+            if walk is :made(design) {
+              <Thumbnail forest={design.forest()}/>
+              <span>"{names_of(walk).1}, {design.pair_count.with_noun("pair", "pairs")}"</span>
+            } else {
+              <strong>{names_of(walk).1}</strong>
+            }
+          </Choice>
         }
       </div>
     }

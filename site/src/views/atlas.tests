@@ -1,5 +1,5 @@
 import test_tabs { BrowserTab, css, open_tab }
-import ../player { holds, place, square, wait_for_forest }
+import ../player { chapter_7_link, holds, place, small_link, square, wait_for_forest }
 
 with test_tabs
 
@@ -84,4 +84,24 @@ test "a hundred unfinished wildwoods are listed without being grown" {
   tab = open_tab("/")
   tab.store(:local, "progress", `{"sheets":{` + sheets.join(",") + `}}`)
   expect unfinished(tab) == List.filled_by(100, i => "Wildwood {i}")
+}
+
+test "made forests are listed last with their maps, until they're solved" {
+  set_time_limit(2m)
+  tab = open_tab("/")
+  for link in [chapter_7_link, small_link, "/?forest=glade-0"] {
+    tab.visit(link)
+    wait_for_forest(tab)
+    tab.right_click(square("B1"))
+  }
+
+  expect unfinished(tab) == ["Glade 0", "4 × 4, 1 pair", "5 × 5, 3 pairs"]
+  tab.click("Forests")
+  expect tab.count(css(".unfinished .choice:nth-child(2) .thumbnail > *")) == 3
+  expect tab.count(css(".unfinished .choice:nth-child(3) .thumbnail > *")) == 8
+  tab.click("4 × 4, 1 pair")
+  wait_for_forest(tab)
+  expect holds(tab, "B1") == "marked no fox"
+  place(tab, "B2", "west")
+  expect unfinished(tab) == ["Glade 0", "5 × 5, 3 pairs"]
 }

@@ -33,5 +33,6 @@ pub fn names_of(walk: Walk) -> (Text, Text) {
     :tale(number) => ("Chapter {number} of {chapter_count}", chapters[number - 1].title)
     :daily(date) => ("The daily forest", locale.date(date))
     :wild(wood, seed) => ("A wild forest", "{wood.title} {seed}")
+    :made(design) => ("A made forest", "{design.side} × {design.side}")
   }
 }
