@@ -3,6 +3,7 @@ import site
 import widgets/toasts
 import ./art/backdrop { Backdrop }
 import ./art/fox { FoxFace }
+import ./state/desk
 import ./state/keys
 import ./state/sound
 import ./views/atlas { Atlas }
@@ -11,6 +12,7 @@ import ./views/controls { Controls }
 import ./views/help { Help }
 import ./views/talk { Talk }
 import ./views/title { Title }
+import ./views/workshop { Workshop }
 
 const config = site.Config { base: "./" }
 
@@ -26,7 +28,7 @@ view Page() {
       <Title/>
       <Clearing/>
       <Controls/>
-      <Talk/>
+      if desk.is_making { <Workshop/> } else { <Talk/> }
     </main>
     if @overlay == :atlas { <Atlas on.close={@overlay = :nothing}/> }
     if @overlay == :help { <Help on.close={@overlay = :nothing}/> }

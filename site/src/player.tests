@@ -1,5 +1,6 @@
 // What the page tests do and read, in a player's terms.
 import test_tabs { BrowserTab, becomes_true, css }
+import ./rules/grid { Cell }
 
 pub fn square(name: Str) -> Text { css(".square[aria-label^='{name},']") }
 
@@ -29,3 +30,27 @@ pub fn follow_hints_to_the_end(tab: BrowserTab) {
 // The links of the drafts `small` and `like_chapter_7`, in making/drafts.tests.
 pub const small_link = "/?forest=made-4-1-ggggaggtggggg1gg"
 pub const chapter_7_link = "/?forest=made-5-3-tgtggggg0g1gggbg2gggtgagg"
+
+pub const draft_link = "/?forest=draft"
+
+// Presses each of these squares with a tool. Their names have spaces between.
+pub fn put(tab: BrowserTab, tool: Str, names: Str) {
+  tab.click(tool)
+  for name in names.words() { tab.click(square(name)) }
+}
+
+// Each pair is written as in "B2:west".
+pub fn put_pairs(tab: BrowserTab, pairs: Str) {
+  tab.click("Pair")
+  for pair in pairs.words() { place(tab, pair[..2], pair[3..]) }
+}
+
+// Every square that isn't empty, without the kinds of the witnesses.
+pub fn contents(tab: BrowserTab) -> List<Text> {
+  side = tab.count(css(".letters span"))
+  names = List.filled_by(side * side, i => Cell(i % side, i / side).name())
+  names.filter_map(name => {
+    (what, account) = holds(tab, name).cut_text(" that ")
+    if what == "grass" { none } else { "{name} {account else what}" }
+  })
+}

@@ -16,7 +16,9 @@ pub fn draft_of(side: DraftSide, trees: Str = "", witnesses: Str = "", pairs: St
   draft
 }
 
-pub fn small() -> Draft { draft_of(4, trees: "D2", witnesses: "A2 B4", pairs: "B2:west") }
+pub fn small() -> Draft {
+  draft_of(4, trees: "D2", witnesses: "A2 B4", pairs: "B2:west")
+}
 
 pub fn like_chapter_7() -> Draft {
   draft_of(5, trees: "A1 C1 A5", witnesses: "D2 A3 E3 B4 C5", pairs: "B2:east C3:south E4:north")

@@ -61,7 +61,8 @@ pub fn Walk.next_chapter(self) -> Walk? {
 
 pub fn Walk.forest(self) -> Forest {
   // A test says the same of each chapter, and a made forest is checked when it becomes a Puzzle.
-  claim self is :tale(_) | :made(_) or (sight.has_one_solution(result) and deduce.needs_no_guess(result))
+  claim self is :tale(_) | :made(_)
+    or (sight.has_one_solution(result) and deduce.needs_no_guess(result))
 
   match self {
     :tale(number) => chapters[number - 1].forest

@@ -34,7 +34,10 @@ pub fn Board.new(take forest: Forest) -> Board {
 pub fn Board.moved_to(self, take forest: Forest) -> Board {
   proved require @pairs.size <= forest.pair_count
   claim result.forest == forest and result.pairs.size <= @pairs.size
-  claim every pair: Pair { result.pairs.has(pair) == (@pairs.has(pair) and is_on_grass(pair, forest)) }
+  claim every pair: Pair {
+    result.pairs.has(pair) == (@pairs.has(pair) and is_on_grass(pair, forest))
+  }
+
   claim if every pair in @pairs { is_on_grass(pair, forest) } { result.pairs == @pairs }
 
   pairs = @pairs.filter(pair => forest.is_grass(pair.fox) and forest.is_grass(pair.tiger()))

@@ -125,7 +125,9 @@ pub proof fn like_boards_look_alike(board: Board, other: Board, from: Cell) {
   require every cell: Cell { board.is_open(cell) == other.is_open(cell) }
   claim testimony(board, from) == testimony(other, from)
 
-  prove every toward: Heading { sighting(board, from, toward) == sighting(other, from, toward) } by {
+  prove every toward: Heading {
+    sighting(board, from, toward) == sighting(other, from, toward)
+  } by {
     prove reach(board, from, toward) == reach(other, from, toward)
     prove fox_in_view(board, from, toward) == fox_in_view(other, from, toward)
     unfold has_fox_in_view(board, from, toward)

@@ -47,12 +47,17 @@ fn addressed_walk() -> Walk? { Walk.from_id(try address.asked_for) }
 task follow_address {
   restart on address.asked_for
 
+  if address.is_making { return }
   if addressed_walk() is some(next) {
     if next != @walk { open(next) }
     return
   }
 
-  if address.asked_for is not none { refuse_link(@walk) } else { router.replace(address.link_to(@walk)) }
+  if address.asked_for is not none {
+    refuse_link(@walk)
+  } else {
+    router.replace(address.link_to(@walk))
+  }
 }
 
 fn refuse_link(instead: Walk) {
@@ -70,9 +75,9 @@ fn chapter_puzzle(asked: Walk) -> Puzzle? {
   if asked is :tale(_) { Puzzle.of(asked) } else { none }
 }
 
-// Opening another puzzle stops this, along with its worker.
+// Opening another puzzle or the draft stops this, along with its worker.
 task grow_forest {
-  run while @is_growing
+  run while @is_growing and not address.is_making
   restart on @walk
 
   wanted = @walk

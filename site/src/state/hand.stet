@@ -1,18 +1,28 @@
 // What the player is in the middle of doing. Nothing here reaches the sheet until it's finished, so
 // an interrupted gesture is simply dropped.
+import ../making/draft { Fixture }
 import ../rules/grid { Cell, Heading, Pair }
 import ../rules/sheet { Note, Sheet }
-import ./game
+import ./desk
+import ./maker
 
 // A press becomes a drag once it has moved this share of a square's width.
 const drag_threshold = 0.3
 
 type Press { pointer: Int, from: Cell, x: F64, y: F64, is_drag: Bool = false }
 
-pub table Tool | label: Str | note: Note? {
-  pair         | "Pair"     | none
-  fox          | "Fox here" | some(Note.fox)
-  no_fox       | "No fox"   | some(Note.no_fox)
+pub table Tool | label: Str | note: Note?       | fixture: Fixture? {
+  pair         | "Pair"     | none              | none
+  fox          | "Fox here" | some(Note.fox)    | none
+  no_fox       | "No fox"   | some(Note.no_fox) | none
+  witness      | "Witness"  | none              | some(Fixture.witness)
+  tree         | "Tree"     | none              | some(Fixture.tree)
+}
+
+pub live tools: List<Tool> = if desk.is_making {
+  [:pair, :witness, :tree]
+} else {
+  [:pair, :fox, :no_fox]
 }
 
 pub var tool = Tool.pair
@@ -34,7 +44,7 @@ pub var listening: Cell? = none
 var stroke: List<Cell> = []
 
 // The sheet as it would be if the stroke ended now.
-pub live sketch = with_stroke(game.sheet)
+pub live sketch = with_stroke(desk.sheet)
 
 fn with_stroke(take sheet: Sheet) -> Sheet {
   if @tool.note is some(note) { sheet.toggle_notes(@stroke, note) }
@@ -43,14 +53,21 @@ fn with_stroke(take sheet: Sheet) -> Sheet {
 
 // Whatever was begun was meant for the sheet as it stood.
 task drop_stale_gesture {
-  restart on game.sheet
+  restart on desk.sheet
 
   let_go()
 }
 
+task change_tools {
+  restart on desk.is_making
+
+  pick_up(:pair)
+  listen(none)
+}
+
 // The squares go while a forest grows, and don't hear the pointer or the focus leave them.
 task stop_listening {
-  run while game.is_growing
+  run while desk.is_growing
 
   listen(none)
 }
@@ -72,7 +89,7 @@ pub fn listen(cell: Cell?) { @listening = cell }
 pub fn preview(pair: Pair?) { @ghost = pair }
 
 pub fn choose(pair: Pair) {
-  if game.place(pair) { let_go() }
+  if desk.place(pair) { let_go() }
 }
 
 pub fn begin_press(cell: Cell, event: PointerEvent) {
@@ -101,7 +118,7 @@ pub fn move_press(event: PointerEvent) {
 fn line_to_pointer(from: Cell, heading: Heading?, event: PointerEvent) -> List<Cell> {
   toward = heading else return [from]
   squares = if toward.dx == 0 { event.y / event.height } else { event.x / event.width }
-  length = squares.floor().abs().to_int_clamped(0, game.forest.side)
+  length = squares.floor().abs().to_int_clamped(0, desk.forest.side)
   List.filled_by(length + 1, i => from.step(toward, distance: i))
 }
 
@@ -122,8 +139,8 @@ pub fn end_press(event: PointerEvent) {
     return
   }
 
-  if @ghost is some(pair) { game.place(pair) }
-  if @tool.note is some(note) { game.toggle_notes(@stroke, note) }
+  if @ghost is some(pair) { desk.place(pair) }
+  if @tool.note is some(note) { desk.toggle_notes(@stroke, note) }
   let_go()
 }
 
@@ -133,13 +150,17 @@ pub fn tap(cell: Cell, event: PointerEvent) {
   @listening = cell
   was_aiming_here = @aiming == cell
   let_go()
-  if was_aiming_here or not game.forest.is_grass(cell) { return }
-  if @tool.note is some(note) {
-    game.toggle_notes([cell], note)
-  } else if not game.board.is_open(cell) {
-    game.erase(cell)
-  } else if game.board.pairs.size == game.forest.pair_count {
-    game.refuse(:no_pairs_left)
+  if was_aiming_here { return }
+  if @tool.fixture is some(fixture) {
+    maker.toggle(cell, fixture)
+  } else if not desk.forest.is_grass(cell) {
+    if desk.is_making { desk.refuse(:no_room_for_fox) }
+  } else if @tool.note is some(note) {
+    desk.toggle_notes([cell], note)
+  } else if not desk.board.is_open(cell) {
+    desk.erase(cell)
+  } else if desk.board.pairs.size == desk.forest.pair_count {
+    desk.refuse(:no_pairs_left)
   } else {
     @aiming = cell
   }

@@ -1,13 +1,13 @@
 // Playing by keyboard.
 import widgets/shortcuts { Command }
 import ../rules/grid { Cell, Heading, Pair }
-import ./game
+import ./desk
 import ./hand { Tool }
 import ./hints
 
 pub type Order = pick_up(Tool) | undo | redo | hint | cancel
 
-pub const commands: List<Command<Order>> = [
+const playing_commands: List<Command<Order>> = [
   Command { id: :pick_up(:pair), label: "Pair tool", keys: "1" },
   Command { id: :pick_up(:fox), label: "Fox here tool", keys: "2" },
   Command { id: :pick_up(:no_fox), label: "No fox tool", keys: "3" },
@@ -17,11 +17,22 @@ pub const commands: List<Command<Order>> = [
   Command { id: :cancel, label: "Put away arrows and hints", keys: "escape" },
 ]
 
+const making_commands: List<Command<Order>> = [
+  Command { id: :pick_up(:pair), label: "Pair tool", keys: "1" },
+  Command { id: :pick_up(:witness), label: "Witness tool", keys: "2" },
+  Command { id: :pick_up(:tree), label: "Tree tool", keys: "3" },
+  Command { id: :undo, label: "Undo", keys: "mod+z" },
+  Command { id: :redo, label: "Redo", keys: "mod+shift+z" },
+  Command { id: :cancel, label: "Put away arrows", keys: "escape" },
+]
+
+pub live commands = if desk.is_making { making_commands } else { playing_commands }
+
 var listener = shortcuts.Listener()
 var last_focused = Cell(0, 0)
 
 // The one square that Tab stops at.
-pub live cursor = if game.forest.has(@last_focused) { @last_focused } else { Cell(0, 0) }
+pub live cursor = if desk.forest.has(@last_focused) { @last_focused } else { Cell(0, 0) }
 
 pub fn note_focus(cell: Cell) {
   @last_focused = cell
@@ -29,16 +40,16 @@ pub fn note_focus(cell: Cell) {
 }
 
 pub fn focus(cell: Cell) {
-  if game.forest.has(cell) { Window.focus("square-{cell.x}-{cell.y}") }
+  if desk.forest.has(cell) { Window.focus("square-{cell.x}-{cell.y}") }
 }
 
 pub fn press_anywhere(event: KeyEvent) {
-  order = @listener.press(event, commands) else return
+  order = @listener.press(event, @commands) else return
   if event.repeat and order is not :undo | :redo { return }
   match order {
     :pick_up(tool) => hand.pick_up(tool)
-    :undo => game.undo_move()
-    :redo => game.redo_move()
+    :undo => desk.undo()
+    :redo => desk.redo()
     :hint => hints.ask()
     :cancel => {
       hand.let_go()
@@ -55,9 +66,9 @@ pub fn press_on(cell: Cell, event: KeyEvent) {
     "ArrowRight" => steer(cell, :east, event)
     "ArrowDown" => steer(cell, :south, event)
     "ArrowLeft" => steer(cell, :west, event)
-    "f" | "F" => game.toggle_notes([cell], :fox)
-    "x" | "X" => game.toggle_notes([cell], :no_fox)
-    "Backspace" | "Delete" => game.erase(cell)
+    "f" | "F" => desk.toggle_notes([cell], :fox)
+    "x" | "X" => desk.toggle_notes([cell], :no_fox)
+    "Backspace" | "Delete" => desk.erase(cell)
     else => return
   }
 

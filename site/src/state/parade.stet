@@ -1,5 +1,6 @@
 // Plays the procession, a beat at a time.
 import ../rules/procession { Procession }
+import ./address
 import ./game
 import ./sound
 
@@ -17,6 +18,12 @@ task follow_sheet {
   if game.was_just_solved and not Window.matches_media("(prefers-reduced-motion: reduce)") {
     watch()
   }
+}
+
+task stop_for_draft {
+  run while address.is_making
+
+  stop()
 }
 
 pub action watch() {

@@ -47,6 +47,17 @@ pub view Atlas(on.close) {
         </button>
       }
     </div>
+    <h3>"Your own " <small>"to set for your friends"</small></h3>
+    <div class="choices">
+      <a
+        class="choice"
+        href={address.draft_link}
+        aria-current={if address.is_making { "page" }}
+        on.click={on.close()}
+      >
+        <strong>"Make a forest"</strong>
+      </a>
+    </div>
     if not @unfinished.is_empty() {
       <h3>"Unfinished"</h3>
       <div class="choices unfinished">
@@ -69,7 +80,7 @@ view Choice(walk: Walk, on.choose, children: view()) {
   <a
     class="choice"
     href={address.link_to(walk)}
-    aria-current={if walk == game.walk { "page" }}
+    aria-current={if walk == game.walk and not address.is_making { "page" }}
     on.click={on.choose()}
   >
     children()

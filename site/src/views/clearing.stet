@@ -2,7 +2,8 @@
 import icons { Icon }
 import ../art/marks { NoteSign }
 import ../rules/grid { column_name }
-import ../rules/sight
+import ../rules/sight { Verdict }
+import ../state/desk
 import ../state/game
 import ../state/hand
 import ../state/hints
@@ -15,15 +16,15 @@ import ./squares { Squares }
 
 pub view Clearing() {
   <div class="clearing">
-    <div class="growing" class.sr-only={not game.is_growing} role="status">
-      if game.is_growing { <Icon name={icons.sprout}/>"Growing the forest…" }
+    <div class="growing" class.sr-only={not desk.is_growing} role="status">
+      if desk.is_growing { <Icon name={icons.sprout}/>"Growing the forest…" }
     </div>
-    if not game.is_growing { <Field/> }
+    if not desk.is_growing { <Field/> }
   </div>
 }
 
 view Field() {
-  live side = game.forest.side
+  live side = desk.forest.side
 
   <div class="letters" aria-hidden="true">
     for x in 0..@side { <span>{column_name(x)}</span> }
@@ -33,7 +34,7 @@ view Field() {
   </div>
   <div class="field">
     <svg viewBox={view_box(@side, @side)} aria-hidden="true">
-      <Ground forest={game.forest}/>
+      <Ground forest={desk.forest}/>
       if parade.showing is some(procession) {
         <Marching procession={procession}/>
       } else {
@@ -46,19 +47,21 @@ view Field() {
 }
 
 view Pieces() {
-  for cell in game.forest.cells() key cell {
+  for cell in desk.forest.cells() key cell {
     note = hand.sketch.note_at(cell) else continue
     <g class="note" transform={onto(cell)}><NoteSign note={note}/></g>
   }
-  for witness in game.forest.witnesses() {
-    <WitnessPiece witness={witness} verdict={sight.verdict(game.board, witness)}/>
+  for witness in desk.forest.witnesses() {
+    // A draft's reports are always true, so they need no tick.
+    verdict = if desk.is_making { Verdict.waits } else { sight.verdict(desk.board, witness) }
+    <WitnessPiece witness={witness} verdict={verdict}/>
   }
-  for pair in game.board.pairs key pair { <PairPiece pair={pair}/> }
-  if hand.listening is some(cell) and game.forest.tile(cell) is :witness(_) {
-    <Beams board={game.board} from={cell}/>
+  for pair in desk.board.pairs key pair { <PairPiece pair={pair}/> }
+  if hand.listening is some(cell) and desk.forest.tile(cell) is :witness(_) {
+    <Beams board={desk.board} from={cell}/>
   }
-  if hints.shown is some(advice) { <HintMarks advice={advice}/> }
+  if not desk.is_making and hints.shown is some(advice) { <HintMarks advice={advice}/> }
   if hand.ghost is some(pair) {
-    <g class="preview" class.blocked={not game.sheet.can_place(pair)}><PairPiece pair={pair}/></g>
+    <g class="preview" class.blocked={not desk.sheet.can_place(pair)}><PairPiece pair={pair}/></g>
   }
 }

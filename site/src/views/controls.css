@@ -1,9 +1,10 @@
 .controls { grid-area: controls; display: grid; gap: 0.4rem }
-.tools, .actions { display: grid; grid-auto-flow: column; grid-auto-columns: minmax(0, 1fr); gap: 0.4rem }
+.tools, .actions, .sizes { display: grid; grid-auto-flow: column; grid-auto-columns: minmax(0, 1fr); gap: 0.4rem }
 button { padding-inline: 0.25rem; gap: 0.3rem }
 
-.tools button { min-height: 3rem; border: 1px solid var(--rule); background: var(--leaf); color: inherit }
-.tools button[aria-pressed=true] {
+.tools button { min-height: 3rem }
+:is(.tools, .sizes) button { border: 1px solid var(--rule); background: var(--leaf); color: inherit }
+:is(.tools, .sizes) button[aria-pressed=true] {
   border-color: var(--primary);
   box-shadow: inset 0 0 0 1px var(--primary);
   background: light-dark(#fdeaa8, #4a3a22);

@@ -2,16 +2,16 @@
 import icons { Icon }
 import ../art/marks { degrees }
 import ../rules/grid { Cell, Heading, Pair }
-import ../state/game
+import ../state/desk
 import ../state/hand
 import ../state/keys
 import ../words/phrases { square_label }
 
 pub view Squares() {
   <div class="squares" role="grid" aria-label="The forest">
-    for y in 0..game.forest.side {
+    for y in 0..desk.forest.side {
       <div role="row">
-        for x in 0..game.forest.side {
+        for x in 0..desk.forest.side {
           // The cell gets the focus when an arrow that had it is put away.
           <div
             role="gridcell"
@@ -33,7 +33,7 @@ view Square(cell: Cell) {
     class="plain square"
     tabindex={if keys.cursor == cell { 0 } else { -1 }}
     class.aimed={hand.aiming == cell}
-    aria-label={square_label(game.sheet, cell)}
+    aria-label={square_label(desk.sheet, cell)}
     on.pointerenter={hand.listen(cell)}
     on.pointerleave={if not event.touch { hand.listen(none) }}
     on.focus={keys.note_focus(cell)}
@@ -45,7 +45,7 @@ view Square(cell: Cell) {
     on.click={hand.tap(cell, event)}
     on.contextmenu.prevent={
       hand.let_go()
-      game.cycle_note(cell)
+      desk.cycle_note(cell)
     }
   ></button>
 }
@@ -56,7 +56,7 @@ view Compass(fox: Cell) {
     pair = Pair(fox, heading)
     <button
       class="plain arrow {heading.name}"
-      class.blocked={not game.sheet.can_place(pair)}
+      class.blocked={not desk.sheet.can_place(pair)}
       style.rotate="{degrees(heading)}deg"
       aria-label="Head {heading.name}"
       on.pointerenter={hand.preview(pair)}

@@ -4,6 +4,7 @@ import ../art/marks { ReportSign }
 import ../rules/forest { Report, Witness }
 import ../rules/grid { Cell, Pair }
 import ../rules/sight
+import ../state/desk
 import ../state/game
 import ../state/hand
 import ../state/hints
@@ -18,10 +19,12 @@ const wild_story =
 
 const wild_lesson = "There's just one way to do it, and it needs no guess."
 
-table advice(tool: hand.Tool) -> Str {
-  :pair   => "Pick the fox's square and then an arrow, or drag from it the way he walks. Press a pair to remove it."
-  :fox    => "Mark a square where you know there's a fox, but not his heading."
-  :no_fox => "Mark squares where no fox can be. A tiger may still stand on them."
+pub table advice(tool: hand.Tool) -> Str {
+  :pair    => "Pick the fox's square and then an arrow, or drag from it the way he walks. Press a pair to remove it."
+  :fox     => "Mark a square where you know there's a fox, but not his heading."
+  :no_fox  => "Mark squares where no fox can be. A tiger may still stand on them."
+  :witness => "Press empty grass to put a witness there, and press a witness to remove it."
+  :tree    => "Press empty grass to plant a tree, and press a tree to remove it."
 }
 
 pub view Talk() {
@@ -67,15 +70,15 @@ view Legend() {
   </div>
 }
 
-view Statement(witness: Witness) {
+pub view Statement(witness: Witness) {
   <div class="leaf statement">
     <svg viewBox="-45 -45 90 90" aria-hidden="true">
       <Animal species={species_at(witness.cell)} is_afraid={witness.report.fled}/>
     </svg>
     <div>
       <h3>{phrases.statement(witness.report)}</h3>
-      <p>{phrases.comparison(witness.report, sight.testimony(game.board, witness.cell))}</p>
-      if sight.verdict(game.board, witness) == :doubts {
+      <p>{phrases.comparison(witness.report, sight.testimony(desk.board, witness.cell))}</p>
+      if sight.verdict(desk.board, witness) == :doubts {
         <p>"Something has to move, unless another pair blocks its view."</p>
       }
     </div>

@@ -3,19 +3,24 @@ import locale
 import ../art/fox { FoxFace }
 import ../puzzles/tale { chapters }
 import ../puzzles/walk { Walk, chapter_count }
+import ../state/desk
 import ../state/game
 
 pub view Title() {
-  live placed = game.board.pairs.size
-  live wanted = game.forest.pair_count
+  live placed = desk.board.pairs.size
+  live wanted = desk.forest.pair_count
 
   <div class="title">
-    (kind, name) = names_of(game.walk)
+    (kind, name) = if desk.is_making {
+      (Text("Your draft"), Text("Make a forest"))
+    } else {
+      names_of(game.walk)
+    }
     <hgroup>
       <p>{kind}</p>
       <h2>{name}</h2>
     </hgroup>
-    <div class="tally" class.unknown={game.is_growing}>
+    <div class="tally" class.unknown={desk.is_growing}>
       <div>
         for i in 0..@wanted {
           <svg class.missing={i >= @placed} viewBox="-27 -32 54 54" aria-hidden="true">
@@ -23,7 +28,9 @@ pub view Title() {
           </svg>
         }
       </div>
-      <p>"{@placed} of {@wanted.with_noun("pair", "pairs")}"</p>
+      <p>
+        "{@placed} of {if desk.is_making { "up to " } else { "" }}{@wanted.with_noun("pair", "pairs")}"
+      </p>
     </div>
   </div>
 }

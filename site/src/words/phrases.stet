@@ -1,5 +1,6 @@
 // How the page names and describes what's on the board.
 import ../art/animals { species_at }
+import ../making/draft { Obstacle, most_pairs }
 import ../rules/board { Refusal }
 import ../rules/forest { Forest, Report }
 import ../rules/grid { Cell }
@@ -35,6 +36,15 @@ pub table why_refused(refusal: Refusal) -> Str {
   :no_room_for_tiger => "The tiger needs a square of grass directly behind the fox."
   :square_taken      => "A pair is in the way. No creature belongs to two pairs."
   :no_pairs_left     => "Every pair is already out. Take one away first."
+}
+
+pub fn why_refused_in_draft(refusal: Refusal) -> Text {
+  if refusal != :no_pairs_left { return why_refused(refusal) }
+  "A forest has at most {most_pairs} pairs. Take one away first."
+}
+
+pub fn why_taken(cell: Cell, obstacle: Obstacle) -> Text {
+  "{cell.name()} is taken, since a {obstacle.name} stands there."
 }
 
 pub fn statement(report: Report) -> Text {
