@@ -27,7 +27,7 @@ pub fn Draft.new(side: DraftSide) -> Draft {
   claim result.side() == side and result.board.pairs.is_empty()
   claim every cell: Cell { result.fixture(cell) is none }
 
-  heard(Board(Forest(side, 0)))
+  Draft.heard(Board(Forest(side, 0)))
 }
 
 pub fn Draft.side(self) -> DraftSide { @board.forest.side }
@@ -44,7 +44,7 @@ fn fixture_in(forest: Forest, cell: Cell) -> Fixture? {
 }
 
 // Counts the pairs, and asks each witness afresh.
-fn heard(layout: Board) -> Draft {
+pub fn Draft.heard(layout: Board) -> Draft {
   proved require 4 <= layout.forest.side <= 8 and layout.pairs.size <= 7
   claim result.side() == layout.forest.side and result.board.pairs == layout.pairs
   claim every cell: Cell { result.fixture(cell) == fixture_in(layout.forest, cell) }
@@ -85,7 +85,7 @@ pub fn Draft.place(edit self, pair: Pair) {
 
   var sheet = @sheet()
   sheet.place(pair)
-  self = heard(sheet.board)
+  self = Draft.heard(sheet.board)
 }
 
 // Puts a tree or a witness on empty grass, or takes away one of the same kind.
@@ -125,10 +125,10 @@ pub fn Draft.with_fixture(self, cell: Cell, fixture: Fixture?) -> Draft {
 
   var forest = copy @board.forest
   forest.set(cell, unheard_tile(fixture))
-  heard(@board.moved_to(forest))
+  Draft.heard(@board.moved_to(forest))
 }
 
-table unheard_tile(fixture: Fixture?) -> Tile {
+pub table unheard_tile(fixture: Fixture?) -> Tile {
   none           => :grass
   some(:tree)    => :tree
   some(:witness) => :witness(Report { foxes: 0, fled: false })
@@ -149,7 +149,7 @@ pub fn Draft.erase(edit self, cell: Cell) {
   var layout = @board
   layout.remove_at(cell)
   layout.vacate(cell)
-  self = heard(layout)
+  self = Draft.heard(layout)
 }
 
 // Whatever still fits keeps its square, and a pair that loses either square goes whole.
@@ -165,5 +165,5 @@ pub fn Draft.resized(self, side: DraftSide) -> Draft {
   }
 
   forest = Forest.filled_by(side, most_pairs, cell => unheard_tile(@fixture(cell)))
-  heard(@board.moved_to(forest))
+  Draft.heard(@board.moved_to(forest))
 }

@@ -1,24 +1,36 @@
 // Tells the player of a damaged save, and keeps its text aside before a move can replace it.
 import widgets/toasts
+import ../making/saved { SavedDraft }
 import ../puzzles/progress { is_intact }
 
 pub const save_key = "progress"
+pub const draft_key = "draft"
 
-var reported: Text? = none
+// The damaged text that was last reported under each key.
+var reported = Map<Text, Text>()
 
 task check_on_loading { check() }
 
 pub fn check() {
   text = Storage.get(:local, save_key) else return
   if is_intact(text) { return }
-
-  // If there's no room now, this is tried again before the next move is saved.
-  _ = Storage.set(:local, "{save_key}.unread", text)
-  if @reported == text { return }
-  @reported = text
-  toasts.show(
+  report(
+    save_key,
+    text,
     "Something in your saved progress couldn't be read. Whatever could be read is still here.",
-    kind: :warning,
-    duration: 0s,
   )
+}
+
+pub fn check_draft() {
+  text = Storage.get(:local, draft_key) else return
+  if SavedDraft.read(text) is not none { return }
+  report(draft_key, text, "Something in your saved draft couldn't be read, so it starts empty.")
+}
+
+fn report(key: Str, text: Str, notice: Str) {
+  // If there's no room now, this is tried again before the next move is saved.
+  _ = Storage.set(:local, "{key}.unread", text)
+  if @reported.get(key) == text { return }
+  @reported[key] = text
+  toasts.show(notice, kind: :warning, duration: 0s)
 }

@@ -1,16 +1,51 @@
 // The draft that's being made.
+import storage
 import extra/undo
 import widgets/toasts
 import ../making/draft { Draft, DraftSide, Fixture }
+import ../making/saved { SavedDraft }
 import ../rules/board { Refusal }
 import ../rules/grid { Cell, Pair }
 import ../words/phrases
+import ./address
+import ./damage
 import ./sound
 
-pub var current = Draft(5)
+// It has a key of its own, so that damage to it costs no board or seal, nor the reverse.
+live slot = storage.slot(
+  damage.draft_key,
+  empty_save(),
+  from_text: read_or_empty,
+  on.outside_change: catch_up(),
+)
+
+pub var current = saved_draft()
 pub var history = undo.History<Draft>.new()
 
 pub live is_blank = @current == Draft(@current.side())
+
+fn empty_save() -> SavedDraft { SavedDraft.of(Draft(5)) }
+
+// Given none, the slot would go on holding the last draft that it could read.
+fn read_or_empty(text: Str) -> SavedDraft? { SavedDraft.read(text) else empty_save() }
+
+fn saved_draft() -> Draft { @slot.value.draft() else panic("a save wasn't checked") }
+
+task look_on_opening {
+  run while address.is_making
+
+  @slot.read_again()
+  catch_up()
+}
+
+// Takes in what another tab has done to the draft.
+fn catch_up() {
+  if address.is_making { damage.check_draft() }
+  theirs = saved_draft()
+  if theirs == @current { return }
+  @current = theirs
+  @history.clear()
+}
 
 // Returns false, and tells the maker why, if the pair can't stand there.
 pub fn place(pair: Pair) -> Bool {
@@ -64,4 +99,16 @@ pub fn redo_change() {
   if @history.redo(edit later) { adopt(later) }
 }
 
-fn adopt(take changed: Draft) { @current = changed }
+// A tab that's frozen doesn't hear what the others save, so it has to look before it saves.
+fn adopt(take changed: Draft) {
+  before = copy @current
+  @slot.read_again()
+  catch_up()
+  if @current != before {
+    toasts.show("The draft has changed in another tab, so that change wasn't made.")
+    return
+  }
+
+  @slot.set(SavedDraft.of(changed))
+  @current = changed
+}

@@ -1,5 +1,8 @@
+import random
 import test_tabs { BrowserTab, css, open_tab, wait }
-import ../player { contents, draft_link, holds, put, put_pairs, square }
+import ../player {
+  contents, draft_link, holds, put, put_pairs, small_link, square, wait_for_forest,
+}
 
 with test_tabs
 
@@ -110,4 +113,71 @@ test "opening the draft stops a procession, and drops a growing forest" {
   tab.click("Make a forest")
   put(tab, "Tree", "A1")
   expect contents(tab) == ["A1 tree"] and tab.count(css(".marchers, .rope")) == 0
+}
+
+test "the draft outlasts a reload, and damage to the puzzles' save" {
+  tab = open_small_draft()
+  expect tab.stored(:local, "progress") is none
+  tab.store(:local, "progress", "oops")
+  tab.reload()
+  expect tab.count(css(".square")) == 16 and contents(tab) == small
+}
+
+test "two tabs share the draft, and Undo in one can't erase the other's change" {
+  tabs = [open_tab(draft_link), open_tab(draft_link)]
+  var rng = random.new(1), trees = Set<Text>()
+  names = ["A1", "B1", "C1"]
+  for _ in 0..12 {
+    (which, name) = (rng.below(2), names[rng.below(3)])
+    put(tabs[which], "Tree", name)
+    if trees.has(name) { _ = trees.swap_remove(name) } else { trees.add(name) }
+    expect not tabs[which].is_disabled("Undo") and tabs[1 - which].is_disabled("Undo")
+    for tab in tabs {
+      expect names.all(it => (holds(tab, it) == "tree") == trees.has(it))
+    }
+  }
+}
+
+test "a tab that was frozen doesn't save over another's draft" {
+  tab = open_small_draft()
+  theirs = `{"side":6,"trees":[{"x":0,"y":0}],"witnesses":[],"pairs":[]}`
+  tab.store(:local, "draft", theirs, is_heard: false)
+  tab.click(each("Undo", "Clear", "8 × 8", square("B2")))
+  expect tab.is_visible("The draft has changed in another tab, so that change wasn't made.")
+  expect contents(tab) == ["A1 tree"] and tab.stored(:local, "draft") == theirs
+}
+
+test "making goes on when nothing can be saved" {
+  tab = open_tab(draft_link)
+  put(tab, "Tree", "A1")
+  tab.set_storage_full(true)
+  put(tab, "Tree", "B1 C1")
+  tab.set_storage_full(false)
+  put(tab, "Tree", "D1")
+  tab.reload()
+  expect contents(tab) == ["A1 tree", "B1 tree", "C1 tree", "D1 tree"]
+}
+
+test "a damaged draft starts empty and says so, and costs no note or seal" {
+  notice = "Something in your saved draft couldn't be read, so it starts empty."
+  tab = open_small_draft()
+  tab.visit(small_link)
+  wait_for_forest(tab)
+  tab.right_click(square("B1"))
+  player.place(tab, "B2", "west")
+  progress = tab.stored(:local, "progress")
+  damaged = (tab.stored(:local, "draft") else panic("nothing was saved")).replace("west", "up")
+
+  // The page may find the damage as it loads, hear of it, or come on it as the draft is opened.
+  way = each(0..3)
+  tab.store(:local, "draft", damaged, is_heard: way == 0)
+  if way == 1 { tab.reload() }
+  tab.click("Forests")
+  tab.click("Make a forest")
+  expect tab.count(css(".square")) == 25 and contents(tab) == [] and tab.is_visible(notice)
+  put(tab, "Tree", "A1")
+  expect tab.stored(:local, "draft.unread") == damaged
+  tab.reload()
+  expect contents(tab) == ["A1 tree"] and not tab.is_visible(notice)
+  expect tab.stored(:local, "progress") == progress
 }
