@@ -1,5 +1,8 @@
 // What the page tests do and read, in a player's terms.
-import test_tabs { BrowserTab, becomes_true, css }
+import json
+import test_tabs { BrowserTab, becomes_true, css, open_tab }
+import ./making/draft { Draft }
+import ./making/saved { SavedDraft }
 import ./rules/grid { Cell }
 
 pub fn square(name: Str) -> Text { css(".square[aria-label^='{name},']") }
@@ -53,4 +56,18 @@ pub fn contents(tab: BrowserTab) -> List<Text> {
     (what, account) = holds(tab, name).cut_text(" that ")
     if what == "grass" { none } else { "{name} {account else what}" }
   })
+}
+
+// Waits until the draft has been checked.
+pub fn verdict(tab: BrowserTab) -> Text {
+  expect becomes_true(1s, () => not tab.is_visible("Checking…"))
+  tab.texts(css(".appraisal h3")).join("")
+}
+
+// Opens the page with this draft saved.
+pub fn open_draft(draft: Draft) -> BrowserTab {
+  tab = open_tab("/")
+  tab.store(:local, "draft", json.encode(SavedDraft.of(draft)))
+  tab.visit(draft_link)
+  tab
 }

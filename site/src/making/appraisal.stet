@@ -46,3 +46,20 @@ pub fn appraise(draft: Draft) -> Appraisal {
   if finding is :another(other) { return :ambiguous(other) }
   :too_hard(board.pairs.filter(pair => not hinted.pairs.has(pair)), finding is :no_other)
 }
+
+// A verdict can take seconds to reach, so it's kept together with the draft that it's about.
+pub type Appraised { draft: Draft, verdict: Appraisal }
+  claim @verdict == appraise(@draft)
+
+pub fn Appraised.new(draft: Draft) -> Appraised {
+  claim result.verdict_on(draft) is not none
+
+  Appraised { draft, verdict: appraise(draft) }
+}
+
+pub fn Appraised.verdict_on(self, draft: Draft) -> Appraisal? {
+  // It's never another draft's.
+  claim if result is some(verdict) { verdict == appraise(draft) }
+
+  if draft == @draft { @verdict } else { none }
+}

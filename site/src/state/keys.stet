@@ -4,6 +4,7 @@ import ../rules/grid { Cell, Heading, Pair }
 import ./desk
 import ./hand { Tool }
 import ./hints
+import ./judge
 
 pub type Order = pick_up(Tool) | undo | redo | hint | cancel
 
@@ -23,7 +24,7 @@ const making_commands: List<Command<Order>> = [
   Command { id: :pick_up(:tree), label: "Tree tool", keys: "3" },
   Command { id: :undo, label: "Undo", keys: "mod+z" },
   Command { id: :redo, label: "Redo", keys: "mod+shift+z" },
-  Command { id: :cancel, label: "Put away arrows", keys: "escape" },
+  Command { id: :cancel, label: "Put away arrows and the other solution", keys: "escape" },
 ]
 
 pub live commands = if desk.is_making { making_commands } else { playing_commands }
@@ -53,7 +54,7 @@ pub fn press_anywhere(event: KeyEvent) {
     :hint => hints.ask()
     :cancel => {
       hand.let_go()
-      hints.dismiss()
+      if desk.is_making { judge.show_other(false) } else { hints.dismiss() }
     }
   }
 }

@@ -13,6 +13,7 @@ import ./hinting { HintMarks }
 import ./marching { Marching }
 import ./pieces { Ground, PairPiece, WitnessPiece, onto, view_box }
 import ./squares { Squares }
+import ./workshop { DraftPairs }
 
 pub view Clearing() {
   <div class="clearing">
@@ -56,7 +57,11 @@ view Pieces() {
     verdict = if desk.is_making { Verdict.waits } else { sight.verdict(desk.board, witness) }
     <WitnessPiece witness={witness} verdict={verdict}/>
   }
-  for pair in desk.board.pairs key pair { <PairPiece pair={pair}/> }
+  if desk.is_making {
+    <DraftPairs board={desk.board}/>
+  } else {
+    for pair in desk.board.pairs key pair { <PairPiece pair={pair}/> }
+  }
   if hand.listening is some(cell) and desk.forest.tile(cell) is :witness(_) {
     <Beams board={desk.board} from={cell}/>
   }

@@ -76,3 +76,14 @@ pub view PairPiece(pair: Pair) {
     <g class="fox" transform={onto(pair.fox)}><Fox heading={pair.heading}/></g>
   </g>
 }
+
+pub view PairRing(pair: Pair) {
+  <rect
+    transform="{onto(pair.fox)} rotate({degrees(pair.heading)})"
+    x="-47"
+    y="-47"
+    width="94"
+    height="194"
+    rx="16"
+  />
+}

@@ -3,7 +3,7 @@ import ../art/animals { species_at }
 import ../making/draft { Obstacle, most_pairs }
 import ../rules/board { Refusal }
 import ../rules/forest { Forest, Report }
-import ../rules/grid { Cell }
+import ../rules/grid { Cell, Pair }
 import ../rules/sheet { Sheet }
 
 pub fn foxes(count: Int) -> Text {
@@ -12,6 +12,13 @@ pub fn foxes(count: Int) -> Text {
 
 pub fn account(report: Report) -> Text {
   "saw {foxes(report.foxes)} and {if report.fled { "ran" } else { "stayed calm" }}"
+}
+
+// Such as "B2 west, C3 south and E4 north".
+pub fn pair_names(pairs: [Pair]) -> Text {
+  names = pairs.map(pair => "{pair.fox.name()} {pair.heading.name}")
+  if names.size < 2 { return names.join("") }
+  "{names[..names.size - 1].join(", ")} and {names[names.size - 1]}"
 }
 
 // What a screen reader says of a square.

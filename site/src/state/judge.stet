@@ -1,0 +1,43 @@
+// Works out the verdict on the draft, after each change.
+import worker
+import ../making/appraisal { Appraisal, Appraised }
+import ../rules/board { Board }
+import ./address
+import ./maker
+
+var latest: Appraised? = none
+var wants_other = false
+
+// This is none while the draft is being checked.
+pub live verdict: Appraisal? = if maker.current.board.pairs.is_empty() {
+  :no_pair
+} else {
+  @latest?.verdict_on(maker.current)
+}
+
+// The other solution, if it's being shown.
+pub live other: Board? = if @wants_other and @verdict is some(:ambiguous(found)) {
+  found
+} else {
+  none
+}
+
+// A change stops this, along with its worker.
+task check_draft {
+  run while address.is_making and @verdict is none
+  restart on maker.current
+
+  asked = copy maker.current
+  found = await worker.run(() => Appraised(asked))
+
+  // If the worker can't be loaded, the page stands still for it, as it does for a growing forest.
+  @latest = found else Appraised(asked)
+}
+
+task put_away_other {
+  restart on maker.current, address.is_making
+
+  show_other(false)
+}
+
+pub fn show_other(is_wanted: Bool) { @wants_other = is_wanted }

@@ -1,0 +1,70 @@
+import test_tabs { BrowserTab, css, open_tab, wait }
+import ../making/drafts { like_chapter_7, small, too_hard }
+import ../player { contents, draft_link, holds, open_draft, put, put_pairs, square, verdict }
+import ../rules/helpers { at }
+
+with test_tabs
+
+// Where the pairs of the other solution are drawn.
+fn other_drawn(tab: BrowserTab) -> Text? { tab.attribute(css(".another .carpet"), "transform") }
+
+const a3_north = "translate(0 200) rotate(0)"
+
+test "the verdict follows a draft as it's built, and Show another leaves it unchanged" {
+  tab = open_tab(draft_link)
+  expect tab.is_visible("Place a pair")
+  tab.click("4 × 4")
+  put(tab, "Witness", "A2")
+  expect tab.is_visible("Place a pair") and contents(tab) == ["A2 saw no fox and stayed calm"]
+  put_pairs(tab, "B2:west")
+  expect verdict(tab) == "More than one solution" and tab.count(css(".another")) == 0
+  (before, saved) = (contents(tab), tab.stored(:local, "draft"))
+  tab.click("Show another")
+  expect other_drawn(tab) == "translate(200 100) rotate(270)" or other_drawn(tab) == a3_north
+  expect contents(tab) == before and tab.stored(:local, "draft") == saved
+
+  put(tab, "Tree", "D2")
+  expect verdict(tab) == "More than one solution" and tab.count(css(".another")) == 0
+  tab.click("Show another")
+  expect other_drawn(tab) == a3_north and tab.count(css(".replaced .pair.west")) == 1
+  expect tab.is_visible("The other has A3 north, in blue, in place of your B2 west.")
+  if each(true, false) { tab.click("Show just mine") } else { tab.press("escape") }
+  expect tab.count(css(".another, .replaced")) == 0
+
+  put(tab, "Witness", "B4")
+  expect holds(tab, "B4").ends_with("saw 1 fox and stayed calm") and verdict(tab) == "Ready"
+}
+
+test "the pairs that both solutions have are drawn as they were" {
+  tab = open_draft(like_chapter_7().with_fixture(at("C5"), none))
+  expect verdict(tab) == "More than one solution"
+  tab.click("Show another")
+  expect tab.is_visible("The other has B5 west, in blue, in place of your B2 east.")
+  expect other_drawn(tab) == "translate(100 400) rotate(270)"
+  expect tab.count(css(".field .pair")) == 4 and tab.count(css(".replaced .pair.east")) == 1
+}
+
+test "a draft that the hints can't finish has the pairs that they don't reach marked" {
+  tab = open_draft(too_hard())
+  expect verdict(tab) == "The hints can't finish it"
+  expect tab.is_visible("They don't reach A3 west. There's no other solution.")
+  expect tab.attribute(css(".unreached rect"), "transform") == "translate(0 200) rotate(270)"
+}
+
+test "changes are taken while it's checking, and an earlier draft's verdict never shows" {
+  tab = open_draft(small())
+  expect verdict(tab) == "Ready"
+  tab.click("Witness")
+
+  // In a test, a check takes 10 ms of the page's time. Every other press makes the draft ready.
+  for i, pause in [0ms, 0ms, 4ms, 8ms, 9ms, 20ms, 6ms, 6ms, 20ms, 3ms, 20ms] {
+    tab.click(square("B4"))
+    wrong = if i % 2 == 0 { "Ready" } else { "More than one solution" }
+    if i == 0 { expect tab.is_visible("Checking…") }
+    expect not tab.is_visible(wrong)
+    wait(pause)
+    expect not tab.is_visible(wrong)
+  }
+
+  expect verdict(tab) == "More than one solution"
+}
