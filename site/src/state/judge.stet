@@ -1,6 +1,8 @@
 // Works out the verdict on the draft, after each change.
 import worker
 import ../making/appraisal { Appraisal, Appraised }
+import ../puzzles/design { Design }
+import ../puzzles/walk { Walk }
 import ../rules/board { Board }
 import ./address
 import ./maker
@@ -13,6 +15,13 @@ pub live verdict: Appraisal? = if maker.current.board.pairs.is_empty() {
   :no_pair
 } else {
   @latest?.verdict_on(maker.current)
+}
+
+// Only a ready draft can be played or shared.
+pub live shared: Walk? = if @verdict is some(:ready) {
+  :made(Design.of(maker.current))
+} else {
+  none
 }
 
 // The other solution, if it's being shown.

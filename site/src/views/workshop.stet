@@ -6,6 +6,7 @@ import ../state/hand
 import ../state/judge
 import ../words/phrases { pair_names }
 import ./pieces { PairPiece, PairRing }
+import ./sharing { Sharing }
 import ./talk { Statement, advice }
 
 table headline(verdict: Appraisal?) -> Str {
@@ -34,6 +35,7 @@ pub view Workshop() {
           }
         </p>
       }
+      if judge.shared is some(walk) { <Sharing walk={walk}/> }
       <div class="row">
         if judge.verdict is some(:ambiguous(_)) {
           <button on.click={judge.show_other(judge.other is none)}>

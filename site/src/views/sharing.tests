@@ -1,0 +1,93 @@
+import test_tabs { BrowserTab, css, open_tab }
+import ../making/drafts { like_chapter_7, small, too_hard }
+import ../player {
+  chapter_7_link, contents, draft_link, follow_hints_to_the_end, holds, open_draft, pairs_drawn,
+  put, put_pairs, small_link, square, verdict, wait_for_forest,
+}
+
+with test_tabs
+
+// The link that's offered once the draft has been checked, without the site's name.
+fn link(tab: BrowserTab) -> Text? {
+  is_ready = verdict(tab) == "Ready"
+  expect tab.is_visible("Play it") == is_ready and tab.is_visible("Copy link") == is_ready
+  shown = copy try tab.texts(css(".link")).first()
+  expect shown.starts_with("http")
+  (_, query) = shown.cut_text("/?")
+  "/?{try query}"
+}
+
+test "the link goes with a change, and Undo brings back the same one" {
+  tab = open_draft(small())
+  expect link(tab) == small_link
+  tab.click("Copy link")
+  expect tab.copied() == tab.texts(css(".link"))[0] and tab.is_visible("The link has been copied.")
+  tab.press_in(square("B2"), "shift+up")
+  expect tab.count(css(".link")) == 0 and link(tab) is none
+  tab.click("Undo")
+  expect link(tab) == small_link
+}
+
+test "a draft that the hints can't finish has no link" {
+  expect link(open_draft(too_hard())) is none
+}
+
+test "the same puzzle has the same link, however it was built" {
+  tab = open_tab(draft_link)
+  tab.click("6 × 6")
+  put_pairs(tab, "F6:east B2:west")
+  put(tab, "Tree", "E1 D2")
+  put(tab, "Witness", "B4 A2")
+  tab.click("4 × 4")
+  expect link(tab) == small_link
+}
+
+test "one Undo brings back a draft that was made smaller, and its link" {
+  tab = open_draft(like_chapter_7())
+  whole = contents(tab)
+  tab.click("4 × 4")
+  expect contents(tab) == [
+    "A1 tree", "C1 tree", "A2 tiger heading east", "B2 fox heading east", "C2 tiger heading south",
+    "D2 saw no fox and stayed calm", "A3 saw 1 fox and stayed calm", "C3 fox heading south",
+    "B4 saw 1 fox and stayed calm",
+  ]
+  tab.click("Undo")
+  expect contents(tab) == whole and link(tab) == chapter_7_link
+}
+
+test "a draft with chapter 7's reports is played and sealed apart from chapter 7" {
+  set_time_limit(3m)
+  tab = open_tab(draft_link)
+  put(tab, "Tree", "A1 C1 A5")
+  put(tab, "Witness", "D2 A3 E3 B4")
+  put_pairs(tab, "B2:east C3:south E4:north")
+  expect link(tab) is none
+  put(tab, "Witness", "C5")
+  expect link(tab) == chapter_7_link and tab.count(css(".marchers")) == 0
+  expect tab.stored(:local, "progress") is none
+  made = contents(tab)
+
+  tab.click("Play it")
+  wait_for_forest(tab)
+  expect tab.is_visible("0 of 3 pairs") and tab.address() == chapter_7_link
+  follow_hints_to_the_end(tab)
+  expect tab.count(css(".marchers")) == 3
+  expect contents(tab).filter(it => not it.contains("marked")) == made
+  expect tab.stored(:local, "progress")?.contains("\"solved\":[\"{chapter_7_link[9..]}\"]") == true
+  tab.click("Forests")
+  expect tab.is_visible("0 of 15 solved")
+  tab.click("7. What You Can't See")
+  expect pairs_drawn(tab) == 0
+
+  tab.click("Forests")
+  tab.click("Make a forest")
+  expect contents(tab) == made
+  tab.reload()
+  expect contents(tab) == made
+
+  // The link's forest doesn't follow the draft.
+  tab.click("Clear")
+  tab.visit(chapter_7_link)
+  wait_for_forest(tab)
+  expect holds(tab, "E4") == "fox heading north" and tab.is_visible("Every report is true!")
+}
