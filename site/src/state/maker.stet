@@ -83,7 +83,7 @@ pub fn erase(cell: Cell) {
 pub fn resize(side: DraftSide) { make(@current.resized(side)) }
 pub fn clear() { make(Draft(@current.side())) }
 
-fn make(take changed: Draft) {
+pub fn make(take changed: Draft) {
   if changed == @current { return }
   @history.record(@current)
   adopt(changed)

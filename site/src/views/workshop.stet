@@ -4,6 +4,7 @@ import ../rules/board { Board }
 import ../state/desk
 import ../state/hand
 import ../state/judge
+import ../state/recruiter
 import ../words/phrases { pair_names }
 import ./pieces { PairPiece, PairRing }
 import ./sharing { Sharing }
@@ -22,7 +23,7 @@ pub view Workshop() {
     <div class="leaf appraisal" class.ready={judge.verdict is some(:ready)}>
       <h3 role="status">{headline(judge.verdict)}</h3>
       match judge.verdict {
-        none => {}
+        none => <p>"You can go on changing the draft."</p>
         some(:no_pair) => <p>"Then add witnesses and trees, until no other answer fits."</p>
         some(:ready) => <p>"It has one solution, and needs no guess."</p>
         some(:ambiguous(_)) => <Ambiguity/>
@@ -37,6 +38,11 @@ pub view Workshop() {
       }
       if judge.shared is some(walk) { <Sharing walk={walk}/> }
       <div class="row">
+        if judge.verdict is not some(:no_pair | :ready) {
+          <button aria-busy={recruiter.add_witnesses.running} on.click={recruiter.add_witnesses()}>
+            if recruiter.add_witnesses.running { "Adding witnesses…" } else { "Add witnesses" }
+          </button>
+        }
         if judge.verdict is some(:ambiguous(_)) {
           <button on.click={judge.show_other(judge.other is none)}>
             if judge.other is none { "Show another" } else { "Show just mine" }

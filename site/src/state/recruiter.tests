@@ -1,0 +1,65 @@
+import test_tabs { BrowserTab, becomes_true, css, wait }
+import ../making/drafts { draft_of, hopeless, seven_pairs }
+import ../player { contents, holds, open_draft, put, square, verdict }
+
+with test_tabs
+
+const adding = "Adding witnesses…"
+
+fn add(tab: BrowserTab) {
+  tab.click("Add witnesses")
+  expect tab.is_visible(adding)
+  expect becomes_true(1s, () => not tab.is_visible(adding))
+}
+
+test "seven pairs get witnesses in one step, with none to spare, unless the draft is changed" {
+  set_time_limit(5m)
+  tab = open_draft(seven_pairs())
+  pairs = contents(tab)
+  tab.click(square("A1"))
+  expect tab.is_visible("A forest has at most 7 pairs. Take one away first.")
+  add(tab)
+  expect verdict(tab) == "Ready"
+  fuller = contents(tab)
+  expect fuller.filter(it => not it.contains("saw")) == pairs
+  for witness in fuller.filter(it => it.contains("saw")) {
+    tab.press_in(square(witness[..2]), "delete")
+    expect verdict(tab) != "Ready"
+    tab.press("ctrl+z")
+  }
+
+  tab.click("Undo")
+  expect contents(tab) == pairs and tab.is_disabled("Undo")
+  tab.click("Add witnesses")
+  put(tab, "Tree", "A1")
+  wait(10s)
+  expect holds(tab, "A1") == "tree" and contents(tab)[1..] == pairs and not tab.is_visible(adding)
+}
+
+test "where no witness could help, it says that it failed and changes nothing" {
+  tab = open_draft(hopeless())
+  before = contents(tab)
+  add(tab)
+  expect tab.has_text(css(".toast"), "Adding witnesses failed")
+  expect contents(tab) == before and tab.is_disabled("Undo")
+}
+
+test "the witnesses are dropped by a change that's undone, by leaving, and by another tab" {
+  tab = open_draft(draft_of(4, pairs: "B2:west"))
+  theirs = `{"side":4,"trees":[],"witnesses":[],"pairs":[]}`
+  tab.click("Add witnesses")
+  way = each("nothing", "undone", "left", "heard", "unheard")
+  match way {
+    "nothing" => {}
+    "undone" => for button in ["5 × 5", "Undo"] { tab.click(button) }
+    "left" => {
+      for button in ["Forests", "1. The Boast"] { tab.click(button) }
+      tab.back()
+    }
+    else => tab.store(:local, "draft", theirs, is_heard: way == "heard")
+  }
+
+  wait(10s)
+  expect (tab.count(css(".field .witness")) > 0) == (way == "nothing")
+  if way.ends_with("heard") { expect tab.stored(:local, "draft") == theirs }
+}
