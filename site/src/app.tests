@@ -1,5 +1,7 @@
-import test_tabs { BrowserTab, css, open_tab }
-import ./player { square }
+import test_tabs { BrowserTab, css, open_blank_tab, open_tab }
+import ./making/drafts { like_chapter_7, seven_pairs }
+import ./making/recruit { with_witnesses }
+import ./player { open_draft, small_link, square, verdict, wait_for_forest }
 
 with test_tabs
 
@@ -51,7 +53,72 @@ test "a phone that's held sideways shows the whole board, its buttons, and all o
   }
 }
 
+test "a phone shows all of an 8 by 8 draft, its tools and its verdict, either way up" {
+  set_time_limit(2m)
+  (width, height) = each((390, 800), (800, 380))
+  ready = with_witnesses(like_chapter_7().resized(8)) else panic("it failed")
+  for draft in [seven_pairs(), ready] {
+    tab = open_draft(draft)
+    tab.resize(width, height)
+    if verdict(tab) != "Ready" { tab.click("Show another") }
+    expect tab.count(css(".square")) == 64 and tab.count(css(".tools button")) == 3
+    shown = css(".square, .controls button, .appraisal :is(h3, button, a)")
+    expect is_in_window(tab, shown, width, height)
+    expect not tab.overflows_horizontally(css("html, .controls button"))
+  }
+}
+
+// Presses Tab until it gets to this control, and then Enter.
+fn reach_by_keys(tab: BrowserTab, target: Str) {
+  for _ in 0..40 {
+    if not tab.is_focused(target) { tab.press("tab") }
+  }
+
+  expect tab.is_focused(target)
+  tab.press("enter")
+}
+
+test "a forest can be made and played by keys alone" {
+  set_time_limit(2m)
+  tab = open_tab("/")
+  for control in ["Forests", "Make a forest", "4 × 4"] { reach_by_keys(tab, control) }
+
+  // Enter on A1 brings up the arrows, and choosing a tool puts them away.
+  reach_by_keys(tab, square("A1"))
+  keys = "2 down enter down down right enter 3 up up right right enter 1 left left enter left"
+  for key in keys.words() { tab.press(key) }
+
+  expect verdict(tab) == "Ready"
+  reach_by_keys(tab, "Play it")
+  wait_for_forest(tab)
+  reach_by_keys(tab, square("B2"))
+  tab.press("left")
+  expect tab.is_visible("Every report is true!") and tab.address() == small_link
+}
+
+test "a forest can be made and played by touch alone" {
+  set_time_limit(2m)
+  (width, height) = each((390, 800), (800, 380))
+  tab = open_blank_tab()
+  tab.add_touch_screen()
+  tab.resize(width, height)
+  tab.visit("/")
+  for control in ["Forests", "Make a forest", "4 × 4", "Witness"] { tab.tap(control) }
+
+  for control in [square("A2"), square("B4"), "Tree", square("D2"), "Pair"] { tab.tap(control) }
+
+  tab.finger_down(square("B2"), 20.0, 20.0)
+  tab.finger_move(square("A2"), 20.0, 20.0)
+  tab.finger_up()
+  expect verdict(tab) == "Ready"
+  tab.tap("Play it")
+  wait_for_forest(tab)
+  for control in [square("B2"), "Head west"] { tab.tap(control) }
+
+  expect tab.is_visible("Every report is true!") and tab.address() == small_link
+}
+
 test "no run of clicks breaks the page" {
   set_time_limit(3m)
-  open_tab(each("/", "/?forest=tale-8")).run_random_steps(120)
+  open_tab(each("/", "/?forest=tale-8", "/?forest=draft")).run_random_steps(120)
 }

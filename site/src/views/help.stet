@@ -50,7 +50,35 @@ pub view Help(on.close) {
       <Gestures/>
       <shortcuts.Sheet commands={keys.commands}/>
     </div>
+    <Making/>
   </Scroll>
+}
+
+view Making() {
+  <div class="making">
+    <h3>"Making a forest"</h3>
+    <p>
+      "Choose “Make a forest” in Forests, to set a puzzle for your friends. "
+      "Your draft is kept until you change it."
+    </p>
+    <ul>
+      <li>"Choose a size, and place up to seven pairs, just as you do in play."</li>
+      <li>
+        "Add witnesses and trees with their tools, and press one again to remove it. "
+        "Each witness says what it truly sees, so you never write a report."
+      </li>
+      <li>"The keys 1, 2 and 3 choose a tool, Enter uses it on a square, and Delete erases."</li>
+      <li>
+        "If there's more than one solution, “Show another” draws one in blue. "
+        "If the hints can't finish it, the pairs that they don't reach are ringed. "
+        "“Add witnesses” can often mend either."
+      </li>
+      <li>
+        "Once it's Ready, play it or copy its link. "
+        "The link holds the whole puzzle, but not where your pairs stand."
+      </li>
+    </ul>
+  </div>
 }
 
 view Figure(shown: Example) {

@@ -7,6 +7,7 @@ test "the rules open and close" with test_tabs {
   tab = open_tab("/")
   tab.click("How to play")
   expect tab.texts(css("figure .report")) == ["1", "1", "0", "0"]
+  expect tab.is_visible("Making a forest")
   tab.press("escape")
   expect tab.count(css("figure")) == 0
 }
