@@ -6,8 +6,9 @@ import ../solver/ready
 import ../solver/search { is_another }
 import ./draft { Draft }
 
-// In a forest that's larger than 5 by 5, the search gives up after this many positions.
-const search_limit = 30_000
+// In a forest that's larger than 5 by 5, the search gives up after this many positions, which takes
+// about three seconds.
+const search_limit = 50_000
 
 // `unreached` has the pairs that the hints don't get to.
 pub type Appraisal =

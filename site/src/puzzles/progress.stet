@@ -4,7 +4,7 @@ import ../rules/forest { Forest }
 import ../rules/grid { Cell, Pair }
 import ../rules/sheet { Note, Sheet }
 import ../rules/sight
-import ./walk { Puzzle, Walk }
+import ./walk { Puzzle, Walk, an_id_reads_back }
 
 data SavedSheet { pairs: List<Pair> = [], notes: Map<Cell, Note> = Map() }
 
@@ -85,6 +85,11 @@ pub fn Progress.record_move(edit self, puzzle: Puzzle, sheet: Sheet) {
     walk == puzzle.walk or identical(@sheets.get(walk.id()), (old @sheets).get(walk.id()))
   }
 
+  prove every walk: Walk { walk == puzzle.walk or walk.id() != puzzle.walk.id() } by {
+    an_id_reads_back(walk)
+    an_id_reads_back(puzzle.walk)
+  }
+
   @record(puzzle.walk, sheet)
 }
 
@@ -154,6 +159,7 @@ pub fn Progress.unfinished(self) -> List<Walk> {
 
   claim every i in 1..result.size { is_listed_before(result[i - 1], result[i]) }
 
+  prove every walk: Walk { Walk.from_id(walk.id()) == walk } by { an_id_reads_back(walk) }
   @sheets.keys().filter_map(id => @unfinished_walk(id)).sorted_by(place_in_list)
 }
 
