@@ -1,5 +1,6 @@
 // Adds witnesses to a draft until it's ready.
 import ../rules/grid { Cell }
+import ../solver/deduce
 import ./appraisal { is_ready }
 import ./draft { Draft }
 
@@ -8,6 +9,13 @@ spec fn only_adds_witnesses(fuller: Draft, draft: Draft) -> Bool {
   fuller.side() == draft.side() and fuller.board.pairs == draft.board.pairs and every cell: Cell {
     fuller.fixture(cell) == draft.fixture(cell)
       or (draft.board.is_open(cell) and fuller.fixture(cell) == :witness)
+  }
+}
+
+// Nothing has changed, except that some of these squares have been emptied.
+spec fn only_removes(fewer: Draft, draft: Draft, cells: [Cell]) -> Bool {
+  fewer.side() == draft.side() and fewer.board.pairs == draft.board.pairs and every cell: Cell {
+    fewer.fixture(cell) == draft.fixture(cell) or (cells.has(cell) and fewer.fixture(cell) is none)
   }
 }
 
@@ -28,6 +36,10 @@ pub fn with_witnesses(draft: Draft) -> Draft? {
 
   // A witness right beside a fox gives him away, so those are the first to go.
   added = empty_squares(draft).sorted_by(cell => not is_beside_fox(draft, cell))
+
+  // The solver is much quicker than the hints, and nearly always agrees with them.
+  proposed = thinned_by_solver(fuller, added)
+  if is_ready(proposed) { fuller = proposed }
 
   // A witness also blocks the view, so one that was needed may be spare once another has gone.
   loop {
@@ -66,27 +78,29 @@ fn crowded(draft: Draft) -> Draft {
   crowd
 }
 
+fn thinned_by_solver(take draft: Draft, cells: [Cell]) -> Draft {
+  claim only_removes(result, draft, cells)
+
+  spec before = draft
+  for cell in cells {
+    invariant only_removes(draft, before, cells)
+
+    fewer = draft.with_fixture(cell, none)
+    if deduce.needs_no_guess(fewer.board.forest) { draft = fewer }
+  }
+
+  draft
+}
+
 // Goes once through the witnesses on these squares, and says whether any was spare.
 fn drop_spares(edit draft: Draft, cells: [Cell]) -> Bool {
   proved require is_ready(draft)
-  claim is_ready(draft) and draft.side() == old draft.side()
-  claim draft.board.pairs == old draft.board.pairs
-  claim every cell: Cell {
-    draft.fixture(cell) == (old draft).fixture(cell)
-      or (cells.has(cell) and draft.fixture(cell) is none)
-  }
-
+  claim is_ready(draft) and only_removes(draft, old draft, cells)
   claim result or every cell in cells { not is_spare(cell, draft) }
 
   var has_dropped = false
   for i, cell in cells {
-    invariant is_ready(draft) and draft.side() == old draft.side()
-    invariant draft.board.pairs == old draft.board.pairs
-    invariant every other: Cell {
-      draft.fixture(other) == (old draft).fixture(other)
-        or (cells.has(other) and draft.fixture(other) is none)
-    }
-
+    invariant is_ready(draft) and only_removes(draft, old draft, cells)
     invariant has_dropped or every done in cells[..i] { not is_spare(done, draft) }
 
     if draft.fixture(cell) != :witness { continue }

@@ -1,4 +1,6 @@
 import ../solver/brute_force { all_solutions }
+import ../solver/hint { hint_for }
+import ../solver/scenes { partway_to }
 import ./drafts { hopeless, scattered, seven_pairs, small }
 
 expect with_witnesses(hopeless()) is none
@@ -25,4 +27,19 @@ test "once witnesses are added, the maker's pairs are the one solution" {
   }
 
   expect helped > 25
+}
+
+test "hints finish a made forest from wherever a player has got to" {
+  set_time_limit(2m)
+  var finished = 0
+  for seed in 0..40 {
+    made = with_witnesses(scattered(4 + seed % 5, seed)) else continue
+    var sheet = partway_to(made.board, seed)
+    while hint_for(sheet) is some(next) { next.apply(edit sheet) }
+
+    expect Set.of(sheet.board.pairs) == Set.of(made.board.pairs)
+    finished += 1
+  }
+
+  expect finished > 15
 }
