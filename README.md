@@ -2,7 +2,7 @@
 
 A logic puzzle after the old Chinese fable, in which a fox walks ahead of a tiger and takes the credit when everybody runs. The forest's animals say how many foxes they saw and whether they ran. Work out where each pair stands and which way it's heading, and then watch the procession.
 
-There's a tale of fifteen chapters, a daily forest, and wild forests in four sizes. The address names the puzzle, so a link shares it. Progress is kept in the browser.
+There's a tale of fifteen chapters, a daily forest, and wild forests in four sizes, and you can make a forest of your own. The address names the puzzle, so a link shares it. Progress is kept in the browser.
 
 Pick the fox's square and then an arrow, or drag from it the way he walks. Press a pair to remove it, and point at a witness to see what it sees. Hint asks you a question first, and then gives the answer with its reasons. How to play lists the keys, of which only the arrows, Undo and Redo repeat when held.
 
@@ -28,8 +28,8 @@ The brief leaves these open, and this is what the page does.
 - In the procession, those who said that they ran go first. The pairs then wander, and a calm animal runs too once it sees one coming. The squares can't be changed until it ends or is stopped, though Undo and Clear still work.
 - A solved puzzle keeps its seal, even if it was solved by hints or is cleared afterward. Seals are taken on trust, so a save that's edited by hand can award them.
 - A puzzle whose saved board can't be read starts empty. Every other board, and every seal that can be read, is kept, even if the damage is a stray quote or bracket. Only a save that can't be read at all, such as one that's cut off, starts afresh. Either way the page says so, until that's dismissed, and keeps the latest damaged text under "progress.unread" if there's room. A name that the page doesn't know counts as damage, but costs only what's under it. A pair that can be read but breaks a rule is dropped alone, without a word.
-- Forests lists as “Unfinished” each wild or daily forest that has a pair or a note on it, and no seal. Dailies come first, latest first, and then wild forests by size and number. Nothing ever removes a save.
-- While a wild or daily forest grows, the page says so and takes no move, but the rest of it works. Going to another puzzle drops the one that was growing. If the worker that grows it can't be loaded, as when the page has gone offline, the page stands still meanwhile.
+- Forests lists as “Unfinished” each daily, wild or made forest that has a pair or a note on it, and no seal. Dailies come first, latest first, then wild forests by size and number, and then made ones by size and number of pairs. Nothing ever removes a save.
+- While a wild or daily forest grows, or a made one's link is checked, the page says so and takes no move, but the rest of it works. Going to another puzzle or to the draft drops the one that was growing. If the worker that grows it can't be loaded, as when the page has gone offline, the page stands still meanwhile.
 - A move is saved only under the puzzle that it was made on, and can seal no other.
 - A speech in the procession covers neither of the speaker's pair, and stays inside the forest.
 - On a phone that's held sideways, the whole board shows beside its tools.
@@ -37,15 +37,17 @@ The brief leaves these open, and this is what the page does.
 
 ### Making a forest
 
-Forests offers “Make a forest”, which opens your one draft. It's 4 by 4 to 8 by 8, with up to seven pairs, and its witnesses always say what they truly see.
+Forests offers “Make a forest”, which opens your one draft, at `?forest=draft`. It's 4 by 4 to 8 by 8, with up to seven pairs, and its witnesses always say what they truly see.
 
 - Nothing can go on a taken square, and a refusal says why. A change of size keeps whatever still fits, and drops whole a pair that loses either square.
-- The draft is saved apart from the puzzles, and tabs share it as they do a puzzle. One that can't be read starts empty, and the page says so. Making earns no seal, starts no procession and changes no puzzle's save.
+- The draft is saved apart from the puzzles, and tabs share it as they do a puzzle. One that can't be read, or that breaks a rule, starts as an empty 5 by 5. The page says so when the draft is opened, and keeps the text under "draft.unread" if there's room. Making earns no seal, starts no procession and changes no puzzle's save.
 - After each change the page says “Place a pair”, “Ready” if the hints solve the puzzle from an empty board, “More than one solution” if it finds another, or else “The hints can't finish it”. Until it knows, it says “Checking…”, and never an earlier draft's verdict.
-- Up to 5 by 5, another solution is always found if there is one. Above that, the search may give up.
-- “Add witnesses” makes the draft Ready with none to spare, or else says that it failed. It succeeds whenever a witness on every empty square would do. It's dropped if the draft is changed or left meanwhile.
+- Up to 5 by 5, another solution is always found if there is one. Above that, the search gives up after 50,000 positions, and the page says that it did. That's about three seconds in Chromium on a desktop, and longer on a slower device.
+- “Show another” draws the other solution's own pairs in blue, and fades those of yours that it lacks. Any change, or Escape, puts it away.
+- “Add witnesses” makes the draft Ready with none to spare, or else says that it failed. It succeeds whenever a witness on every empty square would do, and tries nothing else. It's dropped if the draft is changed or left meanwhile, but not if a change is refused or a dialog is opened.
+- Checking and adding witnesses run in a worker. If that can't be loaded, the page stands still meanwhile.
 - Only a Ready draft has a link, which holds the puzzle and not its pairs. One puzzle has one link, and no two share a link, a save or a seal. A link that's cut short, can't be read or wouldn't be Ready is refused.
-- “Unfinished” lists made forests last, smallest first and then fewest pairs.
+- A link such as `?forest=made-4-1-ggggaggtggggg1gg` gives the size, the number of pairs, and the squares in reading order. There “g” is grass, “t” a tree, “0” to “4” a calm witness that saw that many foxes, and “a” to “d” one that saw 1 to 4 and ran.
 
 ## What's proved
 
@@ -60,19 +62,24 @@ These hold of every call that returns. That the code never panics, and always en
 - **Hints.** What a hint calls a mistake is one. It gives a step only when there's no mistake, and that step is true of the solution. A solved board gets none. Following a hint never removes a right pair or adds a wrong one.
 - **The procession.** On each beat, the witnesses who run are exactly those who then see a pair coming, and none comes back. Nobody walks on the first beat. The place that's chosen for a speech is clear of both of its pair's squares, before and after their step. It's inside any forest of 4 by 4 or more, given that the tiger steps into the fox's square. That it's drawn there, at that size, is only tested.
 - **Seals and links.** Saving a move under a puzzle seals that puzzle if the move solves its forest, gives no other seal, takes none away, and leaves the other puzzles' saves. That the sheet has that puzzle's forest is checked on every call, and that it's the newest is only tested. A puzzle's id reads back as that puzzle, so no two share a save. A save that decodes as a whole is read as just that, with nothing dropped.
-- **Unfinished forests.** The list has exactly the wild and daily forests whose save has a pair or a note and no seal, in the order given above.
+- **Unfinished forests.** The list has exactly the daily, wild and made forests whose save has a pair or a note and no seal, in the order given above.
+- **The draft.** It's 4 by 4 to 8 by 8 with at most seven pairs, its puzzle asks for just that many, and every report is true of them. A tree or a witness is refused exactly when something else has its square, and a pair as it is in play. A refusal changes nothing, and a change moves nothing else. A new size keeps exactly what fits.
+- **The verdict.** A Ready draft's pairs are its only solution. What's given as another solution is one, and differs from the maker's. If the search ends without finding one, there's none, and up to 5 by 5 it never gives up. The pairs that are marked are the maker's, less those that the solver's steps reach. A verdict that's been kept is given only for the draft that it was reached on. That Ready agrees with pressing Hint again and again is only tested.
+- **Adding witnesses.** It succeeds exactly when the draft is Ready already, or would be with a witness on every empty square. The result is Ready, differs only by witnesses on empty grass, and isn't Ready without any one of those.
+- **Made links.** Two drafts have the same link exactly when they have the same puzzle. A made forest is checked each time that its link is opened, and is given only if it's Ready, so it has one solution. A Ready draft's link is never refused, and its one solution is the maker's pairs.
 
 ## What's only tested
 
 - **The chapters.** The solver finishes all fifteen. An exhaustive search that shares no reasoning with it finds the same single solution for each, and for a sample of grown forests of each size.
 - **The grower** finds a forest. One seed of each size, and one day, still give the same trees and reports, in the browser too.
-- **There's always a hint,** until the puzzle is solved. That's tried from random positions in every chapter and a grown forest of each size, and with mistakes in the first eleven chapters.
+- **There's always a hint,** until the puzzle is solved. That's tried from random positions in every chapter, a grown forest of each size and some made ones, and with mistakes in the first eleven chapters.
 - **A hint's words and rings.** Each reason is checked against every way of finishing the sheet, on random boards and through the chapters. On a board larger than 4 by 4 with more than two pairs left, it's checked against a random sample of them, in the chapters and the five pinned forests.
 - **What a move writes:** which note a stroke or a right click leaves, and that following a hint does what it said.
 - **The procession** moves every pair on each later beat, keeps each tiger with his own fox, and an animal runs away from the pair that it sees.
 - **A save** gives back the pairs, the notes and the seal. Its pairs are checked each time that it's loaded, but its seals are taken on trust.
 - **A damaged save** keeps its seals and its other boards. That's tried with junk at every position of three boards, and at random through the page.
-- **The page:** what it draws and says, the mouse, touch and keys, the focus, interrupted gestures, Undo, links, saving, two tabs at once, leaving a forest while it grows, and fitting a phone either way up. The tests' browser only pretends to have a worker, so the real one, and doing without it, were tried by hand.
+- **A draft's save** gives the draft back, and a damaged one isn't read. A made link that's cut short is refused. Two links and one save are pinned.
+- **The page:** what it draws and says, the mouse, touch and keys, the focus, interrupted gestures, Undo, links, saving, two tabs at once, leaving a forest while it grows, changing or leaving the draft while it's checked or gets witnesses, and fitting a phone either way up. The tests' browser only pretends to have a worker, so the real one, and doing without it, were tried by hand. So was the time that making takes. No draft has been found that makes the search give up, so the page's words for that are untried.
 
 Nothing checks how the music sounds, or how smooth the animation is.
 
@@ -81,12 +88,13 @@ Nothing checks how the music sounds, or how smooth the animation is.
 | In site/src | |
 |-|-|
 | rules/ | The forest, the board, sight and the procession, with their claims |
-| solver/ | Deduction, hints, and growing a puzzle from a seed. Its lemmas are in solver/proofs/ |
-| puzzles/ | The chapters, the puzzles' ids, and saved progress |
+| solver/ | Deduction, hints, the search for a second solution, and growing a puzzle from a seed. Its lemmas are in solver/proofs/ |
+| making/ | The draft, its save, its verdict, and adding witnesses |
+| puzzles/ | The chapters, the puzzles' ids and links, and saved progress |
 | words/ | The sentences that describe a board or explain a hint |
 | state/ | The page's vars, and what changes them |
 | views/, art/ | The markup and the SVG drawings, and where a speech goes |
 
-Links and saved games name a grown forest by its seed. A change to the solver or the grower can change what a seed gives, so puzzles/published.tests pins five of them.
+Links and saved games name a grown forest by its seed. A change to the solver or the grower can change what a seed gives, so puzzles/published.tests pins five of them. A change that weakens the hints could also refuse a made forest's link that works today.
 
 Of Stet's parts, it uses the look, icons, dialog, toasts, shortcuts and extra/undo. It leaves tooltips, since a press hides one and a witness has to speak when it's tapped. It leaves list_keys, since on the board an arrow key is also a heading.
