@@ -69,7 +69,6 @@ fn crowded(draft: Draft) -> Draft {
   var crowd = copy draft
   cells = empty_squares(draft)
   for i, cell in cells {
-    invariant only_adds_witnesses(crowd, draft)
     invariant every done in cells[..i] { crowd.fixture(done) == :witness }
 
     crowd = crowd.with_fixture(cell, :witness)
@@ -81,10 +80,7 @@ fn crowded(draft: Draft) -> Draft {
 fn thinned_by_solver(take draft: Draft, cells: [Cell]) -> Draft {
   claim only_removes(result, draft, cells)
 
-  spec before = draft
   for cell in cells {
-    invariant only_removes(draft, before, cells)
-
     fewer = draft.with_fixture(cell, none)
     if deduce.needs_no_guess(fewer.board.forest) { draft = fewer }
   }

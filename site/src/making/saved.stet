@@ -33,8 +33,6 @@ pub fn SavedDraft.draft(self) -> Draft? {
 
   var layout = Board(forest)
   for pair in @pairs {
-    invariant layout.forest.side == @side and layout.forest.pair_count == most_pairs
-
     layout.add(pair) catch _ { return none }
   }
 

@@ -42,7 +42,6 @@ pub fn Design.of(draft: Draft) -> Design {
   cells = forest.cells()
   var squares = ""
   for i, cell in cells {
-    invariant squares.size == i
     invariant every done in 0..i { tile_for(squares[done]) == forest.tile(cells[done]) }
 
     squares.push(letter_for(forest.tile(cell)))

@@ -87,7 +87,6 @@ pub fn Progress.record_move(edit self, puzzle: Puzzle, sheet: Sheet) {
 
   prove every walk: Walk { walk == puzzle.walk or walk.id() != puzzle.walk.id() } by {
     an_id_reads_back(walk)
-    an_id_reads_back(puzzle.walk)
   }
 
   @record(puzzle.walk, sheet)

@@ -130,10 +130,6 @@ pub proof fn like_boards_look_alike(board: Board, other: Board, from: Cell) {
   } by {
     prove reach(board, from, toward) == reach(other, from, toward)
     prove fox_in_view(board, from, toward) == fox_in_view(other, from, toward)
-    unfold has_fox_in_view(board, from, toward)
-    unfold has_fox_in_view(other, from, toward)
-    unfold is_visibly_approached(board, from, toward)
-    unfold is_visibly_approached(other, from, toward)
   }
 }
 

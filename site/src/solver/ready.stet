@@ -23,7 +23,6 @@ pub fn hinted_board(forest: Forest) -> Board {
   // The hints take their steps in another order than the solver, so they have to be tried too.
   var sheet = Sheet(forest)
   while deduce.next_step(sheet) is some(step) {
-    invariant sheet.board.forest == forest
     invariant every truth: Board {
       if sight.solves(truth, forest) { sheet.is_partway_to(truth) }
     }

@@ -57,7 +57,6 @@ fn explore(sheet: Sheet, known: Board, witnesses: [Witness], edit tries_left: Si
   // Another solution is usually much like the known one, so what agrees with that goes first.
   choices = branches(sheet, witnesses).sorted_by(next => disagreements(next, known))
   for i, next in choices {
-    invariant (tries_left is none) == (old tries_left is none)
     invariant every done in choices[..i] {
       every other: Board { not (leads_to(done, other) and is_another(other, known)) }
     }
