@@ -46,8 +46,19 @@ Forests offers “Make a forest”, which opens your one draft, at `?forest=draf
 - “Show another” draws the other solution's own pairs in blue, and fades those of yours that it lacks. Any change, or Escape, puts it away.
 - “Add witnesses” makes the draft Ready with none to spare, or else says that it failed. It succeeds whenever a witness on every empty square would do, and tries nothing else. It's dropped if the draft is changed or left meanwhile, but not if a change is refused or a dialog is opened.
 - Checking and adding witnesses run in a worker. If that can't be loaded, the page stands still meanwhile.
-- Only a Ready draft has a link, which holds the puzzle and not its pairs. One puzzle has one link, and no two share a link, a save or a seal. A link that's cut short, can't be read or wouldn't be Ready is refused.
+- Only a Ready draft has a link, which holds the puzzle and its name, and not its pairs. One puzzle under one name has one link, and no two links share a save or a seal. A link that's cut short, can't be read or wouldn't be Ready is refused.
 - A link such as `?forest=made-4-1-ggggaggtggggg1gg` gives the size, the number of pairs, and the squares in reading order. There “g” is grass, “t” a tree, “0” to “4” a calm witness that saw that many foxes, and “a” to “d” one that saw 1 to 4 and ran.
+
+### Naming a forest
+
+The draft has a field called “Name”. A name is optional and changes no verdict, and only a made forest can have one.
+
+- A name has up to 40 characters, counted as Unicode code points. So “W”, “狐” and “🦊” are one each, while a flag, or a letter with a separate accent, is two. Spaces at either end, of any script, are dropped and don't count. Nothing else is changed.
+- The field takes as much of what's typed or pasted as fits, and never drops what was there to make room. Keys that are pressed in it, Escape and Undo's included, do nothing to the board or the tools.
+- The name is saved with the draft, at each key. Undo, Redo, Clear and the sizes leave it alone, and naming doesn't stop “Add witnesses”. A tab that has missed another's change of name drops its own next one, and shows the newer name.
+- In a link, the name comes before the squares, as “n” and then its UTF-8 bytes in hex. So “Dusk” gives `?forest=made-4-1-n4475736b-ggggaggtggggg1gg`, and a link that's cut short can't pass for a shorter name, or for none. A link is refused if its name is empty, too long, not UTF-8, or has a space at either end.
+- The name is the forest's heading in place of its size, and “Unfinished” shows it above the size. It's plain text. A long one wraps, and ends in “…” where there's no room.
+- The same puzzle under another name is another forest, with its own save and seal.
 
 ## What's proved
 
