@@ -1,12 +1,15 @@
-// A made puzzle as its link spells it: the size, the number of pairs, and a letter for each square.
+// A made puzzle as its link spells it: the size, the number of pairs, any name, and a letter for
+// each square.
+import codec
 import ../making/draft { Draft, DraftSide, most_pairs }
+import ../making/name { Name }
 import ../rules/forest { Forest, Report, Tile }
 
 pub type PairCount = Int where 1 <= it <= most_pairs
 
 // The squares are in reading order. Whether the puzzle has a solution isn't known until it's
 // opened.
-pub data Design { side: DraftSide, pair_count: PairCount, squares: Text }
+pub data Design { side: DraftSide, pair_count: PairCount, squares: Text, name: Name? }
   where is_square_map(squares, side)
 
 fn is_square_map(squares: Str, side: DraftSide) -> Bool {
@@ -32,11 +35,11 @@ fn letter_for(tile: Tile) -> u8 {
   }
 }
 
-pub fn Design.of(draft: Draft) -> Design {
+pub fn Design.of(draft: Draft, name: Name? = none) -> Design {
   require not draft.board.pairs.is_empty()
 
-  // It carries the whole puzzle.
-  claim result.forest() == draft.board.forest
+  // It carries the whole puzzle, and the name just as it was given.
+  claim result.forest() == draft.board.forest and result.name == name
 
   forest = draft.board.forest
   cells = forest.cells()
@@ -47,7 +50,7 @@ pub fn Design.of(draft: Draft) -> Design {
     squares.push(letter_for(forest.tile(cell)))
   }
 
-  Design { side: forest.side, pair_count: forest.pair_count, squares }
+  Design { side: forest.side, pair_count: forest.pair_count, squares, name }
 }
 
 pub fn Design.forest(self) -> Forest {
@@ -56,21 +59,35 @@ pub fn Design.forest(self) -> Forest {
   })
 }
 
-pub fn Design.text(self) -> Text { "{@side}-{@pair_count}-{@squares}" }
-
-// The size comes first, so a text that's cut short can't pass for a smaller forest.
-pub fn Design.parse(text: Str) -> Design? {
-  (side_text, some(rest)) = text.cut('-') else return none
-  (count_text, some(squares)) = rest.cut('-') else return none
-  side = try DraftSide.of(try side_text.to_int())
-  pair_count = try PairCount.of(try count_text.to_int())
-  if not is_square_map(squares, side) { return none }
-  Design { side, pair_count, squares }
+pub fn Design.text(self) -> Text {
+  name = @name else return "{@side}-{@pair_count}-{@squares}"
+  "{@side}-{@pair_count}-n{codec.hex(name)}-{@squares}"
 }
 
-// The same puzzle has the same link however it was built, and wherever its pairs stand. Two
-// different puzzles never have.
-pub proof fn a_link_names_one_puzzle(first: Draft, second: Draft) {
+// The size comes first and the squares last, and no square is an "n". So a text that's cut short
+// can't pass for a smaller forest, nor for one with a shorter name or none.
+pub fn Design.parse(text: Str) -> Design? {
+  (side_text, some(rest)) = text.cut('-') else return none
+  (count_text, some(tail)) = rest.cut('-') else return none
+  side = try DraftSide.of(try side_text.to_int())
+  pair_count = try PairCount.of(try count_text.to_int())
+  (name, squares) = try split_off_name(tail)
+  if not is_square_map(squares, side) { return none }
+  Design { side, pair_count, squares, name }
+}
+
+// Gives none if there's a name that can't be read.
+fn split_off_name(text: Str) -> (Name?, Str)? {
+  named = text.strip_prefix("n") else return (none, text)
+  (hex, some(squares)) = named.cut('-') else return none
+  bytes = try codec.from_hex(hex)
+  (some(try Name.of(try bytes.utf8())), squares)
+}
+
+// The same puzzle under the same name has the same link however it was built, and wherever its
+// pairs stand. Two different puzzles never have, and nor do two different names.
+pub proof fn a_link_names_one_puzzle(first: Draft, second: Draft, name: Name?, other_name: Name?) {
   require not first.board.pairs.is_empty(), not second.board.pairs.is_empty()
-  claim (Design.of(first) == Design.of(second)) == (first.board.forest == second.board.forest)
+  claim (Design.of(first, name: name) == Design.of(second, name: other_name))
+    == (first.board.forest == second.board.forest and name == other_name)
 }

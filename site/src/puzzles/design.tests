@@ -27,3 +27,38 @@ test "a design that no draft could have is refused" {
   )
   expect Design.parse(text) is none
 }
+
+expect Design.of(small(), name: "Dusk").text() == "4-1-n4475736b-ggggaggtggggg1gg"
+expect Design.of(small(), name: "狐 🦊").text() == "4-1-ne78b9020f09fa68a-ggggaggtggggg1gg"
+
+fn expect_only_the_whole_reads_back(draft: Draft, name: Name) {
+  text = Design.of(draft, name: name).text()
+  design = Design.parse(text) else panic("it was refused")
+  expect design.name == name and design.forest() == draft.board.forest
+  for size in 0..text.size { expect Design.parse(text[..size]) is none }
+}
+
+test "any name reads back, unless it's cut short" (side: DraftSide, seed: u32, name: Name) {
+  expect_only_the_whole_reads_back(scattered(side, seed), name)
+}
+
+test "the longest names read back, and so do those that look like a part of a link" {
+  // The hex of eight As has a square's letter for each of the sixteen.
+  text = each("W".repeat(40), "🦊".repeat(40), "made-5-3", "AAAAAAAA", "n", "a  b", "\"]\}")
+  expect_only_the_whole_reads_back(small(), Name.of(text) else panic("that isn't a name"))
+}
+
+test "a name that's too long or can't be read is refused" {
+  hex = each(
+    "57".repeat(41),
+    "f09fa68a".repeat(41),
+    "",
+    "20",
+    "2057",
+    "57e38080",
+    "5",
+    "5g",
+    "e78b",
+  )
+  expect Design.parse("4-1-n{hex}-ggggaggtggggg1gg") is none
+}

@@ -2,6 +2,7 @@
 import time
 import ../making/appraisal
 import ../making/draft { Draft }
+import ../making/name { Name }
 import ../rules/forest { Forest, Side }
 import ../rules/sight
 import ../solver/deduce
@@ -88,9 +89,11 @@ pub fn Puzzle.of(walk: Walk) -> Puzzle? {
   Puzzle { walk, forest }
 }
 
-pub proof fn a_ready_drafts_link_opens_its_puzzle(draft: Draft) {
+pub proof fn a_ready_drafts_link_opens_its_puzzle(draft: Draft, name: Name?) {
   require appraisal.is_ready(draft)
-  claim Walk.from_id(Walk.made(Design.of(draft)).id()) is some(walk)
+  claim Walk.from_id(Walk.made(Design.of(draft, name: name)).id()) is some(walk)
     and Puzzle.of(walk) is some(puzzle)
     and sight.is_only_solution(draft.board, puzzle.forest)
+    and puzzle.walk is :made(design)
+    and design.name == name
 }
