@@ -31,3 +31,13 @@ h2, h3 { font-family: var(--font-heading) }
 }
 .leaf :is(h3, p, ul) { margin: 0 }
 .leaf h3 { font-size: 1.2rem; line-height: 1.3 }
+
+/* A name that someone gave their forest keeps its spaces, and ends in “…” after a few lines. */
+.given-name {
+  display: -webkit-box;
+  -webkit-box-orient: vertical;
+  -webkit-line-clamp: var(--lines, 5);
+  overflow: hidden;
+  overflow-wrap: anywhere;
+  white-space: pre-wrap;
+}

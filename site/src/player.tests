@@ -1,4 +1,5 @@
 // What the page tests do and read, in a player's terms.
+import codec
 import json
 import test_tabs { BrowserTab, becomes_true, css, open_tab }
 import ./making/draft { Draft }
@@ -33,6 +34,17 @@ pub fn follow_hints_to_the_end(tab: BrowserTab) {
 // The links of the drafts `small` and `like_chapter_7`, in making/drafts.tests.
 pub const small_link = "/?forest=made-4-1-ggggaggtggggg1gg"
 pub const chapter_7_link = "/?forest=made-5-3-tgtggggg0g1gggbg2gggtgagg"
+
+// One of those links, with a name in it.
+pub fn named(link: Str, name: Str) -> Text {
+  (front, some(squares)) = link.cut_last('-') else panic("that isn't a made forest's link")
+  "{front}-n{codec.hex(name)}-{squares}"
+}
+
+pub fn heading(tab: BrowserTab) -> List<Text> {
+  wait_for_forest(tab)
+  tab.texts(css(".title p, .title h2"))
+}
 
 pub const draft_link = "/?forest=draft"
 

@@ -1,16 +1,12 @@
 import test_tabs { BrowserTab, css, open_tab }
-import ../player { holds, place, small_link, square, wait_for_forest }
+import ../player { heading, holds, named, place, small_link, square, wait_for_forest }
 import ../puzzles/published { published }
 import ../rules/sheet { Sheet }
 import ../words/phrases { square_label }
 
 with test_tabs
 
-fn heading_at(address: Str) -> List<Text> {
-  tab = open_tab(address)
-  wait_for_forest(tab)
-  tab.texts(css(".title p, .title h2"))
-}
+fn heading_at(address: Str) -> List<Text> { heading(open_tab(address)) }
 
 test "the address chooses the puzzle" {
   expect heading_at("/") == ["Chapter 1 of 15", "The Boast", "0 of 1 pair"]
@@ -76,4 +72,15 @@ test "a made forest's link is refused if it has two solutions, or none, or is to
   expect_refused(tab, "/?forest={id}", instead: "tale-3")
   tab.store(:local, "progress", "\{\"last_played\":\"{id}\"\}")
   expect_refused(tab, "/", instead: "tale-1")
+}
+
+test "a link opens with all of a name of 40 characters, and is refused with one more" {
+  longest = "Abcdefghij".repeat(4)
+  expect heading_at(named(small_link, longest)) == ["A made forest", longest, "0 of 1 pair"]
+  expect_refused(open_tab("/"), named(small_link, longest + "k"), instead: "tale-1")
+}
+
+test "a named link is refused if its name can't be read, or its forest isn't Ready" {
+  id = each("made-4-1-nff-ggggaggtggggg1gg", "made-4-1-n4475736b-ggggaggtgggggggg")
+  expect_refused(open_tab("/"), "/?forest={id}", instead: "tale-1")
 }

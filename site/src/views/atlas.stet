@@ -65,7 +65,10 @@ pub view Atlas(on.close) {
           <Choice walk={walk} on.choose={on.close()}>
             if walk is :made(design) {
               <Thumbnail forest={design.forest()}/>
-              <span>"{names_of(walk).1}, {design.pair_count.with_noun("pair", "pairs")}"</span>
+              if design.name is some(name) { <strong class="given-name"><bdi>{name}</bdi></strong> }
+              <span>
+                "{design.side} × {design.side}, {design.pair_count.with_noun("pair", "pairs")}"
+              </span>
             } else {
               <strong>{names_of(walk).1}</strong>
             }

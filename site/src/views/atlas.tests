@@ -1,5 +1,5 @@
 import test_tabs { BrowserTab, css, open_tab }
-import ../player { chapter_7_link, holds, place, small_link, square, wait_for_forest }
+import ../player { chapter_7_link, heading, holds, named, place, small_link, square, wait_for_forest }
 
 with test_tabs
 
@@ -104,4 +104,41 @@ test "made forests are listed last with their maps, until they're solved" {
   expect holds(tab, "B1") == "marked no fox"
   place(tab, "B2", "west")
   expect unfinished(tab) == ["Glade 0", "5 × 5, 3 pairs"]
+}
+
+test "a named forest is listed by its name, and still has it when it's come back to" {
+  tab = open_tab("/")
+  for link in [named(chapter_7_link, "Three Cousins"), Text(small_link)] {
+    tab.visit(link)
+    wait_for_forest(tab)
+    player.put(tab, "No fox", "B1")
+  }
+
+  tab.reload()
+  tab.click("Forests")
+  expect tab.texts(css(".unfinished :is(strong, span)"))
+    == ["4 × 4, 1 pair", "Three Cousins", "5 × 5, 3 pairs"]
+  expect tab.count(css(".unfinished .choice:nth-child(2) .thumbnail > *")) == 8
+  tab.click(css(".choice > *", text: "Three Cousins"))
+  expect heading(tab) == ["A made forest", "Three Cousins", "0 of 3 pairs"]
+  expect holds(tab, "B1") == "marked no fox"
+  player.put(tab, "No fox", "D1")
+  tab.visit("/")
+  expect heading(tab) == ["A made forest", "Three Cousins", "0 of 3 pairs"]
+  expect ["B1", "D1"].all(name => holds(tab, name) == "marked no fox")
+}
+
+test "the same puzzle under another name has its own save and seal" {
+  tab = open_tab("/")
+  for link in [named(small_link, "Dusk"), Text(small_link), named(small_link, "Dawn")] {
+    tab.visit(link)
+    wait_for_forest(tab)
+    expect holds(tab, "B1") == "grass"
+    tab.right_click(square("B1"))
+  }
+
+  place(tab, "B2", "west")
+  tab.click("Forests")
+  expect tab.texts(css(".unfinished :is(strong, span)"))
+    == ["Dusk", "4 × 4, 1 pair", "4 × 4, 1 pair"]
 }

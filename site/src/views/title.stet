@@ -9,6 +9,7 @@ import ../state/game
 pub view Title() {
   live placed = desk.board.pairs.size
   live wanted = desk.forest.pair_count
+  live is_named = not desk.is_making and game.walk is :made(design) and design.name is not none
 
   <div class="title">
     (kind, name) = if desk.is_making {
@@ -18,7 +19,7 @@ pub view Title() {
     }
     <hgroup>
       <p>{kind}</p>
-      <h2>{name}</h2>
+      <h2 class.given-name={@is_named}><bdi>{name}</bdi></h2>
     </hgroup>
     <div class="tally" class.unknown={desk.is_growing}>
       <div>
@@ -40,6 +41,6 @@ pub fn names_of(walk: Walk) -> (Text, Text) {
     :tale(number) => ("Chapter {number} of {chapter_count}", chapters[number - 1].title)
     :daily(date) => ("The daily forest", locale.date(date))
     :wild(wood, seed) => ("A wild forest", "{wood.title} {seed}")
-    :made(design) => ("A made forest", "{design.side} × {design.side}")
+    :made(design) => ("A made forest", design.name else "{design.side} × {design.side}")
   }
 }
