@@ -4,18 +4,26 @@ import ../rules/board { Board }
 import ../rules/forest { Forest }
 import ../rules/grid { Cell, Pair }
 import ./draft { Draft, DraftSide, Fixture, most_pairs, unheard_tile }
+import ./name { Name }
 
-pub type SavedDraft { side: DraftSide, trees: List<Cell>, witnesses: List<Cell>, pairs: List<Pair> }
+pub type SavedDraft {
+  side: DraftSide,
+  trees: List<Cell>,
+  witnesses: List<Cell>,
+  pairs: List<Pair>,
+  pub readonly name: Name? = none,
+}
 
 pub SavedDraft is Json
 
-pub fn SavedDraft.of(draft: Draft) -> SavedDraft {
+pub fn SavedDraft.of(draft: Draft, name: Name? = none) -> SavedDraft {
   cells = draft.board.forest.cells()
   SavedDraft {
     side: draft.side(),
     trees: cells.filter(cell => draft.fixture(cell) == :tree),
     witnesses: cells.filter(cell => draft.fixture(cell) == :witness),
     pairs: draft.board.pairs,
+    name,
   }
 }
 

@@ -10,6 +10,11 @@ test "a draft comes back from its save" (side: DraftSide, seed: u32) {
   expect SavedDraft.read(json.encode(SavedDraft.of(draft)))?.draft() == draft
 }
 
+test "a name comes back from the save, with its draft" (name: Name) {
+  saved = SavedDraft.read(json.encode(SavedDraft.of(small(), name: name)))
+  expect saved?.name == name and saved?.draft() == small()
+}
+
 test "a save that's damaged or breaks a rule can't be read" {
   (right, wrong) = each(
     (`"side":4`, `"side":9`),
@@ -20,6 +25,8 @@ test "a save that's damaged or breaks a rule can't be read" {
     (`{"x":3,"y":1}`, `{"x":0,"y":1}`),
     (`{"x":1,"y":1}`, `{"x":9223372036854775807,"y":1}`),
     (`}]}`, `}]`),
+    (`}]}`, `}],"name":7}`),
+    (`}]}`, `}],"name":"` + "W".repeat(41) + `"}`),
   )
   expect SavedDraft.read(small_save.replace(right, wrong)) is none
 }

@@ -19,7 +19,7 @@ pub live verdict: Appraisal? = if maker.current.board.pairs.is_empty() {
 
 // Only a ready draft can be played or shared.
 pub live shared: Walk? = if @verdict is some(:ready) {
-  :made(Design.of(maker.current))
+  :made(Design.of(maker.current, name: maker.forest_name))
 } else {
   none
 }

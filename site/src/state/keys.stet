@@ -45,6 +45,7 @@ pub fn focus(cell: Cell) {
 }
 
 pub fn press_anywhere(event: KeyEvent) {
+  if event.in_text_field { return }
   order = @listener.press(event, @commands) else return
   if event.repeat and order is not :undo | :redo { return }
   match order {

@@ -3,6 +3,7 @@ import storage
 import extra/undo
 import widgets/toasts
 import ../making/draft { Draft, DraftSide, Fixture }
+import ../making/name { Name }
 import ../making/saved { SavedDraft }
 import ../rules/board { Refusal }
 import ../rules/grid { Cell, Pair }
@@ -22,6 +23,9 @@ live slot = storage.slot(
 pub var current = saved_draft()
 pub var history = undo.History<Draft>.new()
 
+// The name is no part of `current`, so it's no step for Undo, and needs no new verdict.
+pub live forest_name = @slot.value.name
+
 pub live is_blank = @current == Draft(@current.side())
 
 fn empty_save() -> SavedDraft { SavedDraft.of(Draft(5)) }
@@ -34,8 +38,7 @@ fn saved_draft() -> Draft { @slot.value.draft() else panic("a save wasn't checke
 task look_on_opening {
   run while address.is_making
 
-  @slot.read_again()
-  catch_up()
+  look_again()
 }
 
 // Takes in what another tab has done to the draft.
@@ -100,15 +103,27 @@ pub fn redo_change() {
 }
 
 // A tab that's frozen doesn't hear what the others save, so it has to look before it saves.
-fn adopt(take changed: Draft) {
-  before = copy @current
+fn look_again() {
   @slot.read_again()
   catch_up()
-  if @current != before {
-    toasts.show("The draft has changed in another tab, so that change wasn't made.")
-    return
-  }
+}
 
-  @slot.set(SavedDraft.of(changed))
+fn adopt(take changed: Draft) {
+  before = copy @current
+  look_again()
+  if @current != before { return say_overtaken() }
+  @slot.set(SavedDraft.of(changed, name: @forest_name))
   @current = changed
+}
+
+pub fn rename(given: Name?) {
+  if given == @forest_name { return }
+  before = copy @forest_name
+  look_again()
+  if @forest_name != before { return say_overtaken() }
+  @slot.set(SavedDraft.of(@current, name: given))
+}
+
+fn say_overtaken() {
+  toasts.show("The draft has changed in another tab, so that change wasn't made.")
 }

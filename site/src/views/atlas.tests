@@ -1,5 +1,7 @@
 import test_tabs { BrowserTab, css, open_tab }
-import ../player { chapter_7_link, heading, holds, named, place, small_link, square, wait_for_forest }
+import ../player {
+  chapter_7_link, heading, holds, named, place, small_link, square, wait_for_forest,
+}
 
 with test_tabs
 

@@ -11,6 +11,7 @@ import ../state/game
 import ../state/hand { Tool }
 import ../state/hints
 import ../state/maker
+import ./naming { Naming }
 
 pub view Controls() {
   <div class="controls">
@@ -43,7 +44,10 @@ pub view Controls() {
         </button>
       }
     </div>
-    if desk.is_making { <Sizes/> }
+    if desk.is_making {
+      <Sizes/>
+      <Naming/>
+    }
   </div>
 }
 

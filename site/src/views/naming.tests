@@ -1,0 +1,152 @@
+import test_tabs { BrowserTab, css, open_tab, wait }
+import ../making/drafts { like_chapter_7, seven_pairs, small }
+import ../player {
+  chapter_7_link, contents, draft_link, heading, named, open_draft, place, put, put_pairs,
+  small_link, square, verdict,
+}
+
+with test_tabs
+
+const full = "Abcdefghij".repeat(4)
+
+// Without the site's name.
+fn copy_link(tab: BrowserTab) -> Text {
+  tab.click("Copy link")
+  (_, query) = (tab.copied() else panic("nothing was copied")).cut_text("/?")
+  "/?{query else panic("that isn't a link")}"
+}
+
+fn open_ready_draft() -> BrowserTab {
+  tab = open_draft(small())
+  expect verdict(tab) == "Ready"
+  tab
+}
+
+test "the link has the name at once, and spaces alone are no name" {
+  tab = open_ready_draft()
+  expect tab.value("Name") == "" and copy_link(tab) == small_link
+  tab.type("Name", "  Hare's Alarm  ")
+  expect tab.value("Name") == "  Hare's Alarm  " and tab.is_visible("Ready")
+  friend = open_tab(copy_link(tab), browser: "friend")
+  expect heading(friend) == ["A made forest", "Hare's Alarm", "0 of 1 pair"]
+  place(friend, "B2", "west")
+  expect friend.is_visible("Every report is true!")
+
+  expect tab.value("Name") == "Hare's Alarm"
+  tab.type("Name", "   ")
+  expect copy_link(tab) == small_link
+}
+
+test "a friend's forest has exactly the name, as plain text, and exactly the puzzle" {
+  set_time_limit(2m)
+  name = each("狐假虎威", "Tom & Jerry #2? 50% + 1/2", "<b>Fox</b>", "made-5-3", "🦊 at dusk", full)
+  tab = open_ready_draft()
+  tab.type("Name", name)
+  friend = open_tab(copy_link(tab), browser: "friend")
+  expect heading(friend) == ["A made forest", name, "0 of 1 pair"]
+  expect contents(friend) == ["A2 saw 1 fox and ran", "D2 tree", "B4 saw 1 fox and stayed calm"]
+}
+
+test "Play it opens the forest under its name" {
+  tab = open_draft(like_chapter_7())
+  tab.type("Name", "Three Cousins")
+  expect verdict(tab) == "Ready"
+  tab.click("Play it")
+  expect heading(tab) == ["A made forest", "Three Cousins", "0 of 3 pairs"]
+  expect tab.address() == named(chapter_7_link, "Three Cousins") and tab.count(css("input")) == 0
+}
+
+test "the field takes no 41st character, and its caret stays where it was" {
+  tab = open_ready_draft()
+  tab.type("Name", "{full}k")
+  expect tab.value("Name") == full
+  for key in ["home", "right", "k"] { tab.press(key) }
+
+  expect tab.value("Name") == full and copy_link(tab) == named(small_link, full)
+  for key in ["home", "right", "k", "backspace", "z"] { tab.press_in("Name", key) }
+
+  expect tab.value("Name") == "z{full[1..]}"
+  tab.type("Name", "")
+  tab.paste("Name", "🦊".repeat(50))
+  expect tab.value("Name") == "🦊".repeat(40)
+}
+
+test "keys edit the name, which Undo, Redo, Clear and the sizes leave alone" {
+  tab = open_ready_draft()
+  whole = contents(tab)
+  tab.click("Tree")
+  tab.type("Name", "1 2 3 foxx")
+  tab.press("backspace")
+  expect tab.value("Name") == "1 2 3 fox" and contents(tab) == whole and tab.is_disabled("Undo")
+  expect tab.texts(css(".tools [aria-pressed=true]")) == ["Tree"]
+  for button in ["6 × 6", "Clear", "Undo", "Redo", "Undo", "Undo"] {
+    tab.click(button)
+    expect tab.value("Name") == "1 2 3 fox"
+  }
+
+  expect tab.count(css(".square")) == 16 and contents(tab) == whole
+  tab.reload()
+  expect tab.value("Name") == "1 2 3 fox" and contents(tab) == whole
+  open_tab(draft_link).type("Name", "Dusk")
+  expect tab.value("Name") == "Dusk"
+}
+
+test "Escape and Undo's keys do nothing to the board from the field" {
+  tab = open_draft(seven_pairs())
+  put(tab, "Tree", "A1 B1")
+  tab.click("Undo")
+  whole = contents(tab)
+  expect verdict(tab) == "More than one solution"
+  tab.click("Show another")
+  tab.type("Name", "Dusk")
+  for key in ["escape", "enter", "shift+left", "delete", "ctrl+z", "ctrl+shift+z"] {
+    tab.press(key)
+    expect contents(tab) == whole and tab.is_visible("Show just mine")
+  }
+}
+
+test "naming doesn't stop Add witnesses, nor they the name" {
+  tab = open_tab(draft_link)
+  put_pairs(tab, "B2:west")
+  tab.click("Add witnesses")
+  tab.type("Name", "Dusk")
+  expect tab.is_visible("Adding witnesses…")
+  wait(1s)
+  expect verdict(tab) == "Ready" and tab.value("Name") == "Dusk"
+}
+
+test "one tab names the draft while another changes it, and keeps its Undo" {
+  (namer, builder) = (open_tab(draft_link), open_tab(draft_link))
+  namer.type("Name", "At ")
+  put(builder, "Tree", "A1")
+  namer.press("2")
+  builder.click("Undo")
+  expect [namer, builder].all(tab => tab.value("Name") == "At 2" and contents(tab) == [])
+  builder.type("Name", "Dusk")
+  expect namer.value("Name") == "Dusk"
+}
+
+test "a tab that was frozen saves over neither another's name nor its board" {
+  tab = open_ready_draft()
+  theirs = `{"side":6,"trees":[{"x":0,"y":0}],"witnesses":[],"pairs":[]}`
+  tab.store(:local, "draft", theirs, is_heard: false)
+  tab.type("Name", "Dusk")
+  expect contents(tab) == ["A1 tree"] and tab.value("Name") == "Dusk"
+
+  tab.store(:local, "draft", theirs.replace("[]\}", `[],"name":"Dawn"}`), is_heard: false)
+  tab.press("y")
+  expect tab.is_visible("The draft has changed in another tab, so that change wasn't made.")
+  expect tab.value("Name") == "Dawn"
+
+  tab.store(:local, "draft", theirs.replace("[]\}", `[],"name":"Noon"}`), is_heard: false)
+  put(tab, "Tree", "B1")
+  tab.reload()
+  expect contents(tab) == ["A1 tree", "B1 tree"] and tab.value("Name") == "Noon"
+}
+
+test "naming goes on when nothing can be saved" {
+  tab = open_ready_draft()
+  tab.set_storage_full(true)
+  tab.type("Name", "Dusk")
+  expect tab.value("Name") == "Dusk" and copy_link(tab) == named(small_link, "Dusk")
+}
