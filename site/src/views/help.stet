@@ -1,5 +1,6 @@
 // The rules, with pictures.
 import widgets/shortcuts
+import ../making/name { longest_name }
 import ../rules/board { Board }
 import ../rules/forest { Forest }
 import ../rules/grid { Cell, Heading, Pair }
@@ -74,8 +75,12 @@ view Making() {
         "“Add witnesses” can often mend either."
       </li>
       <li>
+        "If you like, give it a name of up to {longest_name} characters. "
+        "Your friends will see that as its heading."
+      </li>
+      <li>
         "Once it's Ready, play it or copy its link. "
-        "The link holds the whole puzzle, but not where your pairs stand."
+        "The link holds the whole puzzle and its name, but not where your pairs stand."
       </li>
     </ul>
   </div>
