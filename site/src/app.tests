@@ -1,7 +1,10 @@
-import test_tabs { BrowserTab, css, open_blank_tab, open_tab }
+import test_tabs { BrowserTab, becomes_true, css, open_blank_tab, open_tab }
 import ./making/drafts { like_chapter_7, seven_pairs }
 import ./making/recruit { with_witnesses }
-import ./player { open_draft, small_link, square, verdict, wait_for_forest }
+import ./player {
+  draft_link, heading, named, open_draft, put, put_pairs, small_link, square, verdict,
+  wait_for_forest,
+}
 
 with test_tabs
 
@@ -76,6 +79,51 @@ fn reach_by_keys(tab: BrowserTab, target: Str) {
 
   expect tab.is_focused(target)
   tab.press("enter")
+}
+
+test "the longest name pushes nothing off a phone, in the draft, in play or in Forests" {
+  set_time_limit(3m)
+  (width, height) = each((390, 800), (800, 380))
+  name = "W".repeat(40)
+  tab = open_blank_tab()
+  tab.add_touch_screen()
+  tab.resize(width, height)
+  tab.visit(draft_link)
+  tab.click("8 × 8")
+  put_pairs(tab, "A6:south B5:west B8:east E1:north E6:west F3:south H3:south")
+  tab.click("Add witnesses")
+  expect becomes_true(1s, () => tab.is_visible("Ready"))
+  reach_by_keys(tab, "Name")
+  tab.tap("Tree")
+  tab.tap("Name")
+  expect tab.is_focused("Name")
+  tab.type("Name", name)
+  expect tab.count(css(".square")) == 64 and tab.count(css(".tools button")) == 3
+  expect is_in_window(tab, css(".square, .controls :is(button, input), .appraisal"), width, height)
+  expect not tab.overflows_horizontally(css("html"))
+
+  tab.tap("Play it")
+  expect heading(tab) == ["A made forest", name, "0 of 7 pairs"]
+  expect tab.count(css(".square")) == 64 and tab.count(css(".controls button")) == 7
+  expect is_in_window(tab, css(".square, .controls button"), width, height)
+  expect not tab.overflows_horizontally(css("html"))
+
+  put(tab, "No fox", "A1")
+  tab.tap("Forests")
+  expect tab.texts(css(".unfinished :is(strong, span)")) == [name, "8 × 8, 7 pairs"]
+  expect not tab.overflows_horizontally(css("html, dialog, .unfinished .choice"))
+}
+
+test "a small phone keeps its board and tools, even if a link's name is wide or has many lines" {
+  set_time_limit(2m)
+  (width, height) = each((320, 568), (568, 320))
+  tab = open_blank_tab()
+  tab.add_touch_screen()
+  tab.resize(width, height)
+  tab.visit(named(small_link, each("\u{fdfd}".repeat(40), "W\n".repeat(19) + "W")))
+  wait_for_forest(tab)
+  expect is_in_window(tab, css(".square, .tools button"), width, height)
+  expect not tab.overflows_horizontally(css("html"))
 }
 
 test "a forest can be made and played by keys alone" {

@@ -18,3 +18,10 @@ button { padding-inline: 0.25rem; gap: 0.3rem }
   button { gap: 0.15rem; font-size: 0.8rem }
   .tools svg { width: 1.3rem; height: 1.3rem }
 }
+
+/* On a phone, this makes room for the name, so that the verdict stays in view. */
+@media (max-width: 52rem), (orientation: landscape) and (max-height: 30rem) {
+  .drafting { gap: 0.2rem }
+  .drafting button { min-height: 2.25rem; padding-block: 0 }
+}
+@media (orientation: landscape) and (max-height: 30rem) { .drafting button { min-height: 2rem } }

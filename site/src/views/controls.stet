@@ -14,7 +14,7 @@ import ../state/maker
 import ./naming { Naming }
 
 pub view Controls() {
-  <div class="controls">
+  <div class="controls" class.drafting={desk.is_making}>
     <div
       class="tools"
       class.finished={game.is_solved and not desk.is_making}

@@ -22,6 +22,6 @@ pub view Sharing(walk: Walk) {
   <div class="row">
     <a class="button primary" href={address.link_to(walk)}><Icon name={icons.play}/>"Play it"</a>
     <button on.click={copy_link(@link)}><Icon name={icons.link}/>"Copy link"</button>
+    <p class="link">{@link}</p>
   </div>
-  <p class="link">{@link}</p>
 }

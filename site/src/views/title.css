@@ -1,6 +1,7 @@
 .title { grid-area: title; display: grid; gap: 0.6rem }
 hgroup p { margin: 0; color: var(--primary-text); font-size: 0.75rem; font-weight: 700; letter-spacing: 0.1em; text-transform: uppercase }
 h2 { margin: 0; font-size: 2.2rem; line-height: 1.1 }
+h2.given-name { line-height: 1.25 }
 
 .tally { display: flex; align-items: center; gap: 0 0.6rem }
 .tally.unknown { visibility: hidden }
@@ -11,7 +12,7 @@ h2 { margin: 0; font-size: 2.2rem; line-height: 1.1 }
 
 @media (max-width: 52rem), (orientation: landscape) and (max-height: 30rem) {
   .title { grid-template-columns: 1fr auto; align-items: end; padding-inline: 0.3rem }
-  h2 { font-size: 1.4rem }
+  h2 { --lines: 3; font-size: 1.4rem }
   .tally { flex-direction: column; align-items: end; font-size: 0.85rem }
   .tally svg { width: 1.2rem }
 }
