@@ -17,6 +17,8 @@ pub type SavedDraft {
 pub SavedDraft is Json
 
 pub fn SavedDraft.of(draft: Draft, name: Name? = none) -> SavedDraft {
+  claim result.name == name
+
   cells = draft.board.forest.cells()
   SavedDraft {
     side: draft.side(),

@@ -59,9 +59,15 @@ pub fn Design.forest(self) -> Forest {
   })
 }
 
-pub fn Design.text(self) -> Text {
-  name = @name else return "{@side}-{@pair_count}-{@squares}"
-  "{@side}-{@pair_count}-n{codec.hex(name)}-{@squares}"
+pub fn Design.text(self) -> Text { "{@side}-{@pair_count}-{with_name(@name, @squares)}" }
+
+fn with_name(name: Name?, squares: Str) -> Text {
+  claim if not squares.starts_with("n") { split_off_name(result) == some((name, squares)) }
+
+  given = name else return squares
+  proof codec.hex_digits_match_bytes(given)
+  prove given.bytes.utf8() == some(given)
+  "n{codec.hex(given)}-{squares}"
 }
 
 // The size comes first and the squares last, and no square is an "n". So a text that's cut short
@@ -83,6 +89,8 @@ fn split_off_name(text: Str) -> (Name?, Str)? {
   bytes = try codec.from_hex(hex)
   (some(try Name.of(try bytes.utf8())), squares)
 }
+
+pub proof fn a_design_reads_back(design: Design) { claim Design.parse(design.text()) == design }
 
 // The same puzzle under the same name has the same link however it was built, and wherever its
 // pairs stand. Two different puzzles never have, and nor do two different names.

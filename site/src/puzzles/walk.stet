@@ -8,7 +8,7 @@ import ../rules/sight
 import ../solver/deduce
 import ../solver/grow { Recipe }
 import ../solver/ready
-import ./design { Design }
+import ./design { Design, a_design_reads_back }
 import ./tale { Chapter, chapters }
 
 pub table Wood | title: Str | side: Side | pairs: Size | witnesses: Size | trees: Size {
@@ -49,7 +49,11 @@ pub fn Walk.from_id(id: Str) -> Walk? {
 }
 
 // A link opens the puzzle that it was made for, and so no two puzzles share a save or a seal.
-pub proof fn an_id_reads_back(walk: Walk) { claim Walk.from_id(walk.id()) == walk }
+pub proof fn an_id_reads_back(walk: Walk) {
+  claim Walk.from_id(walk.id()) == walk
+
+  if walk is :made(design) { a_design_reads_back(design) }
+}
 
 pub fn Walk.chapter(self) -> Chapter? {
   if self is :tale(number) { chapters[number - 1] } else { none }
@@ -96,4 +100,6 @@ pub proof fn a_ready_drafts_link_opens_its_puzzle(draft: Draft, name: Name?) {
     and sight.is_only_solution(draft.board, puzzle.forest)
     and puzzle.walk is :made(design)
     and design.name == name
+
+  an_id_reads_back(:made(Design.of(draft, name: name)))
 }
