@@ -54,10 +54,11 @@ Forests offers “Make a forest”, which opens your one draft, at `?forest=draf
 The draft has a field called “Name”. A name is optional and changes no verdict, and only a made forest can have one.
 
 - A name has up to 40 characters, counted as Unicode code points. So “W”, “狐” and “🦊” are one each, while a flag, or a letter with a separate accent, is two. Spaces at either end, of any script, are dropped and don't count. Nothing else is changed.
-- The field takes as much of what's typed or pasted as fits, and never drops what was there to make room. Keys that are pressed in it, Escape and Undo's included, do nothing to the board or the tools.
+- The field takes as much of what's typed or pasted as fits, and never drops what was there to make room. A word that an input method is composing may run over until it's done. Keys that are pressed in the field, Escape and Undo's included, do nothing to the board or the tools.
 - The name is saved with the draft, at each key. Undo, Redo, Clear and the sizes leave it alone, and naming doesn't stop “Add witnesses”. A tab that has missed another's change of name drops its own next one, and shows the newer name.
 - In a link, the name comes before the squares, as “n” and then its UTF-8 bytes in hex. So “Dusk” gives `?forest=made-4-1-n4475736b-ggggaggtggggg1gg`, and a link that's cut short can't pass for a shorter name, or for none. A link is refused if its name is empty, too long, not UTF-8, or has a space at either end.
 - The name is the forest's heading in place of its size, and “Unfinished” shows it above the size. It's plain text. A long one wraps, and ends in “…” where there's no room.
+- On a phone, the draft shows just the start of its link, and a press on that selects all of it.
 - The same puzzle under another name is another forest, with its own save and seal.
 
 ## What's proved
@@ -77,7 +78,7 @@ These hold of every call that returns. That the code never panics, and always en
 - **The draft.** It's 4 by 4 to 8 by 8 with at most seven pairs, its puzzle asks for just that many, and every report is true of them. A tree or a witness is refused exactly when something else has its square, and a pair as it is in play. A refusal changes nothing, and a change moves nothing else. A new size keeps exactly what fits.
 - **The verdict.** A Ready draft's pairs are its only solution. What's given as another solution is one, and differs from the maker's. If the search ends without finding one, there's none, and up to 5 by 5 it never gives up. The pairs that are marked are the maker's, less those that the solver's steps reach. A verdict that's been kept is given only for the draft that it was reached on. That Ready agrees with pressing Hint again and again is only tested.
 - **Adding witnesses.** It succeeds exactly when the draft is Ready already, or would be with a witness on every empty square. The result is Ready, differs only by witnesses on empty grass, and isn't Ready without any one of those.
-- **Made links.** Two drafts have the same link exactly when they have the same puzzle. A made forest is checked each time that its link is opened, and is given only if it's Ready, so it has one solution. A Ready draft's link is never refused, and its one solution is the maker's pairs.
+- **Made links.** Two drafts have the same link exactly when they have the same puzzle and the same name, or none. A made forest is checked each time that its link is opened, and is given only if it's Ready, so it has one solution. A Ready draft's link is never refused, whatever its name. It gives back exactly that name, and its one solution is the maker's pairs. That a name has 1 to 40 characters and no space at either end is checked whenever one is typed, or read from a link or a save.
 
 ## What's only tested
 
@@ -89,7 +90,8 @@ These hold of every call that returns. That the code never panics, and always en
 - **The procession** moves every pair on each later beat, keeps each tiger with his own fox, and an animal runs away from the pair that it sees.
 - **A save** gives back the pairs, the notes and the seal. Its pairs are checked each time that it's loaded, but its seals are taken on trust.
 - **A damaged save** keeps its seals and its other boards. That's tried with junk at every position of three boards, and at random through the page.
-- **A draft's save** gives the draft back, and a damaged one isn't read. A made link that's cut short is refused. Two links and one save are pinned.
+- **A draft's save** gives the draft and its name back, and a damaged one isn't read. A made link that's cut short is refused. One save and four links are pinned, two of them with no name.
+- **The Name field:** how it turns what's typed into a name, where it cuts what doesn't fit, and that the link and the heading get that name. Typing by an input method, as for Chinese, was only tried by hand, with Chromium's stand-in for one.
 - **The page:** what it draws and says, the mouse, touch and keys, the focus, interrupted gestures, Undo, links, saving, two tabs at once, leaving a forest while it grows, changing or leaving the draft while it's checked or gets witnesses, and fitting a phone either way up. The tests' browser only pretends to have a worker, so the real one, and doing without it, were tried by hand. So was the time that making takes. No draft has been found that makes the search give up, so the page's words for that are untried.
 
 Nothing checks how the music sounds, or how smooth the animation is.
@@ -100,7 +102,7 @@ Nothing checks how the music sounds, or how smooth the animation is.
 |-|-|
 | rules/ | The forest, the board, sight and the procession, with their claims |
 | solver/ | Deduction, hints, the search for a second solution, and growing a puzzle from a seed. Its lemmas are in solver/proofs/ |
-| making/ | The draft, its save, its verdict, and adding witnesses |
+| making/ | The draft, its name, its save, its verdict, and adding witnesses |
 | puzzles/ | The chapters, the puzzles' ids and links, and saved progress |
 | words/ | The sentences that describe a board or explain a hint |
 | state/ | The page's vars, and what changes them |
