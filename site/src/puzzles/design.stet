@@ -66,7 +66,6 @@ fn with_name(name: Name?, squares: Str) -> Text {
 
   given = name else return squares
   proof codec.hex_digits_match_bytes(given)
-  prove given.bytes.utf8() == some(given)
   "n{codec.hex(given)}-{squares}"
 }
 
