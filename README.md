@@ -63,28 +63,32 @@ The draft has a field called “Name”. A name is optional and changes no verdi
 
 ## What's proved
 
-These hold of every call that returns. That the code never panics, and always ends, is only tested. The proofs stop short of the page's vars and views, so that the page calls these rules and draws their answers is only tested too.
+The proofs are about the game's rules. It's only tested that the page uses those rules and draws their answers, and that the code never crashes or hangs.
 
 - **The forest.** A square holds what was last put on it, setting one changes no other, and there's no grass beyond the edge.
 - **Pairs.** A tiger is one square behind his fox. On every board, including the procession's and one that's loaded from a save, no two pairs share a square, every pair is on grass, and there are no more pairs than the puzzle has.
-- **Moves.** Placing or turning a pair is refused exactly when it would break one of those rules, and the test that dims an arrow gives the same answer. A refused move changes nothing, and nor does placing a pair where it already stands. Placing or removing a pair leaves the other pairs and the notes, a note leaves the pairs, and no move changes the puzzle.
+- **Moves.** Placing or turning a pair is refused exactly when it would break one of those rules, and an arrow is dimmed in just the same cases. A refused move changes nothing, and nor does placing a pair where it already stands. Placing or removing a pair leaves the other pairs and the notes alone, a note leaves the pairs alone, and no move changes the puzzle.
 - **Sight.** A witness sees a fox exactly when he's in line with it and there's only empty grass between them. Its count is the number of directions in which it sees one, and it runs exactly when one that it sees is heading for it.
-- **Winning.** A puzzle counts as solved exactly when all its pairs are out and every report is true. A witness agrees, waits, doubts or objects as the rule above says. None objects while every pair that's out is right, and on a full board that's wrong, at least one does.
-- **One solution.** Each of the solver's steps is true of every solution, so a forest that it finishes has exactly one, whatever its size. Nothing is proved about the grower's search. It has the solver check its forest on every call, and tries again if that fails, so every daily or wild forest has one solution.
-- **Hints.** What a hint calls a mistake is one. It gives a step only when there's no mistake, and that step is true of the solution. A solved board gets none. Following a hint never removes a right pair or adds a wrong one.
-- **The procession.** On each beat, the witnesses who run are exactly those who then see a pair coming, and none comes back. Nobody walks on the first beat. The place that's chosen for a speech is clear of both of its pair's squares, before and after their step. It's inside any forest of 4 by 4 or more, given that the tiger steps into the fox's square. That it's drawn there, at that size, is only tested.
-- **Seals and links.** Saving a move under a puzzle seals that puzzle if the move solves its forest, gives no other seal, takes none away, and leaves the other puzzles' saves. That the sheet has that puzzle's forest is checked on every call, and that it's the newest is only tested. A puzzle's id reads back as that puzzle, so no two share a save. A save that decodes as a whole is read as just that, with nothing dropped.
-- **Unfinished forests.** The list has exactly the daily, wild and made forests whose save has a pair or a note and no seal, in the order given above.
-- **The draft.** It's 4 by 4 to 8 by 8 with at most seven pairs, its puzzle asks for just that many, and every report is true of them. A tree or a witness is refused exactly when something else has its square, and a pair as it is in play. A refusal changes nothing, and a change moves nothing else. A new size keeps exactly what fits.
-- **The verdict.** A Ready draft's pairs are its only solution. What's given as another solution is one, and differs from the maker's. If the search ends without finding one, there's none, and up to 5 by 5 it never gives up. The pairs that are marked are the maker's, less those that the solver's steps reach. A verdict that's been kept is given only for the draft that it was reached on. That Ready agrees with pressing Hint again and again is only tested.
+- **Winning.** A puzzle counts as solved exactly when all its pairs are out and every report is true. A witness waits, doubts or objects just as “The rules” says. None objects while every pair that's out is right, and on a full board that's wrong, at least one does.
+- **One solution.** A forest that the solver finishes has exactly one solution, whatever its size. Every daily or wild forest has just one, since the solver checks it each time that it's grown, and the grower tries again if that fails. That the solver finishes the chapters is only tested.
+- **Hints.** What a hint calls a mistake is one. It gives a step only when there's no mistake, and that step is true of the solution. Following a hint never removes a right pair or adds a wrong one, and a solved board gets none. It isn't proved that an unsolved board always gets one.
+- **The procession.** Nobody walks on the first beat. On each beat, the witnesses who run are exactly those who then see a pair coming, and none comes back.
+- **Speeches.** As a pair takes a step, the place that's chosen for its speech is clear of both creatures, and inside the forest. That the speech is drawn there, and fits that place, is only tested.
+- **Seals and saves.** A move seals its puzzle if it solves it. It gives no other seal, takes none away, and leaves the other puzzles' saves alone. No two puzzles share a link or a save. That a move is saved under the puzzle that it was made on is checked on every move. It's only tested that your pairs, notes and seals come back from a save, and that one tab doesn't save over another's work.
+- **Unfinished forests.** The list has exactly the daily, wild and made forests whose save has a pair or a note and no seal, in the order that “The rules” gives.
+- **The draft.** It's 4 by 4 to 8 by 8 with at most seven pairs, its puzzle asks for just that many, and every report is true of them. A tree or a witness is refused exactly when something else has its square, and a pair is refused as it is in play. A refusal changes nothing, and a change moves nothing else. A new size keeps exactly what fits.
+- **The verdict.** A Ready draft's pairs are its only solution. What's shown as another solution is one, and differs from the maker's. If the search ends without finding one, there's none, and up to 5 by 5 it never gives up. A draft never gets an earlier draft's verdict.
 - **Adding witnesses.** It succeeds exactly when the draft is Ready already, or would be with a witness on every empty square. The result is Ready, differs only by witnesses on empty grass, and isn't Ready without any one of those.
-- **Made links.** Two drafts have the same link exactly when they have the same puzzle and the same name, or none. A made forest is checked each time that its link is opened, and is given only if it's Ready, so it has one solution. A Ready draft's link is never refused, whatever its name. It gives back exactly that name, and its one solution is the maker's pairs. That a name has 1 to 40 characters and no space at either end is checked whenever one is typed, or read from a link or a save.
+- **Made links.** Two drafts have the same link exactly when they have the same puzzle and the same name, or none. A link opens only if its puzzle is Ready, which is checked each time, so it has one solution. A Ready draft's link is never refused, and gives back exactly its puzzle and its name.
+- **Names.** Each name is checked for 1 to 40 characters and no space at either end, whether it's typed or read from a link or a save. That the draft's name is what you typed is only tested.
+
+In those rules, “Ready” is the page's own verdict. It's only tested that a draft is Ready just when pressing Hint again and again solves it from an empty board, and that the pairs which are ringed otherwise are the right ones.
 
 ## What's only tested
 
 - **The chapters.** The solver finishes all fifteen. An exhaustive search that shares no reasoning with it finds the same single solution for each, and for a sample of grown forests of each size.
 - **The grower** finds a forest. One seed of each size, and one day, still give the same trees and reports, in the browser too.
-- **There's always a hint,** until the puzzle is solved. That's tried from random positions in every chapter, a grown forest of each size and some made ones, and with mistakes in the first eleven chapters.
+- **There's always a hint,** until the puzzle is solved. That's tried from random positions in every chapter, a grown forest of each size and some made ones, and with mistakes in the first eleven chapters. It fails in a few made forests, which REVIEWS.md describes.
 - **A hint's words and rings.** Each reason is checked against every way of finishing the sheet, on random boards and through the chapters. On a board larger than 4 by 4 with more than two pairs left, it's checked against a random sample of them, in the chapters and the five pinned forests.
 - **What a move writes:** which note a stroke or a right click leaves, and that following a hint does what it said.
 - **The procession** moves every pair on each later beat, keeps each tiger with his own fox, and an animal runs away from the pair that it sees.
