@@ -144,3 +144,64 @@ test "the same puzzle under another name has its own save and seal" {
   expect tab.texts(css(".unfinished :is(strong, span)"))
     == ["Dusk", "4 × 4, 1 pair", "4 × 4, 1 pair"]
 }
+
+fn listed_names(tab: BrowserTab) -> List<Text> {
+  tab.click("Forests")
+  names = tab.texts(css(".unfinished strong"))
+  expect tab.count(css(".unfinished .choice")) == names.size
+  tab.click("Close")
+  names
+}
+
+test "a puzzle keeps its board and its seal when its name is mended" {
+  set_time_limit(2m)
+  (cousnis, cousins) =
+    (named(chapter_7_link, "Three Cousnis"), named(chapter_7_link, "Three Cousins"))
+  tab = open_tab(cousnis)
+  wait_for_forest(tab)
+  place(tab, "B2", "east")
+  tab.visit(cousins)
+  expect heading(tab) == ["A made forest", "Three Cousins", "1 of 3 pairs"]
+  expect holds(tab, "B2") == "fox heading east" and listed_names(tab) == ["Three Cousnis"]
+
+  player.put(tab, "No fox", "B1")
+  expect listed_names(tab) == ["Three Cousins"]
+  tab.visit("/")
+  expect heading(tab) == ["A made forest", "Three Cousins", "1 of 3 pairs"]
+
+  tab.visit(chapter_7_link)
+  expect heading(tab) == ["A made forest", "5 × 5", "1 of 3 pairs"]
+  expect holds(tab, "B2") == "fox heading east" and holds(tab, "B1") == "marked no fox"
+  player.put_pairs(tab, "C3:south E4:north")
+  for link in [cousnis, cousins] {
+    tab.visit(link)
+    wait_for_forest(tab)
+    expect tab.is_visible("Every report is true!") and unfinished(tab) == []
+  }
+}
+
+// The page once kept a board and a seal for each name, and this is what it wrote.
+const save_with_four_names = `{"sheets":{`
+  + `"made-5-3-n546872656520436f75736e6973-tgtggggg0g1gggbg2gggtgagg":`
+  + `{"pairs":[{"fox":{"x":1,"y":1},"heading":"east"}],"notes":[]},`
+  + `"made-5-3-n546872656520436f7573696e73-tgtggggg0g1gggbg2gggtgagg":`
+  + `{"pairs":[],"notes":[[{"x":1,"y":0},"no_fox"],[{"x":3,"y":0},"no_fox"]]},`
+  + `"made-4-1-n4475736b-ggggaggtggggg1gg":`
+  + `{"pairs":[{"fox":{"x":1,"y":1},"heading":"west"}],"notes":[]},`
+  + `"made-4-1-n4475736b21-ggggaggtggggg1gg":{"pairs":[],"notes":[[{"x":1,"y":0},"no_fox"]]}},`
+  + `"solved":["made-4-1-n4475736b-ggggaggtggggg1gg"],`
+  + `"last_played":"made-4-1-n4475736b21-ggggaggtggggg1gg"}`
+
+test "a save with several names for a puzzle gives its fullest board, and any seal" {
+  tab = open_tab("/")
+  tab.store(:local, "progress", save_with_four_names, is_heard: false)
+  tab.reload()
+  expect listed_names(tab) == ["Three Cousnis"] and not tab.screen().contains("couldn't be read")
+  tab.visit(named(chapter_7_link, "Three Cousins"))
+  expect heading(tab) == ["A made forest", "Three Cousins", "1 of 3 pairs"]
+  expect ["B2", "B1", "D1"].map(it => holds(tab, it)) == ["fox heading east", "grass", "grass"]
+  tab.visit(named(small_link, "Dusk!"))
+  expect heading(tab) == ["A made forest", "Dusk!", "1 of 1 pair"]
+  expect holds(tab, "B2") == "fox heading west" and tab.is_visible("Every report is true!")
+  expect tab.stored(:local, "progress.unread") is none
+}
