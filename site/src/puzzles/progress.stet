@@ -4,6 +4,7 @@ import ../rules/forest { Forest }
 import ../rules/grid { Cell, Pair }
 import ../rules/sheet { Note, Sheet }
 import ../rules/sight
+import ./design { Design }
 import ./walk { Puzzle, Walk, an_id_reads_back }
 
 data SavedSheet { pairs: List<Pair> = [], notes: Map<Cell, Note> = Map() }
@@ -178,5 +179,16 @@ fn place_in_list(walk: Walk) -> (Int, Int, Int) {
     :daily(date) => (0, 0, -date.day_number())
     :wild(wood, seed) => (1, wood.side, seed)
     :made(design) => (2, design.side, design.pair_count)
+  }
+}
+
+// Whatever two links call a puzzle, it has one seal, one board and at most one place in the list.
+pub proof fn a_puzzle_has_one_save(progress: Progress, first: Design, second: Design) {
+  require first.forest() == second.forest()
+  claim progress.has_solved(:made(first)) == progress.has_solved(:made(second))
+  claim progress.sheet_for(:made(first), first.forest())
+    == progress.sheet_for(:made(second), second.forest())
+  claim if progress.unfinished().has(:made(first)) and progress.unfinished().has(:made(second)) {
+    first == second
   }
 }
