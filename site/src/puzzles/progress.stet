@@ -1,13 +1,10 @@
-// What's kept in the browser between visits.
-import json { Json }
+// The player's boards and seals.
 import ../rules/forest { Forest }
-import ../rules/grid { Cell, Pair }
-import ../rules/sheet { Note, Sheet }
+import ../rules/sheet { Sheet }
 import ../rules/sight
 import ./design { Design }
+import ./save { Save, SavedSheet }
 import ./walk { Puzzle, Walk, an_id_reads_back }
-
-data SavedSheet { pairs: List<Pair> = [], notes: Map<Cell, Note> = Map() }
 
 // Walks are named by their ids.
 pub type Progress {
@@ -16,60 +13,18 @@ pub type Progress {
   last_played: Text = "",
 }
 
-SavedSheet is Json
-pub Progress is Json
-
 pub fn Progress.new() -> Progress {
   claim every walk: Walk { not result.has_solved(walk) }
 
   Progress {}
 }
 
-// This is strict, so that a misspelled name doesn't pass for a board with nothing on it.
-pub fn is_intact(text: Str) -> Bool {
-  _ = json.decode_strict<Progress>(text) catch _ { return false }
-  true
+pub fn Progress.of(save: Save) -> Progress {
+  Progress { sheets: save.sheets, solved: save.solved, last_played: save.last_played }
 }
 
-// Every board and seal that can be read in a save, or none if it can't be read at all.
-pub fn Progress.read(text: Str) -> Progress? {
-  claim if json.try_decode<Progress>(text) is some(whole) { identical(result, some(whole)) }
-
-  if json.try_decode<Progress>(text) is some(whole) { return whole }
-  options = json.Options { allow_duplicates: true, keep_deeper_raw: true }
-  save = json.parse_with(text, options) catch _ { return pick_out(text) }
-  var progress = Progress { last_played: save.at("last_played").as_text() else "" }
-  for entry in save.at("sheets").as_object() else json.no_members {
-    progress.sheets[entry.name] = entry.value.decode<SavedSheet>() catch _ { continue }
-  }
-
-  for seal in save.at("solved").as_list() else json.no_items {
-    if seal.as_text() is some(id) { progress.solved.add(id) }
-  }
-
-  progress
-}
-
-// One stray quote or bracket stops a whole save from being JSON, so this goes by how the page lays
-// one out. It gives none if the end is missing.
-fn pick_out(text: Str) -> Progress? {
-  (front, some(last)) = text.cut_last_text(`"last_played":"`) else return none
-  (boards, some(seals)) = front.cut_last_text(`"solved":`) else return none
-  var progress = Progress {
-    solved: Set.of(seals.split_text(`"`).filter_map(id => (try Walk.from_id(id)).id())),
-    last_played: try last.strip_suffix(`"}`),
-  }
-
-  // Each board's id is just before its opening, and nothing but its end is written "]}".
-  opening = `{"pairs":`
-  pieces = boards.split_text(`":` + opening)
-  for i in 1..pieces.size {
-    (_, some(id)) = pieces[i - 1].cut_last('"') else continue
-    (inside, some(_)) = pieces[i].cut_text("]\}") else continue
-    progress.sheets[id] = json.try_decode<SavedSheet>("{opening}{inside}]\}") else continue
-  }
-
-  progress
+pub fn Progress.save(self) -> Save {
+  Save { sheets: @sheets, solved: @solved, last_played: @last_played }
 }
 
 // This is the only way that the page can save a move.

@@ -1,7 +1,7 @@
 // Tells the player of a damaged save, and keeps its text aside before a move can replace it.
 import widgets/toasts
 import ../making/saved { SavedDraft }
-import ../puzzles/progress { is_intact }
+import ../puzzles/save { is_intact }
 
 pub const save_key = "progress"
 pub const draft_key = "draft"

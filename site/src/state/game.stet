@@ -5,6 +5,7 @@ import worker
 import extra/undo
 import widgets/toasts
 import ../puzzles/progress { Progress }
+import ../puzzles/save { Save }
 import ../puzzles/walk { Puzzle, Walk }
 import ../rules/board { Refusal }
 import ../rules/forest { Forest }
@@ -18,9 +19,9 @@ import ./parade
 import ./sound
 
 live saved =
-  storage.slot(damage.save_key, Progress(), from_text: Progress.read, on.outside_change: catch_up())
+  storage.slot(damage.save_key, Save {}, from_text: Save.read, on.outside_change: catch_up())
 
-pub live progress = @saved.value
+pub live progress = Progress.of(@saved.value)
 
 pub var walk = addressed_walk() else @progress.walk_to_resume()
 
@@ -171,7 +172,12 @@ fn adopt(take changed: Sheet) {
     return
   }
 
-  @saved.change(it => it.record_move(played, changed))
+  @saved.change(it => {
+    var moved = Progress.of(it)
+    moved.record_move(played, changed)
+    it = moved.save()
+  })
+
   @was_just_solved = sight.is_solved(changed.board) and not @is_solved
   @sheet = changed
 }

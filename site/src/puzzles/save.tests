@@ -1,0 +1,43 @@
+import ./damaged { boards, junk, save_with, sealed }
+
+fn salvaged(text: Str) -> Save { Save.read(text) else panic("it was all lost") }
+fn intact() -> Save { salvaged(save_with("", "")) }
+
+// The damage tests start from the very text that the page would write.
+expect json.encode(intact()) == save_with("", "")
+
+test "junk anywhere in one board leaves the other boards, the seals and the last puzzle" {
+  set_time_limit(2m)
+  (victim, board) = boards[each(0..boards.size)]
+  whole = intact()
+  for from in 0..board.size {
+    for to in [from, from + 1, board.size] {
+      for filler in junk {
+        found = salvaged(save_with(victim, "{board[..from]}{filler}{board[to..]}"))
+        expect found.solved == whole.solved and found.last_played == whole.last_played
+        expect whole.sheets.all((id, saved) => id == victim or found.sheets.get(id) == saved)
+      }
+    }
+  }
+}
+
+test "a board that can't be read is dropped whole" {
+  (right, wrong) = each((`"fox"]`, `"cat"]`), (`"y":5`, `"x":5`), (`"south"`, `"south`))
+  found = salvaged(save_with("wildwood-3", boards[2].1.replace(right, wrong)))
+  expect found.sheets.keys() == ["tale-2", "day-2027-01-08"]
+}
+
+test "a seal that can't be read costs no other, and no board" {
+  found = salvaged(save_with("", "").replace(`"tale-1"`, each("7", "null", "[]", "tale-1")))
+  expect found.solved == Set.of(sealed[1..]) and found.sheets == intact().sheets
+}
+
+test "a misspelled name counts as damage" {
+  name = each("sheets", "pairs", "notes", "solved", "last_played")
+  expect is_intact(save_with("", "")) and not is_intact(save_with("", "").replace(name, "oops"))
+}
+
+test "a save that's cut off anywhere starts afresh" {
+  whole = save_with("", "")
+  for size in 0..whole.size { expect Save.read(whole[..size]) is none }
+}
