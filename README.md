@@ -46,7 +46,7 @@ Forests offers “Make a forest”, which opens your one draft, at `?forest=draf
 - “Show another” draws the other solution's own pairs in blue, and fades those of yours that it lacks. Any change, or Escape, puts it away.
 - “Add witnesses” makes the draft Ready with none to spare, or else says that it failed. It succeeds whenever a witness on every empty square would do, and tries nothing else. It's dropped if the draft is changed or left meanwhile, but not if a change is refused or a dialog is opened.
 - Checking and adding witnesses run in a worker. If that can't be loaded, the page stands still meanwhile.
-- Only a Ready draft has a link, which holds the puzzle and its name, and not its pairs. One puzzle under one name has one link, and no two links share a save or a seal. A link that's cut short, can't be read or wouldn't be Ready is refused.
+- Only a Ready draft has a link, which holds the puzzle and its name, and not its pairs. One puzzle under one name has one link. A link that's cut short, can't be read or wouldn't be Ready is refused.
 - A link such as `?forest=made-4-1-ggggaggtggggg1gg` gives the size, the number of pairs, and the squares in reading order. There “g” is grass, “t” a tree, “0” to “4” a calm witness that saw that many foxes, and “a” to “d” one that saw 1 to 4 and ran.
 
 ### Naming a forest
@@ -59,7 +59,8 @@ The draft has a field called “Name”. A name is optional and changes no verdi
 - In a link, the name comes before the squares, as “n” and then its UTF-8 bytes in hex. So “Dusk” gives `?forest=made-4-1-n4475736b-ggggaggtggggg1gg`, and a link that's cut short can't pass for a shorter name, or for none. A link is refused if its name is empty, too long, not UTF-8, or has a space at either end.
 - The name is the forest's heading in place of its size, and “Unfinished” shows it above the size. It's plain text. A long one wraps, and ends in “…” where there's no room.
 - On a phone, the draft shows just the start of its link, and a press on that selects all of it.
-- The same puzzle under another name is another forest, with its own save and seal.
+- A made puzzle is its size, trees, witnesses, reports and number of pairs. It has one board, one seal and at most one entry in “Unfinished”, under any name or none. The heading follows the link that was opened, while “Unfinished”, and the page opened without a link, use the name under which the last move was made.
+- An older save may hold one puzzle under several names, which isn't damage. It's sealed if any of them is. It keeps the board with the most pairs, then the most notes, then the one that was begun first, and is listed under that board's name.
 
 ## What's proved
 
@@ -74,8 +75,8 @@ The proofs are about the game's rules. It's only tested that the page uses those
 - **Hints.** What a hint calls a mistake is one. It gives a step only when there's no mistake, and that step is true of the solution. Following a hint never removes a right pair or adds a wrong one, and a solved board gets none. It isn't proved that an unsolved board always gets one.
 - **The procession.** Nobody walks on the first beat. On each beat, the witnesses who run are exactly those who then see a pair coming, and none comes back.
 - **Speeches.** As a pair takes a step, the place that's chosen for its speech is clear of both creatures, and inside the forest. That the speech is drawn there, and fits that place, is only tested.
-- **Seals and saves.** A move seals its puzzle if it solves it. It gives no other seal, takes none away, and leaves the other puzzles' saves alone. No two puzzles share a link or a save. That a move is saved under the puzzle that it was made on is checked on every move. It's only tested that your pairs, notes and seals come back from a save, and that one tab doesn't save over another's work.
-- **Unfinished forests.** The list has exactly the daily, wild and made forests whose save has a pair or a note and no seal, in the order that “The rules” gives.
+- **Seals and saves.** A move seals its puzzle if it solves it. It gives no other seal, takes none away, and leaves the other puzzles' saves alone. No two puzzles share a link or a save, and a made puzzle has the same board and seal under every name. Of several names in an older save, any seal is kept, and so is a fullest board, with its name. That a move is saved under the puzzle that it was made on is checked on every move. It's only tested that your pairs, notes and seals come back from a save, and that one tab doesn't save over another's work.
+- **Unfinished forests.** The list has exactly the daily, wild and made forests whose save has a pair or a note and no seal, each under just the name that its board is saved with, in the order that “The rules” gives.
 - **The draft.** It's 4 by 4 to 8 by 8 with at most seven pairs, its puzzle asks for just that many, and every report is true of them. A tree or a witness is refused exactly when something else has its square, and a pair is refused as it is in play. A refusal changes nothing, and a change moves nothing else. A new size keeps exactly what fits.
 - **The verdict.** A Ready draft's pairs are its only solution. What's shown as another solution is one, and differs from the maker's. If the search ends without finding one, there's none, and up to 5 by 5 it never gives up. A draft never gets an earlier draft's verdict.
 - **Adding witnesses.** It succeeds exactly when the draft is Ready already, or would be with a witness on every empty square. The result is Ready, differs only by witnesses on empty grass, and isn't Ready without any one of those.

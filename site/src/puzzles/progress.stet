@@ -4,11 +4,14 @@ import ../rules/sheet { Sheet }
 import ../rules/sight
 import ./design { Design }
 import ./save { Save, SavedSheet }
-import ./walk { Puzzle, Walk, an_id_reads_back }
+import ./walk { Puzzle, Walk, a_save_id_names_one_puzzle, an_id_reads_back }
 
-// Walks are named by their ids.
+// `link` is the id of the walk under which the last move was made, so it has any name.
+data Kept { link: Text, sheet: SavedSheet }
+
+// Boards and seals are kept under `Walk.save_id`.
 pub type Progress {
-  sheets: Map<Text, SavedSheet> = Map(),
+  boards: Map<Text, Kept> = Map(),
   solved: Set<Text> = Set(),
   last_played: Text = "",
 }
@@ -19,12 +22,47 @@ pub fn Progress.new() -> Progress {
   Progress {}
 }
 
+// An older save may have one puzzle under several names.
 pub fn Progress.of(save: Save) -> Progress {
-  Progress { sheets: save.sheets, solved: save.solved, last_played: save.last_played }
+  // It's sealed if any of them is.
+  claim every id: Text {
+    result.solved.has(id) == any link in save.solved { save_id_for(link) == id }
+  }
+
+  // It has one of their boards, with that board's name, and none of the others is fuller.
+  claim every id, kept in result.boards {
+    save_id_for(kept.link) == id and save.sheets.get(kept.link) == kept.sheet
+  }
+
+  claim every link, sheet in save.sheets {
+    result.boards.get(save_id_for(link)) is some(kept) and not is_fuller(sheet, kept.sheet)
+  }
+
+  var boards = Map<Text, Kept>()
+  for link, sheet in save.sheets {
+    id = save_id_for(link)
+    if boards.get(id) is some(kept) and not is_fuller(sheet, kept.sheet) { continue }
+    boards[id] = Kept { link, sheet }
+  }
+
+  var solved = Set<Text>()
+  for link in save.solved { solved.add(save_id_for(link)) }
+
+  Progress { boards, solved, last_played: save.last_played }
+}
+
+// Another spelling of an id, such as "glade-007", is no walk's save, and is left as it is.
+fn save_id_for(link: Str) -> Text {
+  if Walk.from_id(link) is some(walk) and walk.id() == link { walk.save_id() } else { link }
+}
+
+fn is_fuller(sheet: SavedSheet, other: SavedSheet) -> Bool {
+  (sheet.pairs.size, sheet.notes.size) > (other.pairs.size, other.notes.size)
 }
 
 pub fn Progress.save(self) -> Save {
-  Save { sheets: @sheets, solved: @solved, last_played: @last_played }
+  sheets = Map.of(@boards.values(), kept => (kept.link, kept.sheet))
+  Save { sheets, solved: @solved, last_played: @last_played }
 }
 
 // This is the only way that the page can save a move.
@@ -33,16 +71,19 @@ pub fn Progress.record_move(edit self, puzzle: Puzzle, sheet: Sheet) {
 
   // A move seals a puzzle only by solving that puzzle's own forest, and changes no other's save.
   claim every walk: Walk {
-    is_won = walk == puzzle.walk and sight.solves(sheet.board, walk.forest())
+    is_won = walk.is_same_puzzle(puzzle.walk) and sight.solves(sheet.board, walk.forest())
     @has_solved(walk) == ((old self).has_solved(walk) or is_won)
   }
 
   claim every walk: Walk {
-    walk == puzzle.walk or identical(@sheets.get(walk.id()), (old @sheets).get(walk.id()))
+    walk.is_same_puzzle(puzzle.walk)
+      or identical(@boards.get(walk.save_id()), (old @boards).get(walk.save_id()))
   }
 
-  prove every walk: Walk { walk == puzzle.walk or walk.id() != puzzle.walk.id() } by {
-    an_id_reads_back(walk)
+  prove every walk: Walk {
+    walk.is_same_puzzle(puzzle.walk) == (walk.save_id() == puzzle.walk.save_id())
+  } by {
+    a_save_id_names_one_puzzle(walk, puzzle.walk)
   }
 
   @record(puzzle.walk, sheet)
@@ -55,31 +96,33 @@ fn Progress.record(edit self, walk: Walk, sheet: Sheet) {
   // Solving a puzzle earns its seal, and nothing else does.
   claim @has_solved(walk) == ((old self).has_solved(walk) or sight.is_solved(sheet.board))
   claim @last_played == walk.id()
-  claim @sheets.get(walk.id()) is some(saved)
-    and saved.pairs == sheet.board.pairs
-    and identical(saved.notes, sheet.notes)
+  claim @boards.get(walk.save_id()) is some(kept)
+    and kept.link == walk.id()
+    and kept.sheet.pairs == sheet.board.pairs
+    and identical(kept.sheet.notes, sheet.notes)
   claim every id: Text {
-    id == walk.id()
+    id == walk.save_id()
       or (@solved.has(id) == (old @solved).has(id)
-        and identical(@sheets.get(id), (old @sheets).get(id)))
+        and identical(@boards.get(id), (old @boards).get(id)))
   }
 
+  saved = SavedSheet { pairs: sheet.board.pairs, notes: sheet.notes }
   @last_played = walk.id()
-  @sheets[walk.id()] = SavedSheet { pairs: sheet.board.pairs, notes: sheet.notes }
-  if sight.is_solved(sheet.board) { @solved.add(walk.id()) }
+  @boards[walk.save_id()] = Kept { link: walk.id(), sheet: saved }
+  if sight.is_solved(sheet.board) { @solved.add(walk.save_id()) }
 }
 
-pub fn Progress.has_solved(self, walk: Walk) -> Bool { @solved.has(walk.id()) }
+pub fn Progress.has_solved(self, walk: Walk) -> Bool { @solved.has(walk.save_id()) }
 
 // A saved game is replayed move by move, so one that has been tampered with can't break a rule.
 pub fn Progress.sheet_for(self, walk: Walk, take forest: Forest) -> Sheet {
   claim result.board.forest == forest
 
   var sheet = Sheet(forest)
-  saved = @sheets.get(walk.id()) else return sheet
-  for cell, note in saved.notes { sheet.set_note(cell, note) }
+  kept = @boards.get(walk.save_id()) else return sheet
+  for cell, note in kept.sheet.notes { sheet.set_note(cell, note) }
 
-  for pair in saved.pairs {
+  for pair in kept.sheet.pairs {
     sheet.place(pair) catch _ { continue }
   }
 
@@ -104,27 +147,30 @@ spec fn is_listed_before(first: Walk, second: Walk) -> Bool {
   }
 }
 
-// The daily, wild and made forests that have been begun and have no seal. None has to be grown for
-// this.
+// The daily, wild and made forests that have been begun and have no seal, each under the name of
+// its last move. None has to be grown for this.
 pub fn Progress.unfinished(self) -> List<Walk> {
   claim every walk: Walk {
-    is_begun = @sheets.get(walk.id()) is some(saved) and saved.pairs.size + saved.notes.size > 0
+    is_begun = @boards.get(walk.save_id()) is some(kept)
+      and kept.link == walk.id()
+      and kept.sheet.pairs.size + kept.sheet.notes.size > 0
     result.has(walk) == (walk is not :tale(_) and is_begun and not @has_solved(walk))
   }
 
   claim every i in 1..result.size { is_listed_before(result[i - 1], result[i]) }
 
   prove every walk: Walk { Walk.from_id(walk.id()) == walk } by { an_id_reads_back(walk) }
-  @sheets.keys().filter_map(id => @unfinished_walk(id)).sorted_by(place_in_list)
+  @boards.keys().filter_map(id => @unfinished_walk(id)).sorted_by(place_in_list)
 }
 
 fn Progress.unfinished_walk(self, id: Str) -> Walk? {
-  walk = try Walk.from_id(id)
-  saved = try @sheets.get(id)
-  is_blank = saved.pairs.is_empty() and saved.notes.size == 0
+  kept = try @boards.get(id)
+  walk = try Walk.from_id(kept.link)
 
-  // Another spelling of an id, such as "glade-007", isn't the save that would be opened.
-  if walk is :tale(_) or walk.id() != id or is_blank or @has_solved(walk) { return none }
+  // Another spelling of an id isn't the save that would be opened.
+  if walk.id() != kept.link or walk.save_id() != id { return none }
+  is_blank = kept.sheet.pairs.is_empty() and kept.sheet.notes.size == 0
+  if walk is :tale(_) or is_blank or @has_solved(walk) { return none }
   walk
 }
 
@@ -146,4 +192,8 @@ pub proof fn a_puzzle_has_one_save(progress: Progress, first: Design, second: De
   claim if progress.unfinished().has(:made(first)) and progress.unfinished().has(:made(second)) {
     first == second
   }
+
+  a_save_id_names_one_puzzle(:made(first), :made(second))
+  an_id_reads_back(:made(first))
+  an_id_reads_back(:made(second))
 }

@@ -1,4 +1,4 @@
-// A walk is one puzzle that can be played. Its id goes in the address, and names its saved game.
+// A walk is one puzzle that can be played. Its id goes in the address.
 import time
 import ../making/appraisal
 import ../making/draft { Draft }
@@ -48,11 +48,34 @@ pub fn Walk.from_id(id: Str) -> Walk? {
   }
 }
 
-// A link opens the puzzle that it was made for, and so no two puzzles share a save or a seal.
+// A link opens the puzzle that it was made for, under the name that it was given.
 pub proof fn an_id_reads_back(walk: Walk) {
   claim Walk.from_id(walk.id()) == walk
 
   if walk is :made(design) { a_design_reads_back(design) }
+}
+
+// A made forest's name is no part of its puzzle.
+fn Walk.unnamed(self) -> Walk {
+  if self is :made(design) { :made(Design { ..design, name: none }) } else { self }
+}
+
+// This names the puzzle's board and its seal.
+pub fn Walk.save_id(self) -> Text { @unnamed().id() }
+
+pub spec fn Walk.is_same_puzzle(self, other: Walk) -> Bool {
+  match (self, other) {
+    (:made(mine), :made(theirs)) => mine.forest() == theirs.forest()
+    else => self == other
+  }
+}
+
+// No puzzle has two saves, and no two puzzles share one.
+pub proof fn a_save_id_names_one_puzzle(first: Walk, second: Walk) {
+  claim (first.save_id() == second.save_id()) == first.is_same_puzzle(second)
+
+  an_id_reads_back(first.unnamed())
+  an_id_reads_back(second.unnamed())
 }
 
 pub fn Walk.chapter(self) -> Chapter? {

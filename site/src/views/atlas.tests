@@ -130,19 +130,26 @@ test "a named forest is listed by its name, and still has it when it's come back
   expect ["B1", "D1"].all(name => holds(tab, name) == "marked no fox")
 }
 
-test "the same puzzle under another name has its own save and seal" {
+test "the same puzzle has one board and one entry, under any name or none" {
   tab = open_tab("/")
-  for link in [named(small_link, "Dusk"), Text(small_link), named(small_link, "Dawn")] {
+  for (link, name) in [
+    (named(small_link, "Dusk"), "A1"),
+    (Text(small_link), "B1"),
+    (named(small_link, "Dawn"), "C1"),
+  ] {
     tab.visit(link)
     wait_for_forest(tab)
-    expect holds(tab, "B1") == "grass"
-    tab.right_click(square("B1"))
+    tab.right_click(square(name))
   }
 
-  place(tab, "B2", "west")
+  expect ["A1", "B1", "C1"].all(name => holds(tab, name) == "marked no fox")
+  tab.visit(small_link)
+  wait_for_forest(tab)
   tab.click("Forests")
-  expect tab.texts(css(".unfinished :is(strong, span)"))
-    == ["Dusk", "4 × 4, 1 pair", "4 × 4, 1 pair"]
+  expect tab.texts(css(".unfinished [aria-current] :is(strong, span)")) == ["Dawn", "4 × 4, 1 pair"]
+  tab.click("Close")
+  tab.right_click(square("D1"))
+  expect unfinished(tab) == ["4 × 4, 1 pair"]
 }
 
 fn listed_names(tab: BrowserTab) -> List<Text> {
