@@ -1,4 +1,5 @@
 // What becomes of changes that couldn't be saved, when other tabs are saving too.
+import random
 import test_tabs { BrowserTab, css, open_tab, wait }
 import ../player { contents, draft_link, holds, place, put, put_pairs, square }
 
@@ -60,4 +61,66 @@ test "a seal that couldn't be saved is saved with the next move, even on another
   first.right_click(square("B1"))
   second.click("Forests")
   expect second.is_visible("1 of 15 solved") and marked(second) == ["A2"]
+}
+
+// Each place is chosen by this entry in Forests, and has grass on these squares.
+const places: List<(Text, Text)> = [
+  ("Make a forest", "A1 B1 C1 D1 E1 A2 B2 C2 D2 E2 A3 B3 C3 D3 E3 A4 B4 C4 D4 E4"),
+  ("6. The Narrow Glade", "A1 B1 D1 A2 C2 D2 A3 B3 D3 E3 A4 B4 C4 D4 A5 B5 D5 E5"),
+  ("8. Three Kings", "A1 C1 D1 A2 B2 C2 D2 E2 B3 C3 D3 A4 C4 E4 B5 D5 E5"),
+]
+
+fn go_to(tab: BrowserTab, where_to: Int) {
+  tab.click("Forests")
+  tab.click(css(".choice > *", text: places[where_to].0))
+}
+
+test "whichever saves fail, nothing that was saved is lost, and nothing else without a word" {
+  set_time_limit(5m)
+  tabs = [open_tab("/"), open_tab("/")]
+  var rng = random.new(each(1, 2)), at = [0, 0], turns = [0, 0, 0], drops = 0, late_saves = 0
+
+  // The marks that are saved in each place, and each tab's own wherever it has unsaved ones.
+  var saved = List.filled(3, List<Text>()), unsaved = List.filled(2, Map<Int, List<Text>>())
+  for tab in tabs { go_to(tab, 0) }
+
+  for _ in 0..30 {
+    (mover, here, is_full) = (rng.below(2), rng.below(3), rng.chance(0.45))
+    (tab, other) = (tabs[mover], 1 - mover)
+    if at[mover] != here { go_to(tab, here) }
+    at[mover] = here
+    expect marked(tab) == (unsaved[mover].get(here) else saved[here])
+
+    name = places[here].1.words().list()[turns[here]]
+    turns[here] += 1
+    tab.set_storage_full(is_full)
+    tab.press_in(square(name), "3")
+    tab.press("enter")
+    unsaved[mover].get_or_insert(here, saved[here]).push(name)
+
+    // The puzzles are saved together, and the draft apart.
+    var was_dropped = false
+    for i in 0..3 {
+      if is_full or (i == 0) != (here == 0) { continue }
+      saved[i] = unsaved[mover].swap_remove(i) else continue
+      if i != here { late_saves += 1 }
+      if unsaved[other].swap_remove(i) is not none { was_dropped = true }
+    }
+
+    for i, each_tab in tabs {
+      expect marked(each_tab) == (unsaved[i].get(at[i]) else saved[at[i]])
+    }
+
+    expect says_dropped(tabs[other]) == was_dropped and not says_dropped(tab)
+    if was_dropped { drops += 1 }
+    while says_dropped(tabs[other]) { tabs[other].click(css("[data-kind]:last-child button")) }
+  }
+
+  tabs[0].reload()
+  for i in 0..3 {
+    go_to(tabs[0], i)
+    expect marked(tabs[0]) == saved[i]
+  }
+
+  expect drops >= 2 and late_saves >= 1
 }
