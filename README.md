@@ -34,6 +34,7 @@ The brief leaves these open, and this is what the page does.
 - A speech in the procession covers neither of the speaker's pair, and stays inside the forest.
 - On a phone that's held sideways, the whole board shows beside its tools.
 - Tabs share each puzzle. One that has missed another's save, as a frozen tab does, drops its next move and shows the newer board.
+- If a save finds no room, the page says so and play goes on. The next move that finds room saves every board and seal that's waiting. But if another tab has saved one of those puzzles meanwhile, its save wins. The first tab then shows that, drops its own unsaved moves and any unsaved seal of that puzzle, and says so until that's dismissed. The same goes for the draft, whose board and name count as one. Erasing the save to make room drops nothing that's waiting.
 
 ### Making a forest
 
@@ -75,7 +76,7 @@ The proofs are about the game's rules. It's only tested that the page uses those
 - **Hints.** What a hint calls a mistake is one. It gives a step only when there's no mistake, and that step is true of the solution. Following a hint never removes a right pair or adds a wrong one, and a solved board gets none. It isn't proved that an unsolved board always gets one.
 - **The procession.** Nobody walks on the first beat. On each beat, the witnesses who run are exactly those who then see a pair coming, and none comes back.
 - **Speeches.** As a pair takes a step, the place that's chosen for its speech is clear of both creatures, and inside the forest. That the speech is drawn there, and fits that place, is only tested.
-- **Seals and saves.** A move seals its puzzle if it solves it. It gives no other seal, takes none away, and leaves the other puzzles' saves alone. No two puzzles share a link or a save, and a made puzzle has the same board and seal under every name. Of several names in an older save, any seal is kept, and so is a fullest board, with its name. That a move is saved under the puzzle that it was made on is checked on every move. It's only tested that your pairs, notes and seals come back from a save, and that one tab doesn't save over another's work.
+- **Seals and saves.** A move seals its puzzle if it solves it. It gives no other seal, takes none away, and leaves the other puzzles' saves alone. No two puzzles share a link or a save, and a made puzzle has the same board and seal under every name. Of several names in an older save, any seal is kept, and so is a fullest board, with its name. That a move is saved under the puzzle that it was made on is checked on every move. Moves that found no room never replace a board that another tab has saved since. They're dropped only from such a puzzle, and each one that's dropped is listed for the notice. It's only tested that your pairs, notes and seals come back from a save, that a tab looks at the save before it writes, and that the draft gives way too.
 - **Unfinished forests.** The list has exactly the daily, wild and made forests whose save has a pair or a note and no seal, each under just the name that its board is saved with, in the order that “The rules” gives.
 - **The draft.** It's 4 by 4 to 8 by 8 with at most seven pairs, its puzzle asks for just that many, and every report is true of them. A tree or a witness is refused exactly when something else has its square, and a pair is refused as it is in play. A refusal changes nothing, and a change moves nothing else. A new size keeps exactly what fits.
 - **The verdict.** A Ready draft's pairs are its only solution. What's shown as another solution is one, and differs from the maker's. If the search ends without finding one, there's none, and up to 5 by 5 it never gives up. A draft never gets an earlier draft's verdict.
@@ -97,7 +98,7 @@ In those rules, “Ready” is the page's own verdict. It's only tested that a d
 - **A damaged save** keeps its seals and its other boards. That's tried with junk at every position of three boards, and at random through the page.
 - **A draft's save** gives the draft and its name back, and a damaged one isn't read. A made link that's cut short is refused. One save and four links are pinned, two of them with no name.
 - **The Name field:** how it turns what's typed into a name, where it cuts what doesn't fit, and that the link and the heading get that name. Typing by an input method, as for Chinese, was only tried by hand, with Chromium's stand-in for one.
-- **The page:** what it draws and says, the mouse, touch and keys, the focus, interrupted gestures, Undo, links, saving, two tabs at once, leaving a forest while it grows, changing or leaving the draft while it's checked or gets witnesses, and fitting a phone either way up. The tests' browser only pretends to have a worker, so the real one, and doing without it, were tried by hand. So was the time that making takes. No draft has been found that makes the search give up, so the page's words for that are untried.
+- **The page:** what it draws and says, the mouse, touch and keys, the focus, interrupted gestures, Undo, links, saving, two tabs at once with room to save or without, leaving a forest while it grows, changing or leaving the draft while it's checked or gets witnesses, and fitting a phone either way up. The tests' browser only pretends to have a worker, so the real one, and doing without it, were tried by hand. So was the time that making takes. No draft has been found that makes the search give up, so the page's words for that are untried.
 
 Nothing checks how the music sounds, or how smooth the animation is.
 

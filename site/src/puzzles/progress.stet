@@ -112,6 +112,51 @@ fn Progress.record(edit self, walk: Walk, sheet: Sheet) {
   if sight.is_solved(sheet.board) { @solved.add(walk.save_id()) }
 }
 
+// The saved progress, with a tab's unsaved moves laid over it.
+pub fn Progress.with_moves(take self, unsaved: Progress) -> Progress {
+  // It has every seal, and every saved board that those moves weren't made on.
+  claim every id: Text { result.solved.has(id) == (@solved.has(id) or unsaved.solved.has(id)) }
+  claim every id: Text {
+    result.boards.get(id) == if unsaved.boards.has(id) { unsaved.boards.get(id) } else { @boards.get(id) }
+  }
+
+  for id, kept in unsaved.boards { @boards[id] = kept }
+  for id in unsaved.solved { @solved.add(id) }
+
+  if not unsaved.last_played.is_empty() { @last_played = unsaved.last_played }
+  self
+}
+
+// Drops these unsaved moves from each puzzle that another tab has saved since `seen`, and returns
+// the links that they were made under.
+pub fn Progress.give_way(edit self, seen: Progress, newer: Progress) -> List<Text> {
+  // What's left can't replace a board that this tab hasn't seen.
+  claim every id, _ in @boards {
+    not newer.boards.has(id) or newer.boards.get(id) == seen.boards.get(id)
+  }
+
+  // Nothing is dropped without a word, nor from a puzzle that no other tab has saved.
+  claim every id, kept in old @boards {
+    if newer.has_saved_since(seen, id) {
+      result.has(kept.link)
+    } else {
+      @boards.get(id) == kept and @solved.has(id) == (old @solved).has(id)
+    }
+  }
+
+  overtaken = @boards.keys().filter(id => newer.has_saved_since(seen, id))
+  links = overtaken.filter_map(id => @boards.get(id)?.link)
+  @boards.retain((id, _) => not overtaken.has(id))
+  @solved.retain(id => not overtaken.has(id))
+  links
+}
+
+// No tab removes a board or a seal, so one that's gone was erased or damaged.
+fn Progress.has_saved_since(self, seen: Progress, id: Text) -> Bool {
+  (@boards.has(id) and @boards.get(id) != seen.boards.get(id))
+    or (@solved.has(id) and not seen.solved.has(id))
+}
+
 pub fn Progress.has_solved(self, walk: Walk) -> Bool { @solved.has(walk.save_id()) }
 
 // A saved game is replayed move by move, so one that has been tampered with can't break a rule.

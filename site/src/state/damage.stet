@@ -1,4 +1,4 @@
-// Tells the player of a damaged save, and keeps its text aside before a move can replace it.
+// Tells the player of lost work, and keeps a damaged save aside before a move can replace it.
 import widgets/toasts
 import ../making/saved { SavedDraft }
 import ../puzzles/save { is_intact }
@@ -32,5 +32,11 @@ fn report(key: Str, text: Str, notice: Str) {
   _ = Storage.set(:local, "{key}.unread", text)
   if @reported.get(key) == text { return }
   @reported[key] = text
+  toasts.show(notice, kind: :warning, duration: 0s)
+}
+
+// This usually happens while the tab is out of sight, so it stays until it's dismissed.
+pub fn report_dropped(what: Str) {
+  notice = "{what} was saved in another tab, so your unsaved changes were dropped."
   toasts.show(notice, kind: :warning, duration: 0s)
 }

@@ -13,15 +13,21 @@ import ../rules/grid { Cell, Pair }
 import ../rules/sheet { Note, Sheet }
 import ../rules/sight
 import ../words/phrases { why_refused }
+import ../words/titles { names_of }
 import ./address
 import ./damage
 import ./parade
 import ./sound
 
-live saved =
-  storage.slot(damage.save_key, Save {}, from_text: Save.read, on.outside_change: catch_up())
+// A slot whose save has failed stops hearing the other tabs, so this one is only written to.
+live writer = storage.slot(damage.save_key, Save {}, from_text: Save.read)
+live other_tabs = storage.watch(damage.save_key, on.outside_change: catch_up())
 
-pub live progress = Progress.of(@saved.value)
+// The save as this tab last saw it, and the moves that haven't found room in it.
+var seen = stored() else Progress()
+var unsaved = Progress()
+
+pub live progress = @seen.with_moves(@unsaved)
 
 pub var walk = addressed_walk() else @progress.walk_to_resume()
 
@@ -100,8 +106,23 @@ fn saved_sheet() -> Sheet {
   @progress.sheet_for(shown.walk, shown.forest)
 }
 
-// Takes in what another tab has done to this puzzle.
+// This is none if the save can't be read at all.
+fn stored() -> Progress? {
+  text = Storage.get(:local, damage.save_key) else return Progress()
+  Progress.of(try Save.read(text))
+}
+
+// Takes in what other tabs have saved.
 fn catch_up() {
+  if stored() is some(newer) {
+    for link in @unsaved.give_way(@seen, newer) {
+      (_, title) = names_of(Walk.from_id(link) else panic("a move was made under no link"))
+      damage.report_dropped("“{title}”")
+    }
+
+    @seen = newer
+  }
+
   damage.check()
   theirs = saved_sheet()
   if theirs != @sheet { resume(theirs) }
@@ -160,7 +181,6 @@ pub fn redo_move() {
 // A tab that's frozen doesn't hear what the others save, so it has to look before it saves.
 fn was_overtaken() -> Bool {
   before = copy @sheet
-  @saved.read_again()
   catch_up()
   @sheet != before
 }
@@ -172,12 +192,9 @@ fn adopt(take changed: Sheet) {
     return
   }
 
-  @saved.change(it => {
-    var moved = Progress.of(it)
-    moved.record_move(played, changed)
-    it = moved.save()
-  })
-
+  @unsaved.record_move(played, changed)
+  @writer.set(@progress.save())
+  if not @writer.has_failed { (@seen, @unsaved) = (@progress, Progress()) }
   @was_just_solved = sight.is_solved(changed.board) and not @is_solved
   @sheet = changed
 }

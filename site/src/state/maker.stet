@@ -12,38 +12,47 @@ import ./address
 import ./damage
 import ./sound
 
-// It has a key of its own, so that damage to it costs no board or seal, nor the reverse.
-live slot = storage.slot(
-  damage.draft_key,
-  empty_save(),
-  from_text: read_or_empty,
-  on.outside_change: catch_up(),
-)
+// It has a key of its own, so that damage to it costs no board or seal, nor the reverse. A slot
+// whose save has failed stops hearing the other tabs, so this one is only written to.
+live writer = storage.slot(damage.draft_key, empty_save(), from_text: SavedDraft.read)
+live other_tabs = storage.watch(damage.draft_key, on.outside_change: catch_up())
+
+// The save as this tab last saw it, and a later one that hasn't found room.
+var seen = stored()
+var unsaved: SavedDraft? = none
+
+live latest = @unsaved else @seen else empty_save()
 
 pub var current = saved_draft()
 pub var history = undo.History<Draft>.new()
 
 // The name is no part of `current`, so it's no step for Undo, and needs no new verdict.
-pub live forest_name = @slot.value.name
+pub live forest_name = @latest.name
 
 pub live is_blank = @current == Draft(@current.side())
 
 fn empty_save() -> SavedDraft { SavedDraft.of(Draft(5)) }
 
-// Given none, the slot would go on holding the last draft that it could read.
-fn read_or_empty(text: Str) -> SavedDraft? { SavedDraft.read(text) else empty_save() }
+fn stored() -> SavedDraft? { SavedDraft.read(try Storage.get(:local, damage.draft_key)) }
 
-fn saved_draft() -> Draft { @slot.value.draft() else panic("a save wasn't checked") }
+fn saved_draft() -> Draft { @latest.draft() else panic("a save wasn't checked") }
 
 task look_on_opening {
   run while address.is_making
 
-  look_again()
+  catch_up()
 }
 
 // Takes in what another tab has done to the draft.
 fn catch_up() {
   if address.is_making { damage.check_draft() }
+  newer = stored()
+  if @unsaved is not none and newer is not none and newer != @seen {
+    @unsaved = none
+    damage.report_dropped("The draft")
+  }
+
+  @seen = newer
   theirs = saved_draft()
   if theirs == @current { return }
   @current = theirs
@@ -103,25 +112,25 @@ pub fn redo_change() {
 }
 
 // A tab that's frozen doesn't hear what the others save, so it has to look before it saves.
-fn look_again() {
-  @slot.read_again()
-  catch_up()
-}
-
 fn adopt(take changed: Draft) {
   before = copy @current
-  look_again()
+  catch_up()
   if @current != before { return say_overtaken() }
-  @slot.set(SavedDraft.of(changed, name: @forest_name))
+  save(SavedDraft.of(changed, name: @forest_name))
   @current = changed
 }
 
 pub fn rename(given: Name?) {
   if given == @forest_name { return }
   before = copy @forest_name
-  look_again()
+  catch_up()
   if @forest_name != before { return say_overtaken() }
-  @slot.set(SavedDraft.of(@current, name: given))
+  save(SavedDraft.of(@current, name: given))
+}
+
+fn save(take whole: SavedDraft) {
+  @writer.set(whole)
+  if @writer.has_failed { @unsaved = whole } else { (@seen, @unsaved) = (whole, none) }
 }
 
 fn say_overtaken() {

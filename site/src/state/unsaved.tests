@@ -59,8 +59,9 @@ test "a seal that couldn't be saved is saved with the next move, even on another
   put(second, "No fox", "A2")
   first.click(each("Clear", "Next chapter"))
   first.right_click(square("B1"))
+  expect marked(second) == ["A2"]
   second.click("Forests")
-  expect second.is_visible("1 of 15 solved") and marked(second) == ["A2"]
+  expect second.is_visible("1 of 15 solved")
 }
 
 // Each place is chosen by this entry in Forests, and has grass on these squares.
@@ -123,4 +124,58 @@ test "whichever saves fail, nothing that was saved is lost, and nothing else wit
   }
 
   expect drops >= 2 and late_saves >= 1
+}
+
+test "a frozen tab drops its unsaved changes and its next one, and says so" {
+  (address, key, theirs) = each(
+    ("/?forest=tale-8", "progress", `{"sheets":{"tale-8":{"notes":[[{"x":2,"y":0},"no_fox"]]}}}`),
+    (draft_link, "draft", `{"side":5,"trees":[{"x":2,"y":0}],"witnesses":[],"pairs":[]}`),
+  )
+  tab = open_tab(address)
+  tab.press_in(square("A1"), "3")
+  with_no_room(tab, () => tab.click(square("A1")))
+  tab.store(:local, key, theirs, is_heard: false)
+  tab.click(square("D1"))
+  expect says_dropped(tab) and marked(tab) == ["C1"] and tab.stored(:local, key) == theirs
+  tab.hide()
+  tab.show()
+  tab.reload()
+  expect tab.stored(:local, key) == theirs
+}
+
+test "the notice names the puzzle, which needn't be open, and its unsaved seal goes too" {
+  (first, second) = (open_tab("/"), open_tab("/"))
+  with_no_room(first, () => place(first, "B2", "west"))
+  first.click("Next chapter")
+  put(second, "No fox", "C1")
+  expect first.is_visible(
+    "“The Boast” was saved in another tab, so your unsaved changes were dropped."
+  )
+  first.back()
+  expect holds(first, "B2") == "grass" and marked(first) == ["C1"]
+  first.click("Forests")
+  expect first.is_visible("0 of 15 solved")
+}
+
+test "an unsaved name gives way to another tab's board, and an unsaved board to its name" {
+  (first, second) = (open_tab(draft_link), open_tab(draft_link))
+  with_no_room(first, () => first.type("Name", "Dawn"))
+  put(second, "Tree", "A1")
+  expect says_dropped(first) and first.value("Name") == "" and marked(first) == ["A1"]
+  with_no_room(second, () => put(second, "Tree", "B1"))
+  first.type("Name", "Dusk")
+  expect says_dropped(second) and second.value("Name") == "Dusk" and marked(second) == ["A1"]
+}
+
+test "making room by erasing the save doesn't drop the unsaved changes" {
+  (address, key) = each(("/?forest=tale-8", "progress"), (draft_link, "draft"))
+  tab = open_tab(address)
+  tab.press_in(square("A1"), "3")
+  tab.click(square("A1"))
+  with_no_room(tab, () => tab.click(square("C1")))
+  tab.store(:local, key, none)
+  tab.click(square("D1"))
+  expect not says_dropped(tab)
+  tab.reload()
+  expect marked(tab) == ["A1", "C1", "D1"]
 }

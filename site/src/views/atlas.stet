@@ -6,9 +6,9 @@ import ../puzzles/walk { Walk, Wood, chapter_count }
 import ../rules/forest { Forest }
 import ../state/address
 import ../state/game
+import ../words/titles { names_of }
 import ./pieces { onto, view_box }
 import ./scroll { Scroll }
-import ./title { names_of }
 
 pub view Atlas(on.close) {
   var today = locale.local_date(Clock.now())

@@ -1,10 +1,8 @@
 // The puzzle's name, and how many of its pairs are out.
-import locale
 import ../art/fox { FoxFace }
-import ../puzzles/tale { chapters }
-import ../puzzles/walk { Walk, chapter_count }
 import ../state/desk
 import ../state/game
+import ../words/titles { names_of }
 
 pub view Title() {
   live placed = desk.board.pairs.size
@@ -34,13 +32,4 @@ pub view Title() {
       </p>
     </div>
   </div>
-}
-
-pub fn names_of(walk: Walk) -> (Text, Text) {
-  match walk {
-    :tale(number) => ("Chapter {number} of {chapter_count}", chapters[number - 1].title)
-    :daily(date) => ("The daily forest", locale.date(date))
-    :wild(wood, seed) => ("A wild forest", "{wood.title} {seed}")
-    :made(design) => ("A made forest", design.name else "{design.side} × {design.side}")
-  }
 }
