@@ -1,5 +1,5 @@
 import test_tabs { css, open_tab }
-import ../player { holds, place, square }
+import ../player { contents, holds, place, put_pairs, square, wait_for_forest }
 
 with test_tabs
 
@@ -48,4 +48,22 @@ test "a solved puzzle has no hint, even with a wrong note left on it" {
   tab.press("h")
   tab.press("h")
   expect tab.is_disabled("Hint") and tab.count(css(".subject, .evidence")) == 0
+}
+
+test "hints go on to the end after a right pair that another will hide" {
+  set_time_limit(3m)
+  (id, first, solution) = each(
+    ("made-6-4-0gbggttbggggggg0gg0gtt10gg0tggg1gg0t", "E2:west", "D1:west C2:west E2:west B3:west"),
+    (
+      "made-6-7-g0gg1ggg1gggg0ggggg0ggcg2ggbggg0gg0a",
+      "D2:south",
+      "F1:north A2:west D2:south E3:south D4:south F4:south C5:south",
+    ),
+  )
+  tab = open_tab("/?forest={id}")
+  wait_for_forest(tab)
+  put_pairs(tab, first)
+  player.follow_hints_to_the_end(tab)
+  foxes = contents(tab).filter(it => it.contains(" fox heading "))
+  expect foxes.join(" ").replace(" fox heading ", ":") == solution
 }
