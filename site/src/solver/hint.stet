@@ -27,6 +27,11 @@ pub fn hint_for(sheet: Sheet) -> Hint? {
   // Notes don't count toward a win, so they aren't worth a hint afterward.
   claim if sight.is_solved(sheet.board) { result is none }
 
+  // Until then there's always one, whatever is on the sheet. A Puzzle's forest needs no guess.
+  claim if deduce.needs_no_guess(sheet.board.forest) and not sight.is_solved(sheet.board) {
+    result is not none
+  }
+
   if sight.is_solved(sheet.board) { return none }
   solution = try deduce.solve(sheet.board.forest)
   for pair in sheet.board.pairs {
