@@ -24,6 +24,7 @@ The brief leaves these open, and this is what the page does.
 - A puzzle says how many pairs it has, and no more can be placed.
 - Pairs may touch, and a fox may face a tree or the edge.
 - Every puzzle has one solution, which can be reached without a guess.
+- Until a puzzle is solved, Hint always gives a hint. If it finds no step from the board as it stands, it falls back on the first that the solver takes from an empty board and this one lacks. A draft has to be solved without that to be Ready.
 - Until every pair is out, a witness objects (“!”) only if the foxes right beside it are already more than it reported, or one of them would make it run when it didn't. If it sees too much from further off, it doubts (“?”), since a later pair may hide that. If it has seen too little, it waits.
 - In the procession, those who said that they ran go first. The pairs then wander, and a calm animal runs too once it sees one coming. The squares can't be changed until it ends or is stopped, though Undo and Clear still work.
 - A solved puzzle keeps its seal, even if it was solved by hints or is cleared afterward. Seals are taken on trust, so a save that's edited by hand can award them.
@@ -73,7 +74,7 @@ The proofs are about the game's rules. It's only tested that the page uses those
 - **Sight.** A witness sees a fox exactly when he's in line with it and there's only empty grass between them. Its count is the number of directions in which it sees one, and it runs exactly when one that it sees is heading for it.
 - **Winning.** A puzzle counts as solved exactly when all its pairs are out and every report is true. A witness waits, doubts or objects just as “The rules” says. None objects while every pair that's out is right, and on a full board that's wrong, at least one does.
 - **One solution.** A forest that the solver finishes has exactly one solution, whatever its size. Every daily or wild forest has just one, since the solver checks it each time that it's grown, and the grower tries again if that fails. That the solver finishes the chapters is only tested.
-- **Hints.** What a hint calls a mistake is one. It gives a step only when there's no mistake, and that step is true of the solution. Following a hint never removes a right pair or adds a wrong one, and a solved board gets none. It isn't proved that an unsolved board always gets one.
+- **Hints.** What a hint calls a mistake is one. It gives a step only when there's no mistake, and that step is true of the solution. Following a hint never removes a right pair or adds a wrong one, and a solved board gets none. An unsolved board always gets one, whatever is on it, in every daily, wild or made forest, and in a chapter so long as the solver finishes it.
 - **The procession.** Nobody walks on the first beat. On each beat, the witnesses who run are exactly those who then see a pair coming, and none comes back.
 - **Speeches.** As a pair takes a step, the place that's chosen for its speech is clear of both creatures, and inside the forest. That the speech is drawn there, and fits that place, is only tested.
 - **Seals and saves.** A move seals its puzzle if it solves it. It gives no other seal, takes none away, and leaves the other puzzles' saves alone. No two puzzles share a link or a save, and a made puzzle has the same board and seal under every name. Of several names in an older save, any seal is kept, and so is a fullest board, with its name. That a move is saved under the puzzle that it was made on is checked on every move. Moves that found no room never replace a board that another tab has saved since. They're dropped only from such a puzzle, and each one that's dropped is listed for the notice. It's only tested that your pairs, notes and seals come back from a save, that a tab looks at the save before it writes, and that the draft gives way too.
@@ -90,8 +91,8 @@ In those rules, “Ready” is the page's own verdict. It's only tested that a d
 
 - **The chapters.** The solver finishes all fifteen. An exhaustive search that shares no reasoning with it finds the same single solution for each, and for a sample of grown forests of each size.
 - **The grower** finds a forest. One seed of each size, and one day, still give the same trees and reports, in the browser too.
-- **There's always a hint,** until the puzzle is solved. That's tried from random positions in every chapter, a grown forest of each size and some made ones, and with mistakes in the first eleven chapters. It fails in a few made forests, which REVIEWS.md describes.
-- **A hint's words and rings.** Each reason is checked against every way of finishing the sheet, on random boards and through the chapters. On a board larger than 4 by 4 with more than two pairs left, it's checked against a random sample of them, in the chapters and the five pinned forests.
+- **The hints reach the end,** and don't go round in circles. That's tried from random positions in every chapter, a grown forest of each size and some made ones, and with mistakes in the first eleven chapters.
+- **A hint's words and rings.** Each reason is checked against every way of finishing the sheet, on random boards and through the chapters. On a board larger than 4 by 4 with more than two pairs left, it's checked against a random sample of them, in the chapters and the five pinned forests. The steps that a hint falls back on are checked on the random boards.
 - **What a move writes:** which note a stroke or a right click leaves, and that following a hint does what it said.
 - **The procession** moves every pair on each later beat, keeps each tiger with his own fox, and an animal runs away from the pair that it sees.
 - **A save** gives back the pairs, the notes and the seal. Its pairs are checked each time that it's loaded, but its seals are taken on trust.

@@ -115,9 +115,13 @@ fn Progress.record(edit self, walk: Walk, sheet: Sheet) {
 // The saved progress, with a tab's unsaved moves laid over it.
 pub fn Progress.with_moves(take self, unsaved: Progress) -> Progress {
   // It has every seal, and every saved board that those moves weren't made on.
-  claim every id: Text { result.solved.has(id) == (@solved.has(id) or unsaved.solved.has(id)) }
   claim every id: Text {
-    result.boards.get(id) == if unsaved.boards.has(id) { unsaved.boards.get(id) } else { @boards.get(id) }
+    result.solved.has(id) == (@solved.has(id) or unsaved.solved.has(id))
+  }
+
+  claim every id: Text {
+    result.boards.get(id)
+      == if unsaved.boards.has(id) { unsaved.boards.get(id) } else { @boards.get(id) }
   }
 
   for id, kept in unsaved.boards { @boards[id] = kept }

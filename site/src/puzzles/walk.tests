@@ -1,3 +1,4 @@
+import ../rules/sheet { Sheet }
 import ../solver/brute_force { all_solutions }
 import ../solver/deduce
 import ../solver/hint { hint_for }
@@ -42,4 +43,24 @@ test "hints finish a grown forest of each size" {
   while hint_for(sheet) is some(next) { next.apply(edit sheet) }
 
   expect Set.of(sheet.board.pairs) == Set.of(solution.pairs)
+}
+
+test "hints finish a forest from any of its right pairs, even one that another will hide" {
+  set_time_limit(3m)
+  id = each(
+    "made-6-4-0gbggttbggggggg0gg0gtt10gg0tggg1gg0t",
+    "made-6-7-g0gg1ggg1gggg0ggggg0ggcg2ggbggg0gg0a",
+  )
+  forest = (Walk.from_id(id) else panic("that isn't an id")).forest()
+  solution = deduce.solve(forest) else panic("it needs a guess")
+  for chosen in 0..(1 << solution.pairs.size) {
+    var sheet = Sheet(forest)
+    for i, pair in solution.pairs {
+      if (chosen >> i) & 1 == 1 { sheet.place(pair) }
+    }
+
+    while hint_for(sheet) is some(next) { next.apply(edit sheet) }
+
+    expect Set.of(sheet.board.pairs) == Set.of(solution.pairs)
+  }
 }

@@ -54,7 +54,17 @@ pub fn hint_for(sheet: Sheet) -> Hint? {
     unfold sheet.is_partway_to(truth)
   }
 
-  :step(try deduce.next_step(sheet))
+  // The sheet isn't solved, so it lacks one of the solver's pairs.
+  prove any pair in solution.pairs { not sheet.board.pairs.has(pair) } by {
+    if sheet.board.pairs.size < solution.pairs.size {
+      deduce.an_unfinished_sheet_lacks_a_pair(sheet, solution)
+    } else {
+      deduce.a_full_sheet_has_every_pair(sheet, solution)
+      sight.like_boards_are_solved_alike(sheet.board, solution)
+    }
+  }
+
+  :step(try (deduce.next_step(sheet) else deduce.missed_step(sheet)))
 }
 
 pub fn Hint.apply(self, edit sheet: Sheet) {

@@ -20,7 +20,8 @@ pub fn hinted_board(forest: Forest) -> Board {
   worked = deduce.work_out(forest).board
   if not sight.is_solved(worked) { return worked }
 
-  // The hints take their steps in another order than the solver, so they have to be tried too.
+  // The hints take their steps in another order than the solver, so they have to be tried too. They
+  // get no help from `missed_step`, which is for a player who has gone ahead of them.
   var sheet = Sheet(forest)
   while deduce.next_step(sheet) is some(step) {
     invariant every truth: Board {

@@ -9,7 +9,7 @@ import ../rules/grid { Cell, Heading, Pair }
 import ../rules/helpers { at }
 import ../rules/sheet { Sheet }
 import ../rules/sight
-import ../solver/deduce
+import ../solver/deduce { Step }
 import ../solver/scenes { large_scene, partway_to, truthful_scene }
 import ./advice { Advice, advice_for }
 
@@ -161,25 +161,30 @@ fn describes(answer: Str, after: Sheet) -> Bool {
   after.note_at(cell) == if answer.starts_with("There's a fox") { :fox } else { :no_fox }
 }
 
-// Checks each hint from here on that has few enough endings to list, and returns their reasons.
+// Checks the step's reasons if there are few enough endings to list, and returns those it checked.
+fn check_and_take(step: Step, edit sheet: Sheet) -> List<Text> {
+  advice = advice_for(:step(step))
+  expect advice.subject == square_in(advice.question)
+  expect is_complete(advice)
+  expect advice.evidence == squares_to_ring(advice)
+  var checked = List<Text>()
+  missing = sheet.board.forest.pair_count - sheet.board.pairs.size
+  if missing <= if sheet.board.forest.side <= 4 { 5 } else { 2 } {
+    endings = endings_of(sheet)
+    expect not endings.is_empty()
+    expect advice.reasons.filter(reason => not is_true(reason, advice, sheet, endings)) == []
+    checked = advice.reasons
+  }
+
+  before = copy sheet
+  step.apply(edit sheet)
+  expect sheet != before and describes(advice.answer, sheet)
+  checked
+}
+
 fn check_hints(take sheet: Sheet) -> List<Text> {
   var checked = List<Text>()
-  while deduce.next_step(sheet) is some(step) {
-    advice = advice_for(:step(step))
-    expect advice.subject == square_in(advice.question)
-    expect is_complete(advice)
-    expect advice.evidence == squares_to_ring(advice)
-    missing = sheet.board.forest.pair_count - sheet.board.pairs.size
-    if missing <= if sheet.board.forest.side <= 4 { 5 } else { 2 } {
-      endings = endings_of(sheet)
-      expect not endings.is_empty()
-      expect advice.reasons.filter(reason => not is_true(reason, advice, sheet, endings)) == []
-      checked.extend(advice.reasons)
-    }
-
-    step.apply(edit sheet)
-    expect describes(advice.answer, sheet)
-  }
+  while deduce.next_step(sheet) is some(step) { checked.append(check_and_take(step, edit sheet)) }
 
   checked
 }
@@ -208,6 +213,23 @@ test "every reason that a hint gives is true" {
   }
 
   expect kinds.filter(kind => checked.count(reason => reason.contains(kind)) < 3) == []
+}
+
+// A hint seldom has to fall back on these steps, so here they're taken whether it has to or not.
+test "the reasons for a step that was missed are true of the player's own sheet" {
+  set_time_limit(5m)
+  var checked = List<Text>()
+  for seed in 0..3000 {
+    truth = if seed % 10 == 0 { large_scene(seed) } else { truthful_scene(seed) }
+    var sheet = partway_to(truth, seed + 1000)
+    while deduce.missed_step(sheet) is some(step) {
+      checked.append(check_and_take(step, edit sheet))
+    }
+  }
+
+  // From an empty sheet, the solver hasn't been seen to need that one.
+  common = kinds.filter(kind => kind != "no room for a tiger")
+  expect common.filter(kind => checked.count(reason => reason.contains(kind)) < 3) == []
 }
 
 test "the reasons for the last pairs of each chapter are true" {
