@@ -119,3 +119,41 @@ test "a damaged save that's erased doesn't come back" {
   tab.press_in(square("A1"), "x")
   expect seals(tab) == []
 }
+
+const nothing_kept = "Your saved progress couldn't be read, and nothing could be kept."
+
+// Solves chapter 1, notes A1 in chapter 4, and reloads with that save damaged.
+fn reload_damaged(damage: fn(Str) -> Text) -> BrowserTab {
+  tab = open_tab("/")
+  place(tab, "B2", "west")
+  tab.visit("/?forest=tale-4")
+  tab.press_in(square("A1"), "x")
+  whole = tab.stored(:local, "progress") else panic("nothing was saved")
+  tab.store(:local, "progress", damage(whole), is_heard: false)
+  tab.reload()
+  tab
+}
+
+test "a stray quote or bracket is reported, and costs neither the seal nor the note" {
+  set_time_limit(2m)
+  (right, wrong) = each(
+    (`"tale-4"}`, `"tale-4"}}`),
+    ("solved", `sol"ved`),
+    ("solved", "sol]ved"),
+    ("last_played", `last_"played`),
+    ("sheets", "she]ets"),
+    ("tale-", "tale]-"),
+  )
+  tab = reload_damaged(whole => whole.replace(right, wrong))
+  expect tab.is_visible(notice) and holds(tab, "A1") == "marked no fox"
+  expect seals(tab) == ["1. The Boast"]
+}
+
+test "where nothing could be kept, the page says so" {
+  way = each(0..3)
+  tab = reload_damaged(
+    whole => [Text(whole[..20]), Text("7"), Text(`{"sheets":{"tale-4":7}}`)][way]
+  )
+  expect tab.is_visible(nothing_kept) and not tab.is_visible(notice)
+  expect holds(tab, "A1") == "grass" and seals(tab) == []
+}
