@@ -41,3 +41,29 @@ test "a save that's cut off anywhere starts afresh" {
   whole = save_with("", "")
   for size in 0..whole.size { expect Save.read(whole[..size]) is none }
 }
+
+fn with_a_named_forest() -> Save {
+  var save = intact()
+  id = "made-4-1-n4475736b-ggggaggtggggg1gg"
+  save.sheets[id] = SavedSheet {
+    pairs: [Pair(Cell(1, 1), :west), Pair(Cell(2, 3), :east)],
+    notes: Map(),
+  }
+
+  save.sheets["tale-12"] = SavedSheet {}
+
+  // A quote in the middle of "tale-12" mustn't leave a seal for "tale-1".
+  Save { ..save, solved: Set.of([Text("tale-12"), Text(id)]), last_played: id }
+}
+
+test "a stray quote or bracket is noticed and costs nothing, wherever it falls" {
+  set_time_limit(2m)
+  save = each(intact(), with_a_named_forest(), Save { ..intact(), solved: Set() }, Save {})
+  whole = json.encode(save)
+  for at in 0..=whole.size {
+    for stray in ["\"", "[", "]", "\{", "\}"] {
+      damaged = "{whole[..at]}{stray}{whole[at..]}"
+      expect Save.read(damaged) == save and not is_intact(damaged)
+    }
+  }
+}
