@@ -28,7 +28,9 @@ The brief leaves these open, and this is what the page does.
 - Until every pair is out, a witness objects (“!”) only if the foxes right beside it are already more than it reported, or one of them would make it run when it didn't. If it sees too much from further off, it doubts (“?”), since a later pair may hide that. If it has seen too little, it waits.
 - In the procession, those who said that they ran go first. The pairs then wander, and a calm animal runs too once it sees one coming. The squares can't be changed until it ends or is stopped, though Undo and Clear still work.
 - A solved puzzle keeps its seal, even if it was solved by hints or is cleared afterward. Seals are taken on trust, so a save that's edited by hand can award them.
-- A puzzle whose saved board can't be read starts empty. Every other board, and every seal that can be read, is kept, even if the damage is a stray quote or bracket. Only a save that can't be read at all, such as one that's cut off, starts afresh. Either way the page says so, until that's dismissed, and keeps the latest damaged text under "progress.unread" if there's room. A name that the page doesn't know counts as damage, but costs only what's under it. A pair that can be read but breaks a rule is dropped alone, without a word.
+- Quotes and brackets that have strayed into the saved progress, or gone missing from it, cost no board and no seal, wherever they are and however many.
+- Heavier damage is any other kind. Inside a board or a seal it costs that one, and that puzzle starts empty. A name that the page doesn't know, such as “sheets” misspelled, costs what's under it. Everything can be lost if the save is cut off, or if the damage is to “solved”, to “last_played” or to its end, and it's no longer JSON.
+- The page says that a save was damaged, or that nothing of it could be kept, until that's dismissed. It keeps the latest damaged text under "progress.unread" if there's room. A pair that can be read but breaks a rule is dropped alone, without a word.
 - Forests lists as “Unfinished” each daily, wild or made forest that has a pair or a note on it, and no seal. Dailies come first, latest first, then wild forests by size and number, and then made ones by size and number of pairs. Nothing ever removes a save.
 - While a wild or daily forest grows, or a made one's link is checked, the page says so and takes no move, but the rest of it works. Going to another puzzle or to the draft drops the one that was growing. If the worker that grows it can't be loaded, as when the page has gone offline, the page stands still meanwhile.
 - A move is saved only under the puzzle that it was made on, and can seal no other.
@@ -96,7 +98,7 @@ In those rules, “Ready” is the page's own verdict. It's only tested that a d
 - **What a move writes:** which note a stroke or a right click leaves, and that following a hint does what it said.
 - **The procession** moves every pair on each later beat, keeps each tiger with his own fox, and an animal runs away from the pair that it sees.
 - **A save** gives back the pairs, the notes and the seal. Its pairs are checked each time that it's loaded, but its seals are taken on trust.
-- **A damaged save** keeps its seals and its other boards. That's tried with junk at every position of three boards, and at random through the page.
+- **A damaged save** keeps its seals and its other boards. That's tried with each quote and bracket at every position of four saves, with junk at every position of three boards, and at random through the page.
 - **A draft's save** gives the draft and its name back, and a damaged one isn't read. A made link that's cut short is refused. One save and four links are pinned, two of them with no name.
 - **The Name field:** how it turns what's typed into a name, where it cuts what doesn't fit, and that the link and the heading get that name. Typing by an input method, as for Chinese, was only tried by hand, with Chromium's stand-in for one.
 - **The page:** what it draws and says, the mouse, touch and keys, the focus, interrupted gestures, Undo, links, saving, two tabs at once with room to save or without, leaving a forest while it grows, changing or leaving the draft while it's checked or gets witnesses, and fitting a phone either way up. The tests' browser only pretends to have a worker, so the real one, and doing without it, were tried by hand. So was the time that making takes. No draft has been found that makes the search give up, so the page's words for that are untried.

@@ -161,6 +161,8 @@ fn Progress.has_saved_since(self, seen: Progress, id: Text) -> Bool {
     or (@solved.has(id) and not seen.solved.has(id))
 }
 
+pub fn Progress.is_empty(self) -> Bool { @boards.size == 0 and @solved.size == 0 }
+
 pub fn Progress.has_solved(self, walk: Walk) -> Bool { @solved.has(walk.save_id()) }
 
 // A saved game is replayed move by move, so one that has been tampered with can't break a rule.

@@ -22,13 +22,13 @@ test "junk anywhere in one board leaves the other boards, the seals and the last
 }
 
 test "a board that can't be read is dropped whole" {
-  (right, wrong) = each((`"fox"]`, `"cat"]`), (`"y":5`, `"x":5`), (`"south"`, `"south`))
+  (right, wrong) = each((`"fox"]`, `"cat"]`), (`"y":5`, `"x":5`), (`"south"`, `"sout`))
   found = salvaged(save_with("wildwood-3", boards[2].1.replace(right, wrong)))
   expect found.sheets.keys() == ["tale-2", "day-2027-01-08"]
 }
 
 test "a seal that can't be read costs no other, and no board" {
-  found = salvaged(save_with("", "").replace(`"tale-1"`, each("7", "null", "[]", "tale-1")))
+  found = salvaged(save_with("", "").replace(`"tale-1"`, each("7", "null", "[]", "tale")))
   expect found.solved == Set.of(sealed[1..]) and found.sheets == intact().sheets
 }
 
@@ -37,9 +37,30 @@ test "a misspelled name counts as damage" {
   expect is_intact(save_with("", "")) and not is_intact(save_with("", "").replace(name, "oops"))
 }
 
-test "a save that's cut off anywhere starts afresh" {
+test "a save that's cut off starts afresh, unless every board and seal is known to be there" {
   whole = save_with("", "")
-  for size in 0..whole.size { expect Save.read(whole[..size]) is none }
+  enough = whole.size - `":"tale-2"}`.size
+  for size in 0..enough { expect Save.read(whole[..size]) is none }
+  for size in enough..whole.size {
+    expect Save { ..salvaged(whole[..size]), last_played: "tale-2" } == intact()
+  }
+}
+
+test "quotes and brackets that are missing cost nothing, and nor does a comma between seals" {
+  (right, wrong) = each(
+    (`"south"`, `"south`),
+    (`"tale-1"`, "tale-1"),
+    (`]`, ""),
+    (`"tale-1","`, `"tale-1,`),
+    (`"tale-1",`, `"tale-1"`),
+  )
+  expect salvaged(save_with("", "").replace(right, wrong)) == intact()
+}
+
+test "an id with a bracket in it doesn't take the place of a sound one, or stay in the save" {
+  damaged = save_with("", "").replace(each("day-2027-01-08", "glade-0"), "tale-2]")
+  expect salvaged(damaged).sheets.get("tale-2") == intact().sheets.get("tale-2")
+  expect is_intact(json.encode(salvaged(damaged)))
 }
 
 fn with_a_named_forest() -> Save {

@@ -1,6 +1,7 @@
 // Tells the player of lost work, and keeps a damaged save aside before a move can replace it.
 import widgets/toasts
 import ../making/saved { SavedDraft }
+import ../puzzles/progress { Progress }
 import ../puzzles/save { is_intact }
 
 pub const save_key = "progress"
@@ -9,16 +10,17 @@ pub const draft_key = "draft"
 // The damaged text that was last reported under each key.
 var reported = Map<Text, Text>()
 
-task check_on_loading { check() }
-
-pub fn check() {
+// `kept` is what the page has of the save.
+pub fn check(kept: Progress) {
   text = Storage.get(:local, save_key) else return
   if is_intact(text) { return }
-  report(
-    save_key,
-    text,
-    "Something in your saved progress couldn't be read. Whatever could be read is still here.",
-  )
+  notice = if kept.is_empty() {
+    "Your saved progress couldn't be read, and nothing could be kept."
+  } else {
+    "Something in your saved progress couldn't be read. Whatever could be read is still here."
+  }
+
+  report(save_key, text, notice)
 }
 
 pub fn check_draft() {

@@ -10,6 +10,8 @@ with test_tabs
 const notice =
   "Something in your saved progress couldn't be read. Whatever could be read is still here."
 
+const nothing_kept = "Your saved progress couldn't be read, and nothing could be kept."
+
 // Solves chapters 1 and 2, begins chapter 7, and returns the text that's saved.
 fn play_three_chapters(tab: BrowserTab) -> Text {
   for (chapter, fox, heading) in [(1, "B2", "west"), (2, "B1", "north"), (7, "B2", "east")] {
@@ -61,7 +63,7 @@ test "a save that's cut off halfway starts afresh, and is kept aside" {
   damaged = whole[..whole.size / 2]
   tab.store(:local, "progress", damaged, is_heard: false)
   tab.visit("/?forest=tale-1")
-  expect tab.is_visible(notice) and seals(tab) == [] and pairs_drawn(tab) == 0
+  expect tab.is_visible(nothing_kept) and seals(tab) == [] and pairs_drawn(tab) == 0
   place(tab, "C3", "east")
   expect tab.stored(:local, "progress.unread") == damaged
 }
@@ -120,8 +122,6 @@ test "a damaged save that's erased doesn't come back" {
   expect seals(tab) == []
 }
 
-const nothing_kept = "Your saved progress couldn't be read, and nothing could be kept."
-
 // Solves chapter 1, notes A1 in chapter 4, and reloads with that save damaged.
 fn reload_damaged(damage: fn(Str) -> Text) -> BrowserTab {
   tab = open_tab("/")
@@ -156,4 +156,15 @@ test "where nothing could be kept, the page says so" {
   )
   expect tab.is_visible(nothing_kept) and not tab.is_visible(notice)
   expect holds(tab, "A1") == "grass" and seals(tab) == []
+}
+
+test "a tab that was open when all of the save was spoiled still has it, and puts it back" {
+  tab = open_tab("/")
+  place(tab, "B2", "west")
+  tab.visit("/?forest=tale-4")
+  tab.store(:local, "progress", "oops", is_heard: each(true, false))
+  tab.press_in(square("A1"), "x")
+  expect tab.is_visible(notice) and not tab.is_visible(nothing_kept)
+  tab.reload()
+  expect holds(tab, "A1") == "marked no fox" and seals(tab) == ["1. The Boast"]
 }

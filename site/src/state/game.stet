@@ -51,6 +51,8 @@ pub live is_roped_off = parade.showing is not none
 
 fn addressed_walk() -> Walk? { Walk.from_id(try address.asked_for) }
 
+task check_on_loading { damage.check(@seen) }
+
 task follow_address {
   restart on address.asked_for
 
@@ -123,7 +125,7 @@ fn catch_up() {
     @seen = newer
   }
 
-  damage.check()
+  damage.check(@seen)
   theirs = saved_sheet()
   if theirs != @sheet { resume(theirs) }
 }
