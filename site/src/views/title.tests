@@ -1,4 +1,5 @@
 // How a forest's name fits a phone.
+import random
 import test_tabs { BrowserTab, css, open_blank_tab }
 import ../player { named, wait_for_forest }
 
@@ -34,4 +35,39 @@ test "a long name leaves the board and its tools on a short phone" {
     tab.resize(width, height)
     expect depth(tab) <= F64(height) and not tab.overflows_horizontally(css("html"))
   }
+}
+
+fn shows_whole_name(tab: BrowserTab) -> Bool {
+  tab.bounding_box(css("h2 bdi")).height <= tab.bounding_box(css("h2")).height + 2.0
+}
+
+const line_height = 28.0
+
+test "on any screen, a name takes just the room that the board and its tools leave" {
+  set_time_limit(5m)
+  unnamed = open_on_phone(link)
+  var rng = random.new(1), screens = List<(Int, Int)>()
+  for _ in 0..12 {
+    // Upright, these are the shortest screen that will do with no name, and a taller one.
+    width = 280 + rng.below(200)
+    unnamed.resize(width, 1000)
+    least = depth(unnamed).ceil().to_int() else panic("the board has no end")
+    screens.extend([(width, least), (width, least + rng.below(130))])
+    screens.push((480 + rng.below(460), 200 + rng.below(200)))
+  }
+
+  tab = open_on_phone(named(link, each(names[0], names[2], "Dusk", "W\n".repeat(19) + "W")))
+  for (width, height) in screens {
+    tab.resize(width, height)
+    spare = F64(height) - depth(tab)
+    expect spare >= 0.0 and (shows_whole_name(tab) or spare < line_height + 1.0)
+  }
+}
+
+test "a tall phone shows the whole name" {
+  tab = open_on_phone(named(link, names[each(0..names.size)]))
+  tab.resize(390, 800)
+  expect shows_whole_name(tab)
+  tab.resize(375, 548)
+  expect not shows_whole_name(tab)
 }
