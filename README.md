@@ -61,7 +61,7 @@ The draft has a field called “Name”. A name is optional and changes no verdi
 - The field takes as much of what's typed or pasted as fits, and never drops what was there to make room. A word that an input method is composing may run over until it's done. Keys that are pressed in the field, Escape and Undo's included, do nothing to the board or the tools.
 - The name is saved with the draft, at each key. Undo, Redo, Clear and the sizes leave it alone, and naming doesn't stop “Add witnesses”. A tab that has missed another's change of name drops its own next one, and shows the newer name.
 - In a link, the name comes before the squares, as “n” and then its UTF-8 bytes in hex. So “Dusk” gives `?forest=made-4-1-n4475736b-ggggaggtggggg1gg`, and a link that's cut short can't pass for a shorter name, or for none. A link is refused if its name is empty, too long, not UTF-8, or has a space at either end.
-- The name is the forest's heading in place of its size, and “Unfinished” shows it above the size. It's plain text. A long one wraps, and ends in “…” where there's no room.
+- The name is the forest's heading in place of its size, and “Unfinished” shows it above the size. It's plain text. A long one wraps, and ends in “…” where there's no room. On a phone it has one line, and as many more as leave the board and its three tools on the screen, even if Undo and Hint then have to be scrolled to.
 - On a phone, the draft shows just the start of its link, and a press on that selects all of it.
 - A made puzzle is its size, trees, witnesses, reports and number of pairs. It has one board, one seal and at most one entry in “Unfinished”, under any name or none. The heading follows the link that was opened, while “Unfinished”, and the page opened without a link, use the name under which the last move was made.
 - An older save may hold one puzzle under several names, which isn't damage. It's sealed if any of them is. It keeps the board with the most pairs, then the most notes, then the one that was begun first, and is listed under that board's name.
@@ -101,7 +101,7 @@ In those rules, “Ready” is the page's own verdict. It's only tested that a d
 - **A damaged save** keeps its seals and its other boards. That's tried with each quote and bracket at every position of four saves, with junk at every position of three boards, and at random through the page.
 - **A draft's save** gives the draft and its name back, and a damaged one isn't read. A made link that's cut short is refused. One save and four links are pinned, two of them with no name.
 - **The Name field:** how it turns what's typed into a name, where it cuts what doesn't fit, and that the link and the heading get that name. Typing by an input method, as for Chinese, was only tried by hand, with Chromium's stand-in for one.
-- **The page:** what it draws and says, the mouse, touch and keys, the focus, interrupted gestures, Undo, links, saving, two tabs at once with room to save or without, leaving a forest while it grows, changing or leaving the draft while it's checked or gets witnesses, and fitting a phone either way up. The tests' browser only pretends to have a worker, so the real one, and doing without it, were tried by hand. So was the time that making takes. No draft has been found that makes the search give up, so the page's words for that are untried.
+- **The page:** what it draws and says, the mouse, touch and keys, the focus, interrupted gestures, Undo, links, saving, two tabs at once with room to save or without, leaving a forest while it grows, changing or leaving the draft while it's checked or gets witnesses, and fitting a phone either way up, with long names on screens of many sizes. The tests' browser only pretends to have a worker, so the real one, and doing without it, were tried by hand. So was the time that making takes. No draft has been found that makes the search give up, so the page's words for that are untried.
 
 Nothing checks how the music sounds, or how smooth the animation is.
 

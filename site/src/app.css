@@ -20,7 +20,15 @@ main {
 }
 
 @media (max-width: 52rem) {
-  .page { width: auto; max-width: 36rem; margin-inline: auto; padding-inline: 0.6rem; overflow-x: clip }
+  .page {
+    /* With a heading of one line, the tools end this much further down than the page is wide. */
+    --spare: calc(100svh - min(100vw, 36rem) - 9.32rem);
+    width: auto;
+    max-width: 36rem;
+    margin-inline: auto;
+    padding-inline: 0.6rem;
+    overflow-x: clip;
+  }
   .masthead { height: 3.5rem; gap: 0.4rem }
   .masthead > svg { width: 2rem }
   h1 { font-size: 1.05rem }
@@ -32,6 +40,8 @@ main {
 @media (orientation: landscape) and (max-height: 30rem) {
   .page {
     --board: min(100dvh - 1rem, 100vw - 19rem);
+    /* With a heading of one line, the tools end this far down. */
+    --spare: calc(100svh - 9.67rem);
     display: grid;
     grid-template: "board masthead" auto "board title" auto "board controls" auto "board talk" 1fr / var(--board) minmax(0, 1fr);
     gap: 0.4rem 0.9rem;
@@ -41,7 +51,7 @@ main {
     padding: 0.5rem 0.6rem;
   }
   main { display: contents }
-  .masthead { grid-area: masthead; height: auto }
+  .masthead { grid-area: masthead; height: auto; max-height: 2.75rem }
   .masthead > svg { width: 2rem }
   h1 { font-size: 1.05rem }
   nav button { padding-inline: 0.6rem }

@@ -12,7 +12,19 @@ h2.given-name { line-height: 1.25 }
 
 @media (max-width: 52rem), (orientation: landscape) and (max-height: 30rem) {
   .title { grid-template-columns: 1fr auto; align-items: end; padding-inline: 0.3rem }
-  h2 { --lines: 3; font-size: 1.4rem }
+  h2 { font-size: 1.4rem }
+
+  /* A name's first line is no taller than a size's, and it has as many more as fit in `--spare`,
+     the room below the tools. The tangent turns a ratio of lengths into a number, and the height
+     is for a browser that gets that wrong. */
+  h2.given-name {
+    --lines: max(1, 1 + round(down, tan(atan2(var(--spare), 1.75rem)), 1));
+    max-height: calc(1.75rem + max(0px, var(--spare)));
+    margin-block: -0.075em;
+  }
+  hgroup:has(.given-name) { min-width: 0 }
+  hgroup:has(.given-name) p { overflow: hidden; text-overflow: ellipsis; white-space: nowrap }
+
   .tally { flex-direction: column; align-items: end; font-size: 0.85rem }
   .tally svg { width: 1.2rem }
 }
