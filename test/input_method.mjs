@@ -104,8 +104,39 @@ async function leaving_a_word_keeps_the_old_name() {
   for (const code of [`${field}.value`, saved_name]) await expect_equal(code, `きつ${name}`, "after Tab")
 }
 
+const endings = {
+  tab: press_tab,
+  blur: () => evaluate(`${field}.blur()`),
+  confirm: word => send("Input.insertText", { text: word }),
+}
+
+// The words begin or end as their neighbors do, so that the text alone can't show which part is new.
+async function only_the_new_word_is_cut() {
+  let seed = 1
+  const below = count => (seed = (seed * 48271) % 2147483647) % count
+  const drawn = count => Array.from({ length: count }, () => ["a", "き", "🦊"][below(3)]).join("")
+  for (let round = 0; round < 120; round++) {
+    const [name_size, word_size] = [34 + below(7), 1 + below(8)]
+    const [name, word] = [drawn(name_size), drawn(word_size)]
+    const from = [0, name_size, below(name_size)][below(3)]
+    const to = Math.min(name_size, from + [0, 0, 2][below(3)])
+    const room = 40 - name_size + (to - from)
+    const wanted = characters(name, 0, from) + characters(word, 0, room) + characters(name, to)
+    const [caret, ending] = [below(word_size + 1), Object.keys(endings)[below(3)]]
+    const situation = `“${word}”, caret ${caret}, at ${from} to ${to} of “${name}”, then ${ending}`
+
+    await begin(name, from, to)
+    if (below(2)) await compose("k", 1)
+    await compose(word, caret)
+    await expect_equal(saved_name, wanted, `${situation}, while composing`)
+    await endings[ending](word)
+    for (const code of [`${field}.value`, saved_name]) await expect_equal(code, wanted, situation)
+  }
+}
+
 try {
   await open_draft()
+  await only_the_new_word_is_cut()
   await leaving_a_word_keeps_the_old_name()
   has_passed = true
 } catch (error) {
