@@ -7,7 +7,7 @@ There's a tale of fifteen chapters, a daily forest, and wild forests in four siz
 Pick the fox's square and then an arrow, or drag from it the way he walks. Press a pair to remove it, and point at a witness to see what it sees. Hint asks you a question first, and then gives the answer with its reasons. How to play lists the keys, of which only the arrows, Undo and Redo repeat when held.
 
     stet run --watch    # serves the page
-    stet test           # runs the tests, which need Node 22.15 or later, and Chromium
+    stet test --scripts # runs the tests, which need Node 22.15 or later, and Chromium
     stet prove          # proves the claims
     stet release        # writes the site to site/dist
 
@@ -58,7 +58,7 @@ Forests offers “Make a forest”, which opens your one draft, at `?forest=draf
 The draft has a field called “Name”. A name is optional and changes no verdict, and only a made forest can have one.
 
 - A name has up to 40 characters, counted as Unicode code points. So “W”, “狐” and “🦊” are one each, while a flag, or a letter with a separate accent, is two. Spaces at either end, of any script, are dropped and don't count. Nothing else is changed.
-- The field takes as much of what's typed or pasted as fits, and never drops what was there to make room. A word that an input method is composing may run over until it's done. Keys that are pressed in the field, Escape and Undo's included, do nothing to the board or the tools.
+- The field takes as much of what's typed or pasted as fits, and never drops what was there to make room. A word that an input method is composing may run over until it's done, and then it's that word's end that's cut, wherever the caret is. Keys that are pressed in the field, Escape and Undo's included, do nothing to the board or the tools.
 - The name is saved with the draft, at each key. Undo, Redo, Clear and the sizes leave it alone, and naming doesn't stop “Add witnesses”. A tab that has missed another's change of name drops its own next one, and shows the newer name.
 - In a link, the name comes before the squares, as “n” and then its UTF-8 bytes in hex. So “Dusk” gives `?forest=made-4-1-n4475736b-ggggaggtggggg1gg`, and a link that's cut short can't pass for a shorter name, or for none. A link is refused if its name is empty, too long, not UTF-8, or has a space at either end.
 - The name is the forest's heading in place of its size, and “Unfinished” shows it above the size. It's plain text. A long one wraps, and ends in “…” where there's no room. On a phone it has one line, and as many more as leave the board and its three tools on the screen, even if Undo and Hint then have to be scrolled to.
@@ -100,7 +100,7 @@ In those rules, “Ready” is the page's own verdict. It's only tested that a d
 - **A save** gives back the pairs, the notes and the seal. Its pairs are checked each time that it's loaded, but its seals are taken on trust.
 - **A damaged save** keeps its seals and its other boards. That's tried with each quote and bracket at every position of four saves, with junk at every position of three boards, and at random through the page.
 - **A draft's save** gives the draft and its name back, and a damaged one isn't read. A made link that's cut short is refused. One save and four links are pinned, two of them with no name.
-- **The Name field:** how it turns what's typed into a name, where it cuts what doesn't fit, and that the link and the heading get that name. Typing by an input method, as for Chinese, was only tried by hand, with Chromium's stand-in for one.
+- **The Name field:** how it turns what's typed into a name, where it cuts what doesn't fit, and that the link and the heading get that name. Typing by an input method, as for Chinese, is tried by test/input_method.mjs, with Chromium's stand-in for one and not a real one.
 - **The page:** what it draws and says, the mouse, touch and keys, the focus, interrupted gestures, Undo, links, saving, two tabs at once with room to save or without, leaving a forest while it grows, changing or leaving the draft while it's checked or gets witnesses, and fitting a phone either way up, with long names on screens of many sizes. The tests' browser only pretends to have a worker, so the real one, and doing without it, were tried by hand. So was the time that making takes. No draft has been found that makes the search give up, so the page's words for that are untried.
 
 Nothing checks how the music sounds, or how smooth the animation is.

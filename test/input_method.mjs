@@ -63,13 +63,13 @@ async function evaluate(code) {
 async function open_draft() {
   const { targetId } = await send("Target.createTarget", { url: `http://127.0.0.1:${PORT}/?forest=draft` })
   sessionId = (await send("Target.attachToTarget", { targetId, flatten: true })).sessionId
-  await send("Emulation.setFocusEmulationEnabled", { enabled: true })
   while (!(await evaluate(`!!${field}`).catch(() => false)));
 }
 
 // Names the draft, and selects from one of its characters to another.
 async function begin(name, from, to) {
-  await evaluate(`(${field}.focus(), ${field}.select())`)
+  // A Tab out of the page leaves the stand-in composing, until the field is left once more.
+  for (const step of ["focus", "blur", "focus", "select"]) await evaluate(`${field}.${step}()`)
   await send("Input.insertText", { text: name })
   await evaluate(`${field}.setSelectionRange(${units(name, from)}, ${units(name, to)})`)
 }
@@ -136,8 +136,12 @@ async function only_the_new_word_is_cut() {
 
 try {
   await open_draft()
-  await only_the_new_word_is_cut()
+
+  // A Tab from the field leaves the page, which has the focus afterward only if that's emulated.
   await leaving_a_word_keeps_the_old_name()
+  await send("Emulation.setFocusEmulationEnabled", { enabled: true })
+  await leaving_a_word_keeps_the_old_name()
+  await only_the_new_word_is_cut()
   has_passed = true
 } catch (error) {
   console.error(error.message)

@@ -9,12 +9,21 @@ pub type Name = Text where 1 <= it.char_count() <= longest_name and trimmed(it) 
 
 fn trimmed(text: Str) -> Str { unicode.trim_where(text, c => c.is_space()) }
 
-// What a field holds, on either side of its caret.
+// What a field holds, parted at the end of what was just typed or pasted.
 pub data Entry { before: Text, after: Text }
+
+// `following` is what came after the place where the typing began. An input method may have
+// rewritten the start of that too, if it took up a word that was already there.
+pub fn Entry.of(text: Str, following: Str) -> Entry {
+  var after = following
+  while not text.ends_with(after) { after = after[after.first_chars(1).size..] }
+
+  Entry { before: text[..text.size - after.size], after }
+}
 
 pub fn Entry.text(self) -> Text { @before + @after }
 
-// What was just typed or pasted ends at the caret, so that's where any excess is taken from.
+// Any excess is taken from what was just typed or pasted.
 pub fn Entry.fitted(self) -> Entry {
   after = shortened(@after, longest_name)
   room = longest_name - unicode.split_suffix_where(after, c => c.is_space()).0.char_count()

@@ -18,6 +18,11 @@ test "a paste is cut to the room that's left" {
   expect entry.fitted() == Entry { before: "The " + "狐".repeat(28), after: " at dusk  " }
 }
 
+expect Entry.of("The きつね den", " den") == Entry { before: "The きつね", after: " den" }
+
+// The word that the caret was in has been rewritten, and “つ” and “ヤ” end in the same byte.
+expect Entry.of("The ヤ den", "きつ den") == Entry { before: "The ヤ", after: " den" }
+
 type Key = space | wide_space | letter | emoji
 
 fn typed(runs: [(Key, u8)]) -> Text {
