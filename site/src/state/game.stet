@@ -24,7 +24,8 @@ live writer = storage.slot(damage.save_key, Save {}, from_text: Save.read)
 live other_tabs = storage.watch(damage.save_key, on.outside_change: catch_up())
 
 // The save as this tab last saw it, and the moves that haven't found room in it.
-var seen = stored() else Progress()
+var seen_text = Storage.get(:local, damage.save_key)
+var seen = progress_in(@seen_text) else Progress()
 var unsaved = Progress()
 
 pub live progress = @seen.with_moves(@unsaved)
@@ -109,20 +110,20 @@ fn saved_sheet() -> Sheet {
 }
 
 // This is none if the save can't be read at all.
-fn stored() -> Progress? {
-  text = Storage.get(:local, damage.save_key) else return Progress()
-  Progress.of(try Save.read(text))
+fn progress_in(text: Text?) -> Progress? {
+  if text is some(written) { Progress.of(try Save.read(written)) } else { Progress() }
 }
 
 // Takes in what other tabs have saved.
 fn catch_up() {
-  if stored() is some(newer) {
+  text = Storage.get(:local, damage.save_key)
+  if text != @seen_text and progress_in(text) is some(newer) {
     for link in @unsaved.give_way(@seen, newer) {
       (_, title) = names_of(Walk.from_id(link) else panic("a move was made under no link"))
       damage.report_dropped("“{title}”")
     }
 
-    @seen = newer
+    (@seen, @seen_text) = (newer, text)
   }
 
   damage.check(@seen)
@@ -195,8 +196,14 @@ fn adopt(take changed: Sheet) {
   }
 
   @unsaved.record_move(played, changed)
-  @writer.set(@progress.save())
-  if not @writer.has_failed { (@seen, @unsaved) = (@progress, Progress()) }
+  save_moves()
   @was_just_solved = sight.is_solved(changed.board) and not @is_solved
   @sheet = changed
+}
+
+fn save_moves() {
+  @writer.set(@progress.save())
+  if @writer.has_failed { return }
+  (@seen, @unsaved) = (@progress, Progress())
+  @seen_text = Storage.get(:local, damage.save_key)
 }
