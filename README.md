@@ -101,7 +101,7 @@ In those rules, “Ready” is the page's own verdict. It's only tested that a d
 - **A damaged save** keeps its seals and its other boards. That's tried with each quote and bracket at every position of four saves, with junk at every position of three boards, and at random through the page.
 - **A draft's save** gives the draft and its name back, and a damaged one isn't read. A made link that's cut short is refused. One save and four links are pinned, two of them with no name.
 - **The Name field:** how it turns what's typed into a name, where it cuts what doesn't fit, and that the link and the heading get that name. Typing by an input method, as for Chinese, is tried by test/input_method.mjs, with Chromium's stand-in for one and not a real one.
-- **The page:** what it draws and says, the mouse, touch and keys, the focus, interrupted gestures, Undo, links, saving, two tabs at once with room to save or without, leaving a forest while it grows, changing or leaving the draft while it's checked or gets witnesses, and fitting a phone either way up, with long names on screens of many sizes. The tests' browser only pretends to have a worker, so the real one, and doing without it, were tried by hand. So was the time that making takes. No draft has been found that makes the search give up, so the page's words for that are untried.
+- **The page:** what it draws and says, the mouse, touch and keys, the focus, interrupted gestures, Undo, links, saving, two tabs at once with room to save or without, leaving a forest while it grows, changing or leaving the draft while it's checked or gets witnesses, and fitting a phone either way up, with long names on screens of many sizes. The tests' browser only pretends to have a worker, so the real one, and doing without it, were tried by hand. So was the time that making takes. So were the page's words for a search that gives up, with the draft that REVIEWS.md describes.
 
 Nothing checks how the music sounds, or how smooth the animation is.
 
@@ -112,8 +112,8 @@ Nothing checks how the music sounds, or how smooth the animation is.
 | rules/ | The forest, the board, sight and the procession, with their claims |
 | solver/ | Deduction, hints, the search for a second solution, and growing a puzzle from a seed. Its lemmas are in solver/proofs/ |
 | making/ | The draft, its name, its save, its verdict, and adding witnesses |
-| puzzles/ | The chapters, the puzzles' ids and links, and saved progress |
-| words/ | The sentences that describe a board or explain a hint |
+| puzzles/ | The chapters, the puzzles' ids and links, the player's progress, and reading its save |
+| words/ | The sentences that name a puzzle, describe a board or explain a hint |
 | state/ | The page's vars, and what changes them |
 | views/, art/ | The markup and the SVG drawings, and where a speech goes |
 

@@ -53,10 +53,22 @@ pub fn Progress.of(save: Save) -> Progress {
 
 // Another spelling of an id, such as "glade-007", is no walk's save, and is left as it is.
 fn save_id_for(link: Str) -> Text {
+  claim every walk: Walk {
+    if walk.id() == link { result == walk.save_id() }
+  } by {
+    an_id_reads_back(walk)
+  }
+
   if Walk.from_id(link) is some(walk) and walk.id() == link { walk.save_id() } else { link }
 }
 
 fn is_fuller(sheet: SavedSheet, other: SavedSheet) -> Bool {
+  claim if sheet.pairs.size != other.pairs.size {
+    result == (sheet.pairs.size > other.pairs.size)
+  } else {
+    result == (sheet.notes.size > other.notes.size)
+  }
+
   (sheet.pairs.size, sheet.notes.size) > (other.pairs.size, other.notes.size)
 }
 
@@ -139,13 +151,12 @@ pub fn Progress.give_way(edit self, seen: Progress, newer: Progress) -> List<Tex
     not newer.boards.has(id) or newer.boards.get(id) == seen.boards.get(id)
   }
 
-  // Nothing is dropped without a word, nor from a puzzle that no other tab has saved.
+  // Nothing is dropped without a word, nor from a puzzle whose save is as it was.
   claim every id, kept in old @boards {
-    if newer.has_saved_since(seen, id) {
-      result.has(kept.link)
-    } else {
-      @boards.get(id) == kept and @solved.has(id) == (old @solved).has(id)
-    }
+    is_kept = @boards.get(id) == kept and @solved.has(id) == (old @solved).has(id)
+    is_unchanged =
+      newer.boards.get(id) == seen.boards.get(id) and newer.solved.has(id) == seen.solved.has(id)
+    is_kept or (result.has(kept.link) and not is_unchanged)
   }
 
   overtaken = @boards.keys().filter(id => newer.has_saved_since(seen, id))
