@@ -256,6 +256,4 @@ pub proof fn a_puzzle_has_one_save(progress: Progress, first: Design, second: De
   }
 
   a_save_id_names_one_puzzle(:made(first), :made(second))
-  an_id_reads_back(:made(first))
-  an_id_reads_back(:made(second))
 }

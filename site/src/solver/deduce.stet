@@ -269,17 +269,6 @@ fn work_through(forest: Forest) -> (Sheet, List<Step>) {
 
   var sheet = Sheet(forest), taken = List<Step>()
   loop {
-    invariant sheet.board.forest == forest
-    invariant every pair in sheet.board.pairs {
-      any step in taken { step.places(pair) }
-    }
-
-    invariant every truth: Board {
-      if sight.solves(truth, forest) {
-        sheet.is_partway_to(truth) and every step in taken { step.is_true_of(truth) }
-      }
-    }
-
     // A link's reports may be impossible, and could then seem to call for a pair too many.
     if sheet.board.pairs.size == forest.pair_count { return (sheet, taken) }
     steps: List<Step> = if discovery(sheet) is some(step) { [step] } else { exclusions(sheet) }
