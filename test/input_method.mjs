@@ -2,12 +2,13 @@
 // Composes words in the Name field of the built site, with Chromium's stand-in for an input method,
 // which a page test doesn't have.
 import { spawn } from "node:child_process"
+import { once } from "node:events"
 import { mkdtempSync, readFileSync, rmSync } from "node:fs"
 import { createServer } from "node:http"
 import { tmpdir } from "node:os"
 import { extname, join } from "node:path"
 
-const { SITE, PORT, CHROME_PATH = "chromium" } = process.env
+const { SITE, CHROME_PATH = "chromium" } = process.env
 const types = { ".html": "text/html", ".js": "text/javascript", ".svg": "image/svg+xml" }
 
 const server = createServer((request, response) => {
@@ -18,7 +19,9 @@ const server = createServer((request, response) => {
   } catch {
     response.writeHead(404).end()
   }
-}).listen(PORT, "127.0.0.1")
+}).listen(0, "127.0.0.1")
+
+await once(server, "listening")
 
 const profile = mkdtempSync(join(tmpdir(), "input-method-"))
 const flags = ["--headless", "--no-sandbox", "--remote-debugging-pipe", `--user-data-dir=${profile}`]
@@ -29,6 +32,7 @@ const chromium = spawn(CHROME_PATH, flags, {
 
 let has_passed = false
 chromium.on("close", () => {
+  if (chromium.killed) console.error("The page stopped answering, or never showed its field.")
   server.close()
   rmSync(profile, { recursive: true, force: true, maxRetries: 5 })
   process.exit(has_passed ? 0 : 1)
@@ -61,7 +65,8 @@ async function evaluate(code) {
 }
 
 async function open_draft() {
-  const { targetId } = await send("Target.createTarget", { url: `http://127.0.0.1:${PORT}/?forest=draft` })
+  const url = `http://127.0.0.1:${server.address().port}/?forest=draft`
+  const { targetId } = await send("Target.createTarget", { url })
   sessionId = (await send("Target.attachToTarget", { targetId, flatten: true })).sessionId
   while (!(await evaluate(`!!${field}`).catch(() => false)));
 }
