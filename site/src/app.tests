@@ -1,5 +1,5 @@
 import test_tabs { BrowserTab, becomes_true, css, open_blank_tab, open_tab }
-import ./making/drafts { like_chapter_7, seven_pairs }
+import ./making/sample_drafts { like_chapter_7, seven_pairs }
 import ./making/recruit { with_witnesses }
 import ./player {
   draft_link, heading, named, open_draft, put, put_pairs, small_link, square, verdict,

@@ -31,7 +31,7 @@ pub fn follow_hints_to_the_end(tab: BrowserTab) {
   }
 }
 
-// The links of the drafts `small` and `like_chapter_7`, in making/drafts.tests.
+// The links of the drafts `small` and `like_chapter_7`, in making/sample_drafts.tests.
 pub const small_link = "/?forest=made-4-1-ggggaggtggggg1gg"
 pub const chapter_7_link = "/?forest=made-5-3-tgtggggg0g1gggbg2gggtgagg"
 

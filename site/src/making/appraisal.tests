@@ -1,5 +1,5 @@
 import ../rules/helpers { at, pair }
-import ./drafts { draft_of, like_chapter_7, small, too_hard }
+import ./sample_drafts { draft_of, like_chapter_7, small, too_hard }
 
 fn other_pairs(draft: Draft) -> Set<Pair> {
   :ambiguous(other) = appraise(draft) else panic("no other solution was found")

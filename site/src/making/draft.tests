@@ -1,6 +1,6 @@
 import ../puzzles/tale { chapters }
 import ../rules/helpers { at, pair }
-import ./drafts { draft_of, like_chapter_7, seven_pairs, small }
+import ./sample_drafts { draft_of, like_chapter_7, seven_pairs, small }
 
 expect like_chapter_7().board.forest == chapters[6].forest
 

@@ -1,7 +1,7 @@
 import ../solver/brute_force { all_solutions }
 import ../solver/hint { hint_for }
 import ../solver/scenes { partway_to }
-import ./drafts { hopeless, scattered, seven_pairs, small }
+import ./sample_drafts { hopeless, scattered, seven_pairs, small }
 
 expect with_witnesses(hopeless()) is none
 expect with_witnesses(Draft(5)) is none

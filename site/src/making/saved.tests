@@ -1,4 +1,4 @@
-import ./drafts { scattered, small }
+import ./sample_drafts { scattered, small }
 
 const small_save = `{"side":4,"trees":[{"x":3,"y":1}],"witnesses":[{"x":0,"y":1},{"x":1,"y":3}],`
   + `"pairs":[{"fox":{"x":1,"y":1},"heading":"west"}]}`

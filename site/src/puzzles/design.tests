@@ -1,4 +1,4 @@
-import ../making/drafts { like_chapter_7, scattered, small }
+import ../making/sample_drafts { like_chapter_7, scattered, small }
 
 // These are pinned, since people have shared links like them.
 expect Design.of(small()).text() == "4-1-ggggaggtggggg1gg"

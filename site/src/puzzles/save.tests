@@ -1,4 +1,4 @@
-import ./damaged { boards, junk, save_with, sealed }
+import ./sample_saves { boards, junk, save_with, sealed }
 
 fn salvaged(text: Str) -> Save { Save.read(text) else panic("it was all lost") }
 fn intact() -> Save { salvaged(save_with("", "")) }

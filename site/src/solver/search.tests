@@ -1,4 +1,4 @@
-import ../making/drafts { scattered, seven_pairs, too_hard }
+import ../making/sample_drafts { scattered, seven_pairs, too_hard }
 import ./brute_force { all_solutions }
 
 test "the search finds another solution exactly when the exhaustive one does" {

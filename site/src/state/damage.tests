@@ -3,7 +3,7 @@ import json
 import random
 import test_tabs { BrowserTab, css, open_tab }
 import ../player { holds, pairs_drawn, place, square }
-import ../puzzles/damaged { boards, mangle, sealed, save_with }
+import ../puzzles/sample_saves { boards, mangle, sealed, save_with }
 
 with test_tabs
 

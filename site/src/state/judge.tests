@@ -1,5 +1,5 @@
 import test_tabs { BrowserTab, css, open_tab, wait }
-import ../making/drafts { like_chapter_7, small, too_hard }
+import ../making/sample_drafts { like_chapter_7, small, too_hard }
 import ../player { contents, draft_link, holds, open_draft, put, put_pairs, square, verdict }
 import ../rules/helpers { at }
 

@@ -1,5 +1,5 @@
 import test_tabs { BrowserTab, becomes_true, css, wait }
-import ../making/drafts { draft_of, hopeless, seven_pairs }
+import ../making/sample_drafts { draft_of, hopeless, seven_pairs }
 import ../player { contents, holds, open_draft, put, square, verdict }
 
 with test_tabs

@@ -1,5 +1,5 @@
 import test_tabs { BrowserTab, css, open_tab, wait }
-import ../making/drafts { like_chapter_7, seven_pairs, small }
+import ../making/sample_drafts { like_chapter_7, seven_pairs, small }
 import ../player {
   chapter_7_link, contents, draft_link, heading, named, open_draft, place, put, put_pairs,
   small_link, square, verdict,

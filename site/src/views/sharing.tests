@@ -1,5 +1,5 @@
 import test_tabs { BrowserTab, css, open_tab }
-import ../making/drafts { like_chapter_7, small, too_hard }
+import ../making/sample_drafts { like_chapter_7, small, too_hard }
 import ../player {
   chapter_7_link, contents, draft_link, follow_hints_to_the_end, holds, open_draft, pairs_drawn,
   put, put_pairs, small_link, square, verdict, wait_for_forest,

@@ -1,4 +1,4 @@
-// A save as the page writes it, and ways to damage one of its boards.
+// For other tests to use: a save as the page writes it, and ways to damage one of its boards.
 import random { Rng }
 
 pub const boards: List<(Text, Text)> = [

@@ -1,4 +1,4 @@
-// The ticket's drafts, and random ones.
+// Drafts for other tests to use: a few that are known, and random ones.
 import random
 import ../rules/grid { Heading, Pair }
 import ../rules/helpers { at, pair }
