@@ -1,9 +1,9 @@
-import test_tabs { BrowserTab, becomes_true, css, open_blank_tab, open_tab }
+import test_tabs { BrowserTab, becomes_true, css, open_tab }
 import ./making/sample_drafts { like_chapter_7, seven_pairs }
 import ./making/recruit { with_witnesses }
 import ./player {
-  draft_link, heading, named, open_draft, put, put_pairs, small_link, square, verdict,
-  wait_for_forest,
+  draft_link, heading, named, open_draft, open_on_phone, put, put_pairs, small_link, square,
+  verdict, wait_for_forest,
 }
 
 with test_tabs
@@ -85,10 +85,7 @@ test "the longest name pushes nothing off a phone, in the draft, in play or in F
   set_time_limit(3m)
   (width, height) = each((390, 800), (800, 380))
   name = "W".repeat(40)
-  tab = open_blank_tab()
-  tab.add_touch_screen()
-  tab.resize(width, height)
-  tab.visit(draft_link)
+  tab = open_on_phone(draft_link, width: width, height: height)
   tab.click("8 × 8")
   put_pairs(tab, "A6:south B5:west B8:east E1:north E6:west F3:south H3:south")
   tab.click("Add witnesses")
@@ -117,10 +114,8 @@ test "the longest name pushes nothing off a phone, in the draft, in play or in F
 test "a small phone keeps its board and tools, even if a link's name is wide or has many lines" {
   set_time_limit(2m)
   (width, height) = each((320, 568), (568, 320))
-  tab = open_blank_tab()
-  tab.add_touch_screen()
-  tab.resize(width, height)
-  tab.visit(named(small_link, each("\u{fdfd}".repeat(40), "W\n".repeat(19) + "W")))
+  name = each("\u{fdfd}".repeat(40), "W\n".repeat(19) + "W")
+  tab = open_on_phone(named(small_link, name), width: width, height: height)
   wait_for_forest(tab)
   expect is_in_window(tab, css(".square, .tools button"), width, height)
   expect not tab.overflows_horizontally(css("html"))
@@ -147,10 +142,7 @@ test "a forest can be made and played by keys alone" {
 test "a forest can be made and played by touch alone" {
   set_time_limit(2m)
   (width, height) = each((390, 800), (800, 380))
-  tab = open_blank_tab()
-  tab.add_touch_screen()
-  tab.resize(width, height)
-  tab.visit("/")
+  tab = open_on_phone("/", width: width, height: height)
   for control in ["Forests", "Make a forest", "4 × 4", "Witness"] { tab.tap(control) }
 
   for control in [square("A2"), square("B4"), "Tree", square("D2"), "Pair"] { tab.tap(control) }

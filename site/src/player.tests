@@ -1,8 +1,9 @@
 // What the page tests do and read, in a player's terms.
 import codec
 import json
-import test_tabs { BrowserTab, becomes_true, css, open_tab }
-import ./making/draft { Draft }
+import test_tabs { BrowserTab, becomes_true, css, open_blank_tab, open_tab }
+import ./making/draft { Draft, Fixture }
+import ./making/sample_drafts { small }
 import ./making/saved { SavedDraft }
 import ./rules/grid { Cell }
 
@@ -46,6 +47,21 @@ pub fn heading(tab: BrowserTab) -> List<Text> {
   tab.texts(css(".title p, .title h2"))
 }
 
+// Opens one of the entries in Forests.
+pub fn choose(tab: BrowserTab, entry: Str) {
+  tab.click("Forests")
+  tab.click(css(".choice > *", text: entry))
+}
+
+// The words of each entry under “Unfinished”.
+pub fn unfinished(tab: BrowserTab) -> List<Text> {
+  tab.click("Forests")
+  entries = tab.texts(css(".unfinished .choice"))
+  expect tab.is_visible("Unfinished") == not entries.is_empty()
+  tab.click("Close")
+  entries
+}
+
 pub const draft_link = "/?forest=draft"
 
 // Presses each of these squares with a tool. Their names have spaces between.
@@ -81,5 +97,48 @@ pub fn open_draft(draft: Draft) -> BrowserTab {
   tab = open_tab("/")
   tab.store(:local, "draft", json.encode(SavedDraft.of(draft)))
   tab.visit(draft_link)
+  tab
+}
+
+pub fn open_ready_draft() -> BrowserTab {
+  tab = open_draft(small())
+  expect verdict(tab) == "Ready"
+  tab
+}
+
+// Builds this draft with the page's own tools, so each part of it is a step for Undo.
+pub fn make_by_hand(draft: Draft) -> BrowserTab {
+  tab = open_tab(draft_link)
+  tab.click("{draft.side()} × {draft.side()}")
+  for (tool, fixture) in [("Witness", Fixture.witness), ("Tree", Fixture.tree)] {
+    cells = draft.board.forest.cells().filter(cell => draft.fixture(cell) == fixture)
+    put(tab, tool, cells.map(cell => cell.name()).join(" "))
+  }
+
+  tab.click("Pair")
+  for pair in draft.board.pairs { place(tab, pair.fox.name(), pair.heading.name) }
+
+  tab
+}
+
+// Copies a Ready draft's link, and returns it without the site's name.
+pub fn copy_link(tab: BrowserTab) -> Text {
+  expect tab.is_visible("Ready") and tab.is_visible("Play it")
+  tab.click("Copy link")
+  copied = tab.copied() else panic("nothing was copied")
+  expect copied.starts_with("http") and tab.texts(css(".link")) == [copied]
+  (_, query) = copied.cut_text("/?")
+  "/?{query else panic("that isn't a link")}"
+}
+
+pub fn offers_link(tab: BrowserTab) -> Bool {
+  tab.is_visible("Play it") or tab.is_visible("Copy link") or tab.count(css(".link")) > 0
+}
+
+pub fn open_on_phone(address: Str, width: Int = 390, height: Int = 800) -> BrowserTab {
+  tab = open_blank_tab()
+  tab.add_touch_screen()
+  tab.resize(width, height)
+  tab.visit(address)
   tab
 }

@@ -1,17 +1,12 @@
 // What the page does while a forest grows. In a test, that takes 10 ms of the page's time.
 import json
 import random
-import test_tabs { BrowserTab, css, open_tab, wait }
-import ../player { holds, place, square, wait_for_forest }
+import test_tabs { css, open_tab, wait }
+import ../player { choose, holds, place, square, wait_for_forest }
 
 with test_tabs
 
 const growing = "Growing the forest…"
-
-fn choose(tab: BrowserTab, name: Str) {
-  tab.click("Forests")
-  tab.click(css(".choice > *", text: name))
-}
 
 test "Back leaves a growing wildwood for good, and keys meanwhile do nothing" {
   set_time_limit(2m)

@@ -1,6 +1,8 @@
 import test_tabs { BrowserTab, css, open_tab, wait }
-import ../making/sample_drafts { like_chapter_7, small, too_hard }
-import ../player { contents, draft_link, holds, open_draft, put, put_pairs, square, verdict }
+import ../making/sample_drafts { like_chapter_7, too_hard }
+import ../player {
+  contents, draft_link, holds, open_draft, open_ready_draft, put, put_pairs, square, verdict,
+}
 import ../rules/helpers { at }
 
 with test_tabs
@@ -52,8 +54,7 @@ test "a draft that the hints can't finish has the pairs that they don't reach ma
 }
 
 test "changes are taken while it's checking, and an earlier draft's verdict never shows" {
-  tab = open_draft(small())
-  expect verdict(tab) == "Ready"
+  tab = open_ready_draft()
   tab.click("Witness")
 
   // In a test, a check takes 10 ms of the page's time. Every other press makes the draft ready.

@@ -1,12 +1,14 @@
 import random
-import test_tabs { BrowserTab, css, open_tab, wait }
+import test_tabs { css, open_tab, wait }
+import ../making/sample_drafts { small }
 import ../player {
-  contents, draft_link, holds, put, put_pairs, small_link, square, wait_for_forest,
+  choose, contents, draft_link, holds, make_by_hand, put, put_pairs, small_link, square,
+  wait_for_forest,
 }
 
 with test_tabs
 
-const small: List<Text> = [
+const small_contents: List<Text> = [
   "A2 saw 1 fox and ran",
   "B2 fox heading west",
   "C2 tiger heading west",
@@ -14,20 +16,10 @@ const small: List<Text> = [
   "B4 saw 1 fox and stayed calm",
 ]
 
-fn open_small_draft() -> BrowserTab {
-  tab = open_tab(draft_link)
-  tab.click("4 × 4")
-  put(tab, "Witness", "A2 B4")
-  put(tab, "Tree", "D2")
-  put_pairs(tab, "B2:west")
-  tab
-}
-
 test "Forests opens an empty 5 by 5 draft, and Back returns to the puzzle" {
   tab = open_tab("/")
   tab.click("No fox")
-  tab.click("Forests")
-  tab.click("Make a forest")
+  choose(tab, "Make a forest")
   expect tab.count(css(".square")) == 25 and contents(tab) == []
   expect tab.texts(css(".tools button")) == ["Pair", "Witness", "Tree"]
   expect tab.texts(css("[aria-pressed=true]")) == ["Pair", "5 × 5"]
@@ -38,8 +30,8 @@ test "Forests opens an empty 5 by 5 draft, and Back returns to the puzzle" {
 }
 
 test "a witness shows what it would truly say, and each tool removes its own kind" {
-  tab = open_small_draft()
-  expect contents(tab) == small and tab.texts(css(".field .report.fled")) == ["1"]
+  tab = make_by_hand(small())
+  expect contents(tab) == small_contents and tab.texts(css(".field .report.fled")) == ["1"]
   tab.press_in(square("B2"), "shift+up")
   expect holds(tab, "A2").ends_with("saw 1 fox and stayed calm")
   expect holds(tab, "B4").ends_with("saw no fox and stayed calm")
@@ -52,7 +44,7 @@ test "a witness shows what it would truly say, and each tool removes its own kin
 }
 
 test "nothing goes on a taken square, and the refusal says why" {
-  tab = open_small_draft()
+  tab = make_by_hand(small())
   refusals = [
     ("Tree", "C2", "C2 is taken, since a tiger stands there."),
     ("Tree", "A2", "A2 is taken, since a witness stands there."),
@@ -62,7 +54,7 @@ test "nothing goes on a taken square, and the refusal says why" {
   ]
   for (tool, name, reason) in refusals {
     put(tab, tool, name)
-    expect tab.is_visible(reason) and contents(tab) == small
+    expect tab.is_visible(reason) and contents(tab) == small_contents
     wait(5s)
   }
 }
@@ -91,8 +83,7 @@ test "nothing that's done in the draft reaches the puzzle behind it" {
   tab.right_click(square("C1"))
   tab.click("Hint")
   saved = tab.stored(:local, "progress")
-  tab.click("Forests")
-  tab.click("Make a forest")
+  choose(tab, "Make a forest")
   expect tab.count(css(".subject")) == 0
   for key in ["ctrl+z", "x", "f", "h", "shift+left", "delete", "2", "enter", "3", "enter"] {
     tab.press_in(square("B2"), key)
@@ -109,18 +100,17 @@ test "opening the draft stops a procession, and drops a growing forest" {
   tab = open_tab(each("/", "/?forest=glade-0"))
   if tab.is_visible("The Boast") { player.place(tab, "B2", "west") }
   expect tab.count(css(".marchers")) == 1 or tab.is_visible("Growing the forest…")
-  tab.click("Forests")
-  tab.click("Make a forest")
+  choose(tab, "Make a forest")
   put(tab, "Tree", "A1")
   expect contents(tab) == ["A1 tree"] and tab.count(css(".marchers, .rope")) == 0
 }
 
 test "the draft outlasts a reload, and damage to the puzzles' save" {
-  tab = open_small_draft()
+  tab = make_by_hand(small())
   expect tab.stored(:local, "progress") is none
   tab.store(:local, "progress", "oops")
   tab.reload()
-  expect tab.count(css(".square")) == 16 and contents(tab) == small
+  expect tab.count(css(".square")) == 16 and contents(tab) == small_contents
 }
 
 test "two tabs share the draft, and Undo in one can't erase the other's change" {
@@ -139,7 +129,7 @@ test "two tabs share the draft, and Undo in one can't erase the other's change" 
 }
 
 test "a tab that was frozen doesn't save over another's draft" {
-  tab = open_small_draft()
+  tab = make_by_hand(small())
   theirs = `{"side":6,"trees":[{"x":0,"y":0}],"witnesses":[],"pairs":[]}`
   tab.store(:local, "draft", theirs, is_heard: false)
   tab.click(each("Undo", "Clear", "8 × 8", square("B2")))
@@ -160,7 +150,7 @@ test "making goes on when nothing can be saved" {
 
 test "a damaged draft starts empty and says so, and costs no note or seal" {
   notice = "Something in your saved draft couldn't be read, so it starts empty."
-  tab = open_small_draft()
+  tab = make_by_hand(small())
   tab.visit(small_link)
   wait_for_forest(tab)
   tab.right_click(square("B1"))
@@ -172,8 +162,7 @@ test "a damaged draft starts empty and says so, and costs no note or seal" {
   way = each(0..3)
   tab.store(:local, "draft", damaged, is_heard: way == 0)
   if way == 1 { tab.reload() }
-  tab.click("Forests")
-  tab.click("Make a forest")
+  choose(tab, "Make a forest")
   expect tab.count(css(".square")) == 25 and contents(tab) == [] and tab.is_visible(notice)
   put(tab, "Tree", "A1")
   expect tab.stored(:local, "draft.unread") == damaged

@@ -1,7 +1,7 @@
 // What becomes of changes that couldn't be saved, when other tabs are saving too.
 import random
 import test_tabs { BrowserTab, css, open_tab, wait }
-import ../player { contents, draft_link, holds, place, put, put_pairs, square }
+import ../player { choose, contents, draft_link, holds, place, put, put_pairs, square }
 
 with test_tabs
 
@@ -65,16 +65,19 @@ test "a seal that couldn't be saved is saved with the next move, even on another
 }
 
 // Each place is chosen by this entry in Forests, and has grass on these squares.
-const places: List<(Text, Text)> = [
-  ("Make a forest", "A1 B1 C1 D1 E1 A2 B2 C2 D2 E2 A3 B3 C3 D3 E3 A4 B4 C4 D4 E4"),
-  ("6. The Narrow Glade", "A1 B1 D1 A2 C2 D2 A3 B3 D3 E3 A4 B4 C4 D4 A5 B5 D5 E5"),
-  ("8. Three Kings", "A1 C1 D1 A2 B2 C2 D2 E2 B3 C3 D3 A4 C4 E4 B5 D5 E5"),
-]
+data Place { entry: Text, grass: Text }
 
-fn go_to(tab: BrowserTab, where_to: Int) {
-  tab.click("Forests")
-  tab.click(css(".choice > *", text: places[where_to].0))
-}
+const places = [
+  Place {
+    entry: "Make a forest",
+    grass: "A1 B1 C1 D1 E1 A2 B2 C2 D2 E2 A3 B3 C3 D3 E3 A4 B4 C4 D4 E4",
+  },
+  Place {
+    entry: "6. The Narrow Glade",
+    grass: "A1 B1 D1 A2 C2 D2 A3 B3 D3 E3 A4 B4 C4 D4 A5 B5 D5 E5",
+  },
+  Place { entry: "8. Three Kings", grass: "A1 C1 D1 A2 B2 C2 D2 E2 B3 C3 D3 A4 C4 E4 B5 D5 E5" },
+]
 
 test "whichever saves fail, nothing that was saved is lost, and nothing else without a word" {
   set_time_limit(5m)
@@ -83,16 +86,16 @@ test "whichever saves fail, nothing that was saved is lost, and nothing else wit
 
   // The marks that are saved in each place, and each tab's own wherever it has unsaved ones.
   var saved = List.filled(3, List<Text>()), unsaved = List.filled(2, Map<Int, List<Text>>())
-  for tab in tabs { go_to(tab, 0) }
+  for tab in tabs { choose(tab, places[0].entry) }
 
   for _ in 0..30 {
     (mover, here, is_full) = (rng.below(2), rng.below(3), rng.chance(0.45))
     (tab, other) = (tabs[mover], 1 - mover)
-    if at[mover] != here { go_to(tab, here) }
+    if at[mover] != here { choose(tab, places[here].entry) }
     at[mover] = here
     expect marked(tab) == (unsaved[mover].get(here) else saved[here])
 
-    name = places[here].1.words().list()[turns[here]]
+    name = places[here].grass.words().list()[turns[here]]
     turns[here] += 1
     tab.set_storage_full(is_full)
     tab.press_in(square(name), "3")
@@ -119,7 +122,7 @@ test "whichever saves fail, nothing that was saved is lost, and nothing else wit
 
   tabs[0].reload()
   for i in 0..3 {
-    go_to(tabs[0], i)
+    choose(tabs[0], places[i].entry)
     expect marked(tabs[0]) == saved[i]
   }
 

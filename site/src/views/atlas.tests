@@ -1,6 +1,7 @@
-import test_tabs { BrowserTab, css, open_tab }
+import test_tabs { css, open_tab }
 import ../player {
-  chapter_7_link, heading, holds, named, place, small_link, square, wait_for_forest,
+  chapter_7_link, choose, heading, holds, named, place, small_link, square, unfinished,
+  wait_for_forest,
 }
 
 with test_tabs
@@ -22,20 +23,11 @@ test "choosing a forest opens it, and Back returns" {
     ("Wildwood", "A wild forest", "0 of 7 pairs"),
   )
   tab = open_tab("/")
-  tab.click("Forests")
-  tab.click(css(".choice > *", text: choice))
+  choose(tab, choice)
   wait_for_forest(tab)
   expect tab.is_visible(heading) and tab.is_visible(tally) and tab.count(css("dialog")) == 0
   tab.back()
   expect tab.is_visible("The Boast")
-}
-
-fn unfinished(tab: BrowserTab) -> List<Text> {
-  tab.click("Forests")
-  entries = tab.texts(css(".unfinished .choice"))
-  expect tab.is_visible("Unfinished") == not entries.is_empty()
-  tab.click("Close")
-  entries
 }
 
 test "unfinished forests are listed in order, until they're solved or cleared" {
@@ -152,14 +144,6 @@ test "the same puzzle has one board and one entry, under any name or none" {
   expect unfinished(tab) == ["4 × 4, 1 pair"]
 }
 
-fn listed_names(tab: BrowserTab) -> List<Text> {
-  tab.click("Forests")
-  names = tab.texts(css(".unfinished strong"))
-  expect tab.count(css(".unfinished .choice")) == names.size
-  tab.click("Close")
-  names
-}
-
 test "a puzzle keeps its board and its seal when its name is mended" {
   set_time_limit(2m)
   (cousnis, cousins) =
@@ -169,10 +153,11 @@ test "a puzzle keeps its board and its seal when its name is mended" {
   place(tab, "B2", "east")
   tab.visit(cousins)
   expect heading(tab) == ["A made forest", "Three Cousins", "1 of 3 pairs"]
-  expect holds(tab, "B2") == "fox heading east" and listed_names(tab) == ["Three Cousnis"]
+  expect holds(tab, "B2") == "fox heading east"
+    and unfinished(tab) == ["Three Cousnis 5 × 5, 3 pairs"]
 
   player.put(tab, "No fox", "B1")
-  expect listed_names(tab) == ["Three Cousins"]
+  expect unfinished(tab) == ["Three Cousins 5 × 5, 3 pairs"]
   tab.visit("/")
   expect heading(tab) == ["A made forest", "Three Cousins", "1 of 3 pairs"]
 
@@ -203,7 +188,8 @@ test "a save with several names for a puzzle gives its fullest board, and any se
   tab = open_tab("/")
   tab.store(:local, "progress", save_with_four_names, is_heard: false)
   tab.reload()
-  expect listed_names(tab) == ["Three Cousnis"] and not tab.screen().contains("couldn't be read")
+  expect unfinished(tab) == ["Three Cousnis 5 × 5, 3 pairs"]
+    and not tab.screen().contains("couldn't be read")
   tab.visit(named(chapter_7_link, "Three Cousins"))
   expect heading(tab) == ["A made forest", "Three Cousins", "1 of 3 pairs"]
   expect ["B2", "B1", "D1"].map(it => holds(tab, it)) == ["fox heading east", "grass", "grass"]

@@ -1,26 +1,13 @@
-import test_tabs { BrowserTab, css, open_tab, wait }
-import ../making/sample_drafts { like_chapter_7, seven_pairs, small }
+import test_tabs { css, open_tab, wait }
+import ../making/sample_drafts { like_chapter_7, seven_pairs }
 import ../player {
-  chapter_7_link, contents, draft_link, heading, named, open_draft, place, put, put_pairs,
-  small_link, square, verdict,
+  chapter_7_link, contents, copy_link, draft_link, heading, named, open_draft, open_ready_draft,
+  place, put, put_pairs, small_link, verdict,
 }
 
 with test_tabs
 
 const full = "Abcdefghij".repeat(4)
-
-// Without the site's name.
-fn copy_link(tab: BrowserTab) -> Text {
-  tab.click("Copy link")
-  (_, query) = (tab.copied() else panic("nothing was copied")).cut_text("/?")
-  "/?{query else panic("that isn't a link")}"
-}
-
-fn open_ready_draft() -> BrowserTab {
-  tab = open_draft(small())
-  expect verdict(tab) == "Ready"
-  tab
-}
 
 test "the link has the name at once, and spaces alone are no name" {
   tab = open_ready_draft()

@@ -1,35 +1,27 @@
-import test_tabs { BrowserTab, css, open_tab }
-import ../making/sample_drafts { like_chapter_7, small, too_hard }
+import test_tabs { css, open_tab }
+import ../making/sample_drafts { like_chapter_7, too_hard }
 import ../player {
-  chapter_7_link, contents, draft_link, follow_hints_to_the_end, holds, open_draft, pairs_drawn,
-  put, put_pairs, small_link, square, verdict, wait_for_forest,
+  chapter_7_link, choose, contents, copy_link, draft_link, follow_hints_to_the_end, holds,
+  offers_link, open_draft, open_ready_draft, pairs_drawn, put, put_pairs, small_link, square,
+  verdict, wait_for_forest,
 }
 
 with test_tabs
 
-// The link that's offered once the draft has been checked, without the site's name.
-fn link(tab: BrowserTab) -> Text? {
-  is_ready = verdict(tab) == "Ready"
-  expect tab.is_visible("Play it") == is_ready and tab.is_visible("Copy link") == is_ready
-  shown = copy try tab.texts(css(".link")).first()
-  expect shown.starts_with("http")
-  (_, query) = shown.cut_text("/?")
-  "/?{try query}"
-}
-
 test "the link goes with a change, and Undo brings back the same one" {
-  tab = open_draft(small())
-  expect link(tab) == small_link
-  tab.click("Copy link")
-  expect tab.copied() == tab.texts(css(".link"))[0] and tab.is_visible("The link has been copied.")
+  tab = open_ready_draft()
+  expect offers_link(tab) and copy_link(tab) == small_link
+  expect tab.is_visible("The link has been copied.")
   tab.press_in(square("B2"), "shift+up")
-  expect tab.count(css(".link")) == 0 and link(tab) is none
+  expect not offers_link(tab)
+  expect verdict(tab) != "Ready" and not offers_link(tab)
   tab.click("Undo")
-  expect link(tab) == small_link
+  expect verdict(tab) == "Ready" and copy_link(tab) == small_link
 }
 
 test "a draft that the hints can't finish has no link" {
-  expect link(open_draft(too_hard())) is none
+  tab = open_draft(too_hard())
+  expect verdict(tab) != "Ready" and not offers_link(tab)
 }
 
 test "the same puzzle has the same link, however it was built" {
@@ -39,7 +31,7 @@ test "the same puzzle has the same link, however it was built" {
   put(tab, "Tree", "E1 D2")
   put(tab, "Witness", "B4 A2")
   tab.click("4 × 4")
-  expect link(tab) == small_link
+  expect verdict(tab) == "Ready" and copy_link(tab) == small_link
 }
 
 test "one Undo brings back a draft that was made smaller, and its link" {
@@ -52,7 +44,7 @@ test "one Undo brings back a draft that was made smaller, and its link" {
     "B4 saw 1 fox and stayed calm",
   ]
   tab.click("Undo")
-  expect contents(tab) == whole and link(tab) == chapter_7_link
+  expect contents(tab) == whole and verdict(tab) == "Ready" and copy_link(tab) == chapter_7_link
 }
 
 test "a draft with chapter 7's reports is played and sealed apart from chapter 7" {
@@ -61,10 +53,10 @@ test "a draft with chapter 7's reports is played and sealed apart from chapter 7
   put(tab, "Tree", "A1 C1 A5")
   put(tab, "Witness", "D2 A3 E3 B4")
   put_pairs(tab, "B2:east C3:south E4:north")
-  expect link(tab) is none
+  expect verdict(tab) != "Ready" and not offers_link(tab)
   put(tab, "Witness", "C5")
-  expect link(tab) == chapter_7_link and tab.count(css(".marchers")) == 0
-  expect tab.stored(:local, "progress") is none
+  expect verdict(tab) == "Ready" and copy_link(tab) == chapter_7_link
+  expect tab.count(css(".marchers")) == 0 and tab.stored(:local, "progress") is none
   made = contents(tab)
 
   tab.click("Play it")
@@ -79,8 +71,7 @@ test "a draft with chapter 7's reports is played and sealed apart from chapter 7
   tab.click("7. What You Can't See")
   expect pairs_drawn(tab) == 0
 
-  tab.click("Forests")
-  tab.click("Make a forest")
+  choose(tab, "Make a forest")
   expect contents(tab) == made
   tab.reload()
   expect contents(tab) == made

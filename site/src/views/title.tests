@@ -1,7 +1,7 @@
 // How a forest's name fits a phone.
 import random
-import test_tabs { BrowserTab, css, open_blank_tab }
-import ../player { named, wait_for_forest }
+import test_tabs { BrowserTab, css }
+import ../player { named, open_on_phone, wait_for_forest }
 
 with test_tabs
 
@@ -13,10 +13,8 @@ const names: List<Text> = [
   "W".repeat(40),
 ]
 
-fn open_on_phone(address: Str) -> BrowserTab {
-  tab = open_blank_tab()
-  tab.add_touch_screen()
-  tab.visit(address)
+fn open_large_forest(address: Str) -> BrowserTab {
+  tab = open_on_phone(address)
   wait_for_forest(tab)
   expect tab.count(css(".square")) == 64 and tab.count(css(".tools button")) == 3
   tab
@@ -30,7 +28,7 @@ fn depth(tab: BrowserTab) -> F64 {
 
 test "a long name leaves the board and its tools on a short phone" {
   set_time_limit(2m)
-  tab = open_on_phone(named(link, names[each(0..names.size)]))
+  tab = open_large_forest(named(link, names[each(0..names.size)]))
   for (width, height) in [(375, 548), (360, 560), (320, 568), (667, 331)] {
     tab.resize(width, height)
     expect depth(tab) <= F64(height) and not tab.overflows_horizontally(css("html"))
@@ -45,7 +43,7 @@ const line_height = 28.0
 
 test "on any screen, a name takes just the room that the board and its tools leave" {
   set_time_limit(5m)
-  unnamed = open_on_phone(link)
+  unnamed = open_large_forest(link)
   var rng = random.new(1), screens = List<(Int, Int)>()
   for _ in 0..12 {
     // Upright, these are the shortest screen that will do with no name, and a taller one.
@@ -56,7 +54,7 @@ test "on any screen, a name takes just the room that the board and its tools lea
     screens.push((480 + rng.below(460), 200 + rng.below(200)))
   }
 
-  tab = open_on_phone(named(link, each(names[0], names[2], "Dusk", "W\n".repeat(19) + "W")))
+  tab = open_large_forest(named(link, each(names[0], names[2], "Dusk", "W\n".repeat(19) + "W")))
   for (width, height) in screens {
     tab.resize(width, height)
     spare = F64(height) - depth(tab)
@@ -65,7 +63,7 @@ test "on any screen, a name takes just the room that the board and its tools lea
 }
 
 test "a tall phone shows the whole name" {
-  tab = open_on_phone(named(link, names[each(0..names.size)]))
+  tab = open_large_forest(named(link, names[each(0..names.size)]))
   tab.resize(390, 800)
   expect shows_whole_name(tab)
   tab.resize(375, 548)
