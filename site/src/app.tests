@@ -1,9 +1,9 @@
-import test_tabs { BrowserTab, becomes_true, css, open_tab }
+import test_tabs { css, open_tab }
 import ./making/sample_drafts { like_chapter_7, seven_pairs }
 import ./making/recruit { with_witnesses }
 import ./player {
-  draft_link, heading, named, open_draft, open_on_phone, put, put_pairs, small_link, square,
-  verdict, wait_for_forest,
+  is_in_window, open_draft, open_on_phone, reach_by_keys, small_link, square, verdict,
+  wait_for_forest,
 }
 
 with test_tabs
@@ -23,15 +23,6 @@ test "the largest forest fits a phone, even with arrows at its edge" {
   expect not tab.overflows_horizontally(css("html"))
   tab.click("Head east")
   expect tab.is_visible("1 of 7 pairs")
-}
-
-fn is_in_window(tab: BrowserTab, target: Str, width: Int, height: Int) -> Bool {
-  tab.bounding_boxes(target).all(box => {
-    box.x >= 0.0
-      and box.y >= 0.0
-      and box.x + box.width <= F64(width)
-      and box.y + box.height <= F64(height)
-  })
 }
 
 test "a phone that's held sideways shows the whole board, its buttons, and all of a hint" {
@@ -69,56 +60,6 @@ test "a phone shows all of an 8 by 8 draft, its tools and its verdict, either wa
     expect is_in_window(tab, shown, width, height)
     expect not tab.overflows_horizontally(css("html, .controls button"))
   }
-}
-
-// Presses Tab until it gets to this control, and then Enter.
-fn reach_by_keys(tab: BrowserTab, target: Str) {
-  for _ in 0..40 {
-    if not tab.is_focused(target) { tab.press("tab") }
-  }
-
-  expect tab.is_focused(target)
-  tab.press("enter")
-}
-
-test "the longest name pushes nothing off a phone, in the draft, in play or in Forests" {
-  set_time_limit(3m)
-  (width, height) = each((390, 800), (800, 380))
-  name = "W".repeat(40)
-  tab = open_on_phone(draft_link, width: width, height: height)
-  tab.click("8 × 8")
-  put_pairs(tab, "A6:south B5:west B8:east E1:north E6:west F3:south H3:south")
-  tab.click("Add witnesses")
-  expect becomes_true(1s, () => tab.is_visible("Ready"))
-  reach_by_keys(tab, "Name")
-  tab.tap("Tree")
-  tab.tap("Name")
-  expect tab.is_focused("Name")
-  tab.type("Name", name)
-  expect tab.count(css(".square")) == 64 and tab.count(css(".tools button")) == 3
-  expect is_in_window(tab, css(".square, .controls :is(button, input), .appraisal"), width, height)
-  expect not tab.overflows_horizontally(css("html"))
-
-  tab.tap("Play it")
-  expect heading(tab) == ["A made forest", name, "0 of 7 pairs"]
-  expect tab.count(css(".square")) == 64 and tab.count(css(".controls button")) == 7
-  expect is_in_window(tab, css(".square, .controls button"), width, height)
-  expect not tab.overflows_horizontally(css("html"))
-
-  put(tab, "No fox", "A1")
-  tab.tap("Forests")
-  expect tab.texts(css(".unfinished :is(strong, span)")) == [name, "8 × 8, 7 pairs"]
-  expect not tab.overflows_horizontally(css("html, dialog, .unfinished .choice"))
-}
-
-test "a small phone keeps its board and tools, even if a link's name is wide or has many lines" {
-  set_time_limit(2m)
-  (width, height) = each((320, 568), (568, 320))
-  name = each("\u{fdfd}".repeat(40), "W\n".repeat(19) + "W")
-  tab = open_on_phone(named(small_link, name), width: width, height: height)
-  wait_for_forest(tab)
-  expect is_in_window(tab, css(".square, .tools button"), width, height)
-  expect not tab.overflows_horizontally(css("html"))
 }
 
 test "a forest can be made and played by keys alone" {

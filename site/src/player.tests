@@ -142,3 +142,22 @@ pub fn open_on_phone(address: Str, width: Int = 390, height: Int = 800) -> Brows
   tab.visit(address)
   tab
 }
+
+pub fn is_in_window(tab: BrowserTab, target: Str, width: Int, height: Int) -> Bool {
+  tab.bounding_boxes(target).all(box => {
+    box.x >= 0.0
+      and box.y >= 0.0
+      and box.x + box.width <= F64(width)
+      and box.y + box.height <= F64(height)
+  })
+}
+
+// Presses Tab until it gets to this control, and then Enter.
+pub fn reach_by_keys(tab: BrowserTab, target: Str) {
+  for _ in 0..40 {
+    if not tab.is_focused(target) { tab.press("tab") }
+  }
+
+  expect tab.is_focused(target)
+  tab.press("enter")
+}

@@ -1,4 +1,3 @@
-import random
 import test_tabs { css, open_tab }
 import ../player { holds, pairs_drawn, square }
 
@@ -113,38 +112,4 @@ test "a saved game that breaks the rules loses just the pairs that break them" {
   tab.store(:local, "progress", `{"sheets":{"tale-4":{"pairs":[` + pairs.join(",") + `]}}}`)
   tab.reload()
   expect pairs_drawn(tab) == 1 and holds(tab, "A1") == "fox heading west"
-}
-
-test "the game goes on when nothing can be saved" {
-  tab = open_tab("/")
-  tab.set_storage_full(true)
-  tab.right_click(square("C1"))
-  player.place(tab, "B2", "west")
-  expect tab.count(css(".ending")) == 1 and holds(tab, "C1") == "marked no fox"
-  tab.click("Next chapter")
-  tab.right_click(square("B1"))
-  tab.back()
-  expect holds(tab, "B2") == "fox heading west"
-}
-
-test "a board shows just the moves made on it, whichever saves fail, and whatever other puzzles do" {
-  set_time_limit(3m)
-  tabs = [open_tab("/?forest=tale-8"), open_tab("/?forest=tale-6")]
-  names = ["A2", "D2", "B3"]
-  var rng = random.new(1), marked = Set<(Int, Text)>()
-  for _ in 0..30 {
-    (which, name) = (rng.below(2), names[rng.below(names.size)])
-    tabs[which].set_storage_full(rng.chance(0.4))
-    tabs[which].press_in(square(name), "x")
-    if marked.has((which, name)) {
-      _ = marked.swap_remove((which, name))
-    } else {
-      marked.add((which, name))
-    }
-
-    for i, tab in tabs {
-      expect names.filter(it => holds(tab, it) != "grass")
-        == names.filter(it => marked.has((i, it)))
-    }
-  }
 }

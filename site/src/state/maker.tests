@@ -137,17 +137,6 @@ test "a tab that was frozen doesn't save over another's draft" {
   expect contents(tab) == ["A1 tree"] and tab.stored(:local, "draft") == theirs
 }
 
-test "making goes on when nothing can be saved" {
-  tab = open_tab(draft_link)
-  put(tab, "Tree", "A1")
-  tab.set_storage_full(true)
-  put(tab, "Tree", "B1 C1")
-  tab.set_storage_full(false)
-  put(tab, "Tree", "D1")
-  tab.reload()
-  expect contents(tab) == ["A1 tree", "B1 tree", "C1 tree", "D1 tree"]
-}
-
 test "a damaged draft starts empty and says so, and costs no note or seal" {
   notice = "Something in your saved draft couldn't be read, so it starts empty."
   tab = make_by_hand(small())

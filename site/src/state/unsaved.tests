@@ -1,7 +1,10 @@
-// What becomes of changes that couldn't be saved, when other tabs are saving too.
+// What becomes of changes that couldn't be saved, in one tab or when others are saving too.
 import random
 import test_tabs { BrowserTab, css, open_tab, wait }
-import ../player { choose, contents, draft_link, holds, place, put, put_pairs, square }
+import ../player {
+  choose, contents, copy_link, draft_link, holds, named, open_ready_draft, place, put, put_pairs,
+  small_link, square,
+}
 
 with test_tabs
 
@@ -20,6 +23,58 @@ fn with_no_room(tab: BrowserTab, moves: fn()) {
   moves()
   expect tab.is_visible(not_saved)
   tab.set_storage_full(false)
+}
+
+test "the game goes on when nothing can be saved" {
+  tab = open_tab("/")
+  tab.set_storage_full(true)
+  tab.right_click(square("C1"))
+  place(tab, "B2", "west")
+  expect tab.count(css(".ending")) == 1 and holds(tab, "C1") == "marked no fox"
+  tab.click("Next chapter")
+  tab.right_click(square("B1"))
+  tab.back()
+  expect holds(tab, "B2") == "fox heading west"
+}
+
+test "making goes on when nothing can be saved" {
+  tab = open_tab(draft_link)
+  put(tab, "Tree", "A1")
+  tab.set_storage_full(true)
+  put(tab, "Tree", "B1 C1")
+  tab.set_storage_full(false)
+  put(tab, "Tree", "D1")
+  tab.reload()
+  expect contents(tab) == ["A1 tree", "B1 tree", "C1 tree", "D1 tree"]
+}
+
+test "naming goes on when nothing can be saved" {
+  tab = open_ready_draft()
+  tab.set_storage_full(true)
+  tab.type("Name", "Dusk")
+  expect tab.value("Name") == "Dusk" and copy_link(tab) == named(small_link, "Dusk")
+}
+
+test "a board shows just the moves made on it, whichever saves fail, and whatever other puzzles do" {
+  set_time_limit(3m)
+  tabs = [open_tab("/?forest=tale-8"), open_tab("/?forest=tale-6")]
+  names = ["A2", "D2", "B3"]
+  var rng = random.new(1), marked = Set<(Int, Text)>()
+  for _ in 0..30 {
+    (which, name) = (rng.below(2), names[rng.below(names.size)])
+    tabs[which].set_storage_full(rng.chance(0.4))
+    tabs[which].press_in(square(name), "x")
+    if marked.has((which, name)) {
+      _ = marked.swap_remove((which, name))
+    } else {
+      marked.add((which, name))
+    }
+
+    for i, tab in tabs {
+      expect names.filter(it => holds(tab, it) != "grass")
+        == names.filter(it => marked.has((i, it)))
+    }
+  }
 }
 
 test "another tab's draft and name win over changes that couldn't be saved" {

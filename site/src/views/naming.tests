@@ -130,10 +130,3 @@ test "a tab that was frozen saves over neither another's name nor its board" {
   tab.reload()
   expect contents(tab) == ["A1 tree", "B1 tree"] and tab.value("Name") == "Noon"
 }
-
-test "naming goes on when nothing can be saved" {
-  tab = open_ready_draft()
-  tab.set_storage_full(true)
-  tab.type("Name", "Dusk")
-  expect tab.value("Name") == "Dusk" and copy_link(tab) == named(small_link, "Dusk")
-}

@@ -1,7 +1,10 @@
 // How a forest's name fits a phone.
 import random
-import test_tabs { BrowserTab, css }
-import ../player { named, open_on_phone, wait_for_forest }
+import test_tabs { BrowserTab, becomes_true, css }
+import ../player {
+  draft_link, heading, is_in_window, named, open_on_phone, put, put_pairs, reach_by_keys,
+  small_link, wait_for_forest,
+}
 
 with test_tabs
 
@@ -68,4 +71,44 @@ test "a tall phone shows the whole name" {
   expect shows_whole_name(tab)
   tab.resize(375, 548)
   expect not shows_whole_name(tab)
+}
+
+test "the longest name pushes nothing off a phone, in the draft, in play or in Forests" {
+  set_time_limit(3m)
+  (width, height) = each((390, 800), (800, 380))
+  name = "W".repeat(40)
+  tab = open_on_phone(draft_link, width: width, height: height)
+  tab.click("8 × 8")
+  put_pairs(tab, "A6:south B5:west B8:east E1:north E6:west F3:south H3:south")
+  tab.click("Add witnesses")
+  expect becomes_true(1s, () => tab.is_visible("Ready"))
+  reach_by_keys(tab, "Name")
+  tab.tap("Tree")
+  tab.tap("Name")
+  expect tab.is_focused("Name")
+  tab.type("Name", name)
+  expect tab.count(css(".square")) == 64 and tab.count(css(".tools button")) == 3
+  expect is_in_window(tab, css(".square, .controls :is(button, input), .appraisal"), width, height)
+  expect not tab.overflows_horizontally(css("html"))
+
+  tab.tap("Play it")
+  expect heading(tab) == ["A made forest", name, "0 of 7 pairs"]
+  expect tab.count(css(".square")) == 64 and tab.count(css(".controls button")) == 7
+  expect is_in_window(tab, css(".square, .controls button"), width, height)
+  expect not tab.overflows_horizontally(css("html"))
+
+  put(tab, "No fox", "A1")
+  tab.tap("Forests")
+  expect tab.texts(css(".unfinished :is(strong, span)")) == [name, "8 × 8, 7 pairs"]
+  expect not tab.overflows_horizontally(css("html, dialog, .unfinished .choice"))
+}
+
+test "a small phone keeps its board and tools, even if a link's name is wide or has many lines" {
+  set_time_limit(2m)
+  (width, height) = each((320, 568), (568, 320))
+  name = each("\u{fdfd}".repeat(40), "W\n".repeat(19) + "W")
+  tab = open_on_phone(named(small_link, name), width: width, height: height)
+  wait_for_forest(tab)
+  expect is_in_window(tab, css(".square, .tools button"), width, height)
+  expect not tab.overflows_horizontally(css("html"))
 }
