@@ -2,7 +2,11 @@
 import json
 import random
 import test_tabs { BrowserTab, css, open_tab }
-import ../player { holds, pairs_drawn, place, square }
+import ../making/sample_drafts { small }
+import ../player {
+  choose, contents, holds, make_by_hand, pairs_drawn, place, put, small_link, square,
+  wait_for_forest,
+}
 import ../puzzles/sample_saves { boards, mangle, sealed, save_with }
 
 with test_tabs
@@ -167,4 +171,27 @@ test "a tab that was open when all of the save was spoiled still has it, and put
   expect tab.is_visible(notice) and not tab.is_visible(nothing_kept)
   tab.reload()
   expect holds(tab, "A1") == "marked no fox" and seals(tab) == ["1. The Boast"]
+}
+
+test "a damaged draft starts empty and says so, and costs no note or seal" {
+  draft_notice = "Something in your saved draft couldn't be read, so it starts empty."
+  tab = make_by_hand(small())
+  tab.visit(small_link)
+  wait_for_forest(tab)
+  tab.right_click(square("B1"))
+  place(tab, "B2", "west")
+  progress = tab.stored(:local, "progress")
+  damaged = (tab.stored(:local, "draft") else panic("nothing was saved")).replace("west", "up")
+
+  // The page may find the damage as it loads, hear of it, or come on it as the draft is opened.
+  way = each(0..3)
+  tab.store(:local, "draft", damaged, is_heard: way == 0)
+  if way == 1 { tab.reload() }
+  choose(tab, "Make a forest")
+  expect tab.count(css(".square")) == 25 and contents(tab) == [] and tab.is_visible(draft_notice)
+  put(tab, "Tree", "A1")
+  expect tab.stored(:local, "draft.unread") == damaged
+  tab.reload()
+  expect contents(tab) == ["A1 tree"] and not tab.is_visible(draft_notice)
+  expect tab.stored(:local, "progress") == progress
 }

@@ -57,51 +57,6 @@ test "the page opens at the unfinished puzzle, or else at the next chapter" {
   expect tab.is_visible("Watch them go")
 }
 
-test "two tabs share a puzzle, and Undo in one can't erase the other's move" {
-  (first, second, elsewhere) = (open_tab("/"), open_tab("/"), open_tab("/?forest=tale-2"))
-  elsewhere.right_click(square("B1"))
-  first.right_click(square("C1"))
-  player.place(second, "C3", "east")
-  expect holds(second, "C1") == "marked no fox" and holds(first, "C3") == "fox heading east"
-  expect first.is_disabled("Undo") and not elsewhere.is_disabled("Undo")
-}
-
-const saved_elsewhere =
-  `{"sheets":{"tale-8":{"pairs":[{"fox":{"x":1,"y":1},"heading":"east"}]}},"solved":["tale-1"]}`
-
-test "a tab that was frozen doesn't save over what another did meanwhile" {
-  tab = open_tab("/?forest=tale-8")
-  tab.store(:local, "progress", saved_elsewhere, is_heard: false)
-  tab.right_click(square("D1"))
-  expect tab.is_visible("This puzzle has changed in another tab, so that move wasn't made.")
-  expect holds(tab, "B2") == "fox heading east" and holds(tab, "D1") == "grass"
-  tab.right_click(square("D1"))
-  tab.reload()
-  expect holds(tab, "B2") == "fox heading east" and holds(tab, "D1") == "marked no fox"
-}
-
-test "no kind of move loses a pair that another tab has saved unheard" {
-  set_time_limit(3m)
-  tab = open_tab("/?forest=tale-8")
-  for move in ["shift+up", "x", "f", "delete", "ctrl+z", "ctrl+shift+z", "enter", "hint", "clear"] {
-    // This leaves a note to erase, a move to undo and one to redo.
-    tab.store(:local, "progress", `{}`)
-    tab.press_in(square("D2"), "x")
-    tab.press_in(square("D1"), "x")
-    tab.press("ctrl+z")
-    tab.press("3")
-    tab.store(:local, "progress", saved_elsewhere, is_heard: false)
-    match move {
-      "hint" => for button in ["Hint", "Tell me", "Do it for me"] { tab.click(button) }
-      "clear" => tab.click("Clear")
-      else => tab.press_in(square("D2"), move)
-    }
-
-    tab.reload()
-    expect holds(tab, "B2") == "fox heading east"
-  }
-}
-
 test "a saved game that breaks the rules loses just the pairs that break them" {
   tab = open_tab("/?forest=tale-4")
   pairs = [

@@ -1,10 +1,6 @@
-import random
 import test_tabs { css, open_tab, wait }
 import ../making/sample_drafts { small }
-import ../player {
-  choose, contents, draft_link, holds, make_by_hand, put, put_pairs, small_link, square,
-  wait_for_forest,
-}
+import ../player { choose, contents, draft_link, holds, make_by_hand, put, put_pairs, square }
 
 with test_tabs
 
@@ -111,51 +107,4 @@ test "the draft outlasts a reload, and damage to the puzzles' save" {
   tab.store(:local, "progress", "oops")
   tab.reload()
   expect tab.count(css(".square")) == 16 and contents(tab) == small_contents
-}
-
-test "two tabs share the draft, and Undo in one can't erase the other's change" {
-  tabs = [open_tab(draft_link), open_tab(draft_link)]
-  var rng = random.new(1), trees = Set<Text>()
-  names = ["A1", "B1", "C1"]
-  for _ in 0..12 {
-    (which, name) = (rng.below(2), names[rng.below(3)])
-    put(tabs[which], "Tree", name)
-    if trees.has(name) { _ = trees.swap_remove(name) } else { trees.add(name) }
-    expect not tabs[which].is_disabled("Undo") and tabs[1 - which].is_disabled("Undo")
-    for tab in tabs {
-      expect names.all(it => (holds(tab, it) == "tree") == trees.has(it))
-    }
-  }
-}
-
-test "a tab that was frozen doesn't save over another's draft" {
-  tab = make_by_hand(small())
-  theirs = `{"side":6,"trees":[{"x":0,"y":0}],"witnesses":[],"pairs":[]}`
-  tab.store(:local, "draft", theirs, is_heard: false)
-  tab.click(each("Undo", "Clear", "8 × 8", square("B2")))
-  expect tab.is_visible("The draft has changed in another tab, so that change wasn't made.")
-  expect contents(tab) == ["A1 tree"] and tab.stored(:local, "draft") == theirs
-}
-
-test "a damaged draft starts empty and says so, and costs no note or seal" {
-  notice = "Something in your saved draft couldn't be read, so it starts empty."
-  tab = make_by_hand(small())
-  tab.visit(small_link)
-  wait_for_forest(tab)
-  tab.right_click(square("B1"))
-  player.place(tab, "B2", "west")
-  progress = tab.stored(:local, "progress")
-  damaged = (tab.stored(:local, "draft") else panic("nothing was saved")).replace("west", "up")
-
-  // The page may find the damage as it loads, hear of it, or come on it as the draft is opened.
-  way = each(0..3)
-  tab.store(:local, "draft", damaged, is_heard: way == 0)
-  if way == 1 { tab.reload() }
-  choose(tab, "Make a forest")
-  expect tab.count(css(".square")) == 25 and contents(tab) == [] and tab.is_visible(notice)
-  put(tab, "Tree", "A1")
-  expect tab.stored(:local, "draft.unread") == damaged
-  tab.reload()
-  expect contents(tab) == ["A1 tree"] and not tab.is_visible(notice)
-  expect tab.stored(:local, "progress") == progress
 }

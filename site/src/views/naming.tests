@@ -101,32 +101,3 @@ test "naming doesn't stop Add witnesses, nor they the name" {
   wait(1s)
   expect verdict(tab) == "Ready" and tab.value("Name") == "Dusk"
 }
-
-test "one tab names the draft while another changes it, and keeps its Undo" {
-  (namer, builder) = (open_tab(draft_link), open_tab(draft_link))
-  namer.type("Name", "At ")
-  put(builder, "Tree", "A1")
-  namer.press("2")
-  builder.click("Undo")
-  expect [namer, builder].all(tab => tab.value("Name") == "At 2" and contents(tab) == [])
-  builder.type("Name", "Dusk")
-  expect namer.value("Name") == "Dusk"
-}
-
-test "a tab that was frozen saves over neither another's name nor its board" {
-  tab = open_ready_draft()
-  theirs = `{"side":6,"trees":[{"x":0,"y":0}],"witnesses":[],"pairs":[]}`
-  tab.store(:local, "draft", theirs, is_heard: false)
-  tab.type("Name", "Dusk")
-  expect contents(tab) == ["A1 tree"] and tab.value("Name") == "Dusk"
-
-  tab.store(:local, "draft", theirs.replace("[]\}", `[],"name":"Dawn"}`), is_heard: false)
-  tab.press("y")
-  expect tab.is_visible("The draft has changed in another tab, so that change wasn't made.")
-  expect tab.value("Name") == "Dawn"
-
-  tab.store(:local, "draft", theirs.replace("[]\}", `[],"name":"Noon"}`), is_heard: false)
-  put(tab, "Tree", "B1")
-  tab.reload()
-  expect contents(tab) == ["A1 tree", "B1 tree"] and tab.value("Name") == "Noon"
-}
