@@ -36,7 +36,11 @@ pub fn follow_hints_to_the_end(tab: BrowserTab) {
 pub const small_link = "/?forest=made-4-1-ggggaggtggggg1gg"
 pub const chapter_7_link = "/?forest=made-5-3-tgtggggg0g1gggbg2gggtgagg"
 
-// One of those links, with a name in it.
+// The first of them, under two names.
+pub const dusk_link = "/?forest=made-4-1-n4475736b-ggggaggtggggg1gg"
+pub const dawn_link = "/?forest=made-4-1-n4461776e-ggggaggtggggg1gg"
+
+// A link that has no name, with this one put in.
 pub fn named(link: Str, name: Str) -> Text {
   (front, some(squares)) = link.cut_last('-') else panic("that isn't a made forest's link")
   "{front}-n{codec.hex(name)}-{squares}"
@@ -84,6 +88,12 @@ pub fn contents(tab: BrowserTab) -> List<Text> {
     (what, account) = holds(tab, name).cut_text(" that ")
     if what == "grass" { none } else { "{name} {account else what}" }
   })
+}
+
+// The squares that have a No fox note, or in the draft a tree.
+pub fn marked(tab: BrowserTab) -> List<Text> {
+  mark = if tab.address() == draft_link { ", tree]" } else { ", marked no fox]" }
+  tab.screen().lines().filter(line => line.ends_with(mark)).map(line => Text(line[1..3]))
 }
 
 // Waits until the draft has been checked.

@@ -1,10 +1,15 @@
 import test_tabs { BrowserTab, css, open_tab }
-import ../player { heading, holds, named, place, small_link, square, wait_for_forest }
+import ../player {
+  dusk_link, heading, holds, marked, named, place, put, put_pairs, small_link, square, unfinished,
+  wait_for_forest,
+}
 import ../puzzles/published { published }
 import ../rules/sheet { Sheet }
 import ../words/phrases { square_label }
 
 with test_tabs
+
+const refusal = "That link doesn't lead to a forest, so here's another."
 
 fn heading_at(address: Str) -> List<Text> { heading(open_tab(address)) }
 
@@ -18,7 +23,7 @@ test "the address chooses the puzzle" {
 
 test "a broken link leads to the tale, and says so" {
   tab = open_tab("/?forest=tale-99")
-  expect tab.is_visible("That link doesn't lead to a forest, so here's another.")
+  expect tab.is_visible(refusal)
   expect tab.address() == "/?forest=tale-1"
 }
 
@@ -53,7 +58,7 @@ test "a made forest's link opens it in a browser with nothing saved" {
 fn expect_refused(tab: BrowserTab, link: Str, instead: Str) {
   tab.visit(link)
   wait_for_forest(tab)
-  expect tab.is_visible("That link doesn't lead to a forest, so here's another.")
+  expect tab.is_visible(refusal)
   expect tab.address() == "/?forest={instead}"
 }
 
@@ -83,4 +88,28 @@ test "a link opens with all of a name of 40 characters, and is refused with one 
 test "a named link is refused if its name can't be read, or its forest isn't Ready" {
   id = each("made-4-1-nff-ggggaggtggggg1gg", "made-4-1-n4475736b-ggggaggtgggggggg")
   expect_refused(open_tab("/"), "/?forest={id}", instead: "tale-1")
+}
+
+test "another spelling of a link opens the same puzzle, with the same save" {
+  tab = open_tab(dusk_link)
+  wait_for_forest(tab)
+  put(tab, "No fox", "B1")
+  tab.visit("/?forest=made-04-01-n4475736B-ggggaggtggggg1gg")
+  expect heading(tab) == ["A made forest", "Dusk", "0 of 1 pair"] and marked(tab) == ["B1"]
+  expect not tab.is_visible(refusal)
+  put(tab, "No fox", "C1")
+  expect marked(tab) == ["B1", "C1"] and unfinished(tab) == ["Dusk 4 × 4, 1 pair"]
+}
+
+test "Another forest is of the same size after a wild one, and a Thicket after a made one" {
+  (link, solution, wood, tally) = each(
+    ("/?forest=glade-0", "E2:south D4:south B5:east", "Glade ", "0 of 3 pairs"),
+    (small_link, "B2:west", "Thicket ", "0 of 5 pairs"),
+  )
+  tab = open_tab(link)
+  wait_for_forest(tab)
+  put_pairs(tab, solution)
+  tab.click("Another forest")
+  shown = heading(tab)
+  expect shown[0] == "A wild forest" and shown[1].starts_with(wood) and shown[2] == tally
 }

@@ -4,7 +4,7 @@ import random
 import test_tabs { BrowserTab, css, open_tab }
 import ../making/sample_drafts { small }
 import ../player {
-  choose, contents, holds, make_by_hand, pairs_drawn, place, put, small_link, square,
+  choose, contents, holds, make_by_hand, marked, pairs_drawn, place, put, small_link, square,
   wait_for_forest,
 }
 import ../puzzles/sample_saves { boards, mangle, sealed, save_with }
@@ -151,6 +151,21 @@ test "a stray quote or bracket is reported, and costs neither the seal nor the n
   tab = reload_damaged(whole => whole.replace(right, wrong))
   expect tab.is_visible(notice) and holds(tab, "A1") == "marked no fox"
   expect seals(tab) == ["1. The Boast"]
+}
+
+test "a misspelled name costs just what's under it" {
+  (right, wrong) = each(("sheets", "shoots"), ("solved", "salved"))
+  tab = reload_damaged(whole => whole.replace(right, wrong))
+  damaged = tab.stored(:local, "progress") else panic("nothing was saved")
+  expect damaged.contains(wrong) and tab.stored(:local, "progress.unread") == damaged
+  expect tab.is_visible(notice)
+  notes = marked(tab)
+  tab.visit("/?forest=tale-1")
+  if right == "sheets" {
+    expect notes == [] and pairs_drawn(tab) == 0 and seals(tab) == ["1. The Boast"]
+  } else {
+    expect notes == ["A1"] and holds(tab, "B2") == "fox heading west" and seals(tab) == []
+  }
 }
 
 test "where nothing could be kept, the page says so" {

@@ -1,7 +1,8 @@
-import test_tabs { BrowserTab, css, open_tab, wait }
-import ../making/sample_drafts { like_chapter_7, too_hard }
+import test_tabs { BrowserTab, becomes_true, css, open_tab, wait }
+import ../making/sample_drafts { draft_of, like_chapter_7, too_hard }
 import ../player {
-  contents, draft_link, holds, open_draft, open_ready_draft, put, put_pairs, square, verdict,
+  contents, draft_link, holds, make_by_hand, offers_link, open_draft, open_ready_draft, put,
+  put_pairs, square, verdict,
 }
 import ../rules/helpers { at }
 
@@ -68,4 +69,25 @@ test "changes are taken while it's checking, and an earlier draft's verdict neve
   }
 
   expect verdict(tab) == "More than one solution"
+}
+
+// It has a second solution, with C7 east, F5 west, H2 north and E3 south, that isn't found in time.
+test "where the search gives up, the page says so, and Add witnesses still makes it Ready" {
+  set_time_limit(5m)
+  draft = draft_of(
+    8,
+    trees: "F1 D3 H4 B5 A6 F6 B8 C8 D8 E8 F8 H8",
+    witnesses: "E1 G2 D4 F4 A5 C5 H5 C6 A7 E7 A8 G8",
+    pairs: "F7:west F3:east B6:north C2:south D6:west G6:south E5:east",
+  )
+  tab = make_by_hand(draft)
+  expect verdict(tab) == "The hints can't finish it"
+  expect tab.is_visible(
+    "They don't reach F7 west, F3 east, B6 north, C2 south, G6 south and E5 east. "
+      + "The search for another solution gave up."
+  )
+  expect tab.count(css(".unreached")) == 6
+  expect not offers_link(tab) and not tab.is_visible("Show another")
+  tab.click("Add witnesses")
+  expect becomes_true(1s, () => tab.is_visible("Ready"))
 }

@@ -1,6 +1,8 @@
 import test_tabs { css, open_tab, wait }
 import ../making/sample_drafts { small }
-import ../player { choose, contents, draft_link, holds, make_by_hand, put, put_pairs, square }
+import ../player {
+  choose, contents, draft_link, holds, make_by_hand, put, put_pairs, square, verdict,
+}
 
 with test_tabs
 
@@ -107,4 +109,14 @@ test "the draft outlasts a reload, and damage to the puzzles' save" {
   tab.store(:local, "progress", "oops")
   tab.reload()
   expect tab.count(css(".square")) == 16 and contents(tab) == small_contents
+}
+
+test "after Clear and a reload, just the size and the name are left" {
+  tab = make_by_hand(small())
+  tab.type("Name", "Dusk")
+  tab.click("Clear")
+  expect not tab.is_disabled("Undo")
+  tab.reload()
+  expect tab.count(css(".square")) == 16 and contents(tab) == [] and tab.value("Name") == "Dusk"
+  expect verdict(tab) == "Place a pair" and tab.is_disabled("Undo")
 }

@@ -1,6 +1,9 @@
 import test_tabs { BrowserTab, becomes_true, css, wait }
 import ../making/sample_drafts { draft_of, hopeless, seven_pairs }
-import ../player { contents, holds, open_draft, put, square, verdict }
+import ../player {
+  contents, copy_link, holds, make_by_hand, open_draft, put, put_pairs, square, verdict,
+  wait_for_forest,
+}
 
 with test_tabs
 
@@ -62,4 +65,22 @@ test "the witnesses are dropped by a change that's undone, by leaving, and by an
   wait(10s)
   expect (tab.count(css(".field .witness")) > 0) == (way == "nothing")
   if way.ends_with("heard") { expect tab.stored(:local, "draft") == theirs }
+}
+
+test "it can fail where witnesses that are placed by hand make the draft Ready" {
+  set_time_limit(2m)
+  pairs = "D2:north C1:north D4:west B2:south"
+  tab = make_by_hand(draft_of(5, trees: "B3 E3 E5", witnesses: "A1 A2 A3 B4 C5", pairs: pairs))
+  expect verdict(tab) == "More than one solution"
+  (before, saved) = (contents(tab), tab.stored(:local, "draft"))
+  add(tab)
+  expect tab.has_text(css(".toast"), "Adding witnesses failed")
+  expect contents(tab) == before and tab.stored(:local, "draft") == saved
+
+  put(tab, "Witness", "E1 E2 C3 A4 C4 A5")
+  expect verdict(tab) == "Ready" and copy_link(tab) == "/?forest=made-5-4-0ggg11ggg10t0gt00agg0g0gt"
+  tab.click("Play it")
+  wait_for_forest(tab)
+  put_pairs(tab, pairs)
+  expect tab.is_visible("Every report is true!")
 }

@@ -2,8 +2,8 @@
 import random
 import test_tabs { BrowserTab, css, open_tab, wait }
 import ../player {
-  choose, contents, copy_link, draft_link, holds, named, open_ready_draft, place, put, put_pairs,
-  small_link, square,
+  choose, contents, copy_link, dawn_link, draft_link, dusk_link, heading, holds, marked, named,
+  open_ready_draft, place, put, put_pairs, small_link, square, unfinished, wait_for_forest,
 }
 
 with test_tabs
@@ -11,12 +11,6 @@ with test_tabs
 const not_saved = "Your changes couldn't be saved on this device."
 
 fn says_dropped(tab: BrowserTab) -> Bool { tab.screen().contains("unsaved changes were dropped") }
-
-// The squares that have a No fox note, or in the draft a tree.
-fn marked(tab: BrowserTab) -> List<Text> {
-  mark = if tab.address() == draft_link { ", tree]" } else { ", marked no fox]" }
-  tab.screen().lines().filter(line => line.ends_with(mark)).map(line => Text(line[1..3]))
-}
 
 fn with_no_room(tab: BrowserTab, moves: fn()) {
   tab.set_storage_full(true)
@@ -236,4 +230,20 @@ test "making room by erasing the save doesn't drop the unsaved changes" {
   expect not says_dropped(tab)
   tab.reload()
   expect marked(tab) == ["A1", "C1", "D1"]
+}
+
+test "a puzzle's unsaved moves give way to a save under its other name" {
+  (dusk, dawn) = (open_tab(dusk_link), open_tab(dawn_link))
+  for tab in [dusk, dawn] { wait_for_forest(tab) }
+
+  put(dusk, "No fox", "A1")
+  expect marked(dawn) == ["A1"]
+  with_no_room(dusk, () => put(dusk, "No fox", "B1"))
+  put(dawn, "No fox", "C1")
+  expect marked(dusk) == ["A1", "C1"]
+  expect dusk.is_visible("“Dusk” was saved in another tab, so your unsaved changes were dropped.")
+  for (tab, name) in [(dusk, "Dusk"), (dawn, "Dawn")] {
+    expect heading(tab) == ["A made forest", name, "0 of 1 pair"]
+    expect unfinished(tab) == ["Dawn 4 × 4, 1 pair"]
+  }
 }

@@ -1,6 +1,6 @@
 import test_tabs { css, open_tab }
 import ../player {
-  chapter_7_link, choose, heading, holds, named, place, small_link, square, unfinished,
+  chapter_7_link, choose, heading, holds, marked, named, place, small_link, square, unfinished,
   wait_for_forest,
 }
 
@@ -197,4 +197,20 @@ test "a save with several names for a puzzle gives its fullest board, and any se
   expect heading(tab) == ["A made forest", "Dusk!", "1 of 1 pair"]
   expect holds(tab, "B2") == "fox heading west" and tab.is_visible("Every report is true!")
   expect tab.stored(:local, "progress.unread") is none
+}
+
+const save_with_dusk_and_dawn = `{"sheets":{`
+  + `"made-4-1-n4475736b-ggggaggtggggg1gg":`
+  + `{"pairs":[],"notes":[[{"x":0,"y":0},"no_fox"],[{"x":1,"y":0},"no_fox"]]},`
+  + `"made-4-1-n4461776e-ggggaggtggggg1gg":{"pairs":[],"notes":[[{"x":2,"y":0},"no_fox"]]}},`
+  + `"solved":[],"last_played":"made-4-1-n4461776e-ggggaggtggggg1gg"}`
+
+test "an older save opens under its last move's name, and is listed under its fullest board's" {
+  tab = open_tab("/")
+  tab.store(:local, "progress", save_with_dusk_and_dawn, is_heard: false)
+  tab.visit("/")
+  expect heading(tab) == ["A made forest", "Dawn", "0 of 1 pair"] and marked(tab) == ["A1", "B1"]
+  expect not tab.screen().contains("couldn't be read")
+  expect tab.stored(:local, "progress.unread") is none
+  expect unfinished(tab) == ["Dusk 4 × 4, 1 pair"]
 }
