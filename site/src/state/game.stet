@@ -1,11 +1,8 @@
 // The puzzle that's being played.
 import router
-import storage
 import worker
 import extra/undo
 import widgets/toasts
-import ../puzzles/progress { Progress }
-import ../puzzles/save { Save }
 import ../puzzles/walk { Puzzle, Walk }
 import ../rules/board { Refusal }
 import ../rules/forest { Forest }
@@ -13,22 +10,15 @@ import ../rules/grid { Cell, Pair }
 import ../rules/sheet { Note, Sheet }
 import ../rules/sight
 import ../words/phrases { why_refused }
-import ../words/titles { names_of }
 import ./address
-import ./damage
 import ./parade
+import ./saves
+import ./shared_save { shared_save }
 import ./sound
 
-// A slot whose save has failed stops hearing the other tabs, so this one is only written to.
-live writer = storage.slot(damage.save_key, Save {}, from_text: Save.read)
-live other_tabs = storage.watch(damage.save_key, on.outside_change: catch_up())
+live save = shared_save(saves.progress_rules, saves.progress_slot, on.caught_up: show_saved())
 
-// The save as this tab last saw it, and the moves that haven't found room in it.
-var seen_text = Storage.get(:local, damage.save_key)
-var seen = progress_in(@seen_text) else Progress()
-var unsaved = Progress()
-
-pub live progress = @seen.with_moves(@unsaved)
+pub live progress = @save.latest
 
 pub var walk = addressed_walk() else @progress.walk_to_resume()
 
@@ -51,8 +41,6 @@ pub live is_blank = @sheet == Sheet(@forest)
 pub live is_roped_off = parade.showing is not none
 
 fn addressed_walk() -> Walk? { Walk.from_id(try address.asked_for) }
-
-task check_on_loading { damage.check(@seen) }
 
 task follow_address {
   restart on address.asked_for
@@ -109,24 +97,7 @@ fn saved_sheet() -> Sheet {
   @progress.sheet_for(shown.walk, shown.forest)
 }
 
-// This is none if the save can't be read at all.
-fn progress_in(text: Text?) -> Progress? {
-  if text is some(written) { Progress.of(try Save.read(written)) } else { Progress() }
-}
-
-// Takes in what other tabs have saved.
-fn catch_up() {
-  text = Storage.get(:local, damage.save_key)
-  if text != @seen_text and progress_in(text) is some(newer) {
-    for link in @unsaved.give_way(@seen, newer) {
-      (_, title) = names_of(Walk.from_id(link) else panic("a move was made under no link"))
-      damage.report_dropped("“{title}”")
-    }
-
-    (@seen, @seen_text) = (newer, text)
-  }
-
-  damage.check(@seen)
+fn show_saved() {
   theirs = saved_sheet()
   if theirs != @sheet { resume(theirs) }
 }
@@ -181,29 +152,9 @@ pub fn redo_move() {
   if @history.redo(edit later) { adopt(later) }
 }
 
-// A tab that's frozen doesn't hear what the others save, so it has to look before it saves.
-fn was_overtaken() -> Bool {
-  before = copy @sheet
-  catch_up()
-  @sheet != before
-}
-
 fn adopt(take changed: Sheet) {
   played = @puzzle else return
-  if was_overtaken() {
-    toasts.show("This puzzle has changed in another tab, so that move wasn't made.")
-    return
-  }
-
-  @unsaved.record_move(played, changed)
-  save_moves()
+  if not @save.change(over: () => @sheet, moves => moves.record_move(played, changed)) { return }
   @was_just_solved = sight.is_solved(changed.board) and not @is_solved
   @sheet = changed
-}
-
-fn save_moves() {
-  @writer.set(@progress.save())
-  if @writer.has_failed { return }
-  (@seen, @unsaved) = (@progress, Progress())
-  @seen_text = Storage.get(:local, damage.save_key)
 }
