@@ -4,16 +4,15 @@ import ../rules/sheet { Sheet }
 import ../rules/sight
 import ./design { Design }
 import ./save { Save, SavedSheet }
-import ./walk { Puzzle, Walk, a_save_id_names_one_puzzle, an_id_reads_back }
+import ./walk { Puzzle, PuzzleId, Walk, WalkId, a_puzzle_id_names_one_puzzle, an_id_reads_back }
 
-// `link` is the id of the walk under which the last move was made, so it has any name.
-data Kept { link: Text, sheet: SavedSheet }
+// `walk_id` is that of the last move on this board, so it has the name that's listed.
+data Kept { walk_id: WalkId, sheet: SavedSheet }
 
-// Boards and seals are kept under `Walk.save_id`.
 pub type Progress {
-  boards: Map<Text, Kept> = Map(),
-  solved: Set<Text> = Set(),
-  last_played: Text = "",
+  boards: Map<PuzzleId, Kept> = Map(),
+  solved: Set<PuzzleId> = Set(),
+  last_played: WalkId = "",
 }
 
 pub fn Progress.new() -> Progress {
@@ -25,41 +24,46 @@ pub fn Progress.new() -> Progress {
 // An older save may have one puzzle under several names.
 pub fn Progress.of(save: Save) -> Progress {
   // It's sealed if any of them is.
-  claim every id: Text {
-    result.solved.has(id) == any link in save.solved { save_id_for(link) == id }
+  claim every puzzle_id: PuzzleId {
+    result.solved.has(puzzle_id)
+      == any walk_id in save.solved { puzzle_id_for(walk_id) == puzzle_id }
   }
 
   // It has one of their boards, with that board's name, and none of the others is fuller.
-  claim every id, kept in result.boards {
-    save_id_for(kept.link) == id and save.sheets.get(kept.link) == kept.sheet
+  claim every puzzle_id, kept in result.boards {
+    puzzle_id_for(kept.walk_id) == puzzle_id and save.sheets.get(kept.walk_id) == kept.sheet
   }
 
-  claim every link, sheet in save.sheets {
-    result.boards.get(save_id_for(link)) is some(kept) and not is_fuller(sheet, kept.sheet)
+  claim every walk_id, sheet in save.sheets {
+    result.boards.get(puzzle_id_for(walk_id)) is some(kept) and not is_fuller(sheet, kept.sheet)
   }
 
-  var boards = Map<Text, Kept>()
-  for link, sheet in save.sheets {
-    id = save_id_for(link)
-    if boards.get(id) is some(kept) and not is_fuller(sheet, kept.sheet) { continue }
-    boards[id] = Kept { link, sheet }
+  var boards = Map<PuzzleId, Kept>()
+  for walk_id, sheet in save.sheets {
+    puzzle_id = puzzle_id_for(walk_id)
+    if boards.get(puzzle_id) is some(kept) and not is_fuller(sheet, kept.sheet) { continue }
+    boards[puzzle_id] = Kept { walk_id, sheet }
   }
 
-  var solved = Set<Text>()
-  for link in save.solved { solved.add(save_id_for(link)) }
+  var solved = Set<PuzzleId>()
+  for walk_id in save.solved { solved.add(puzzle_id_for(walk_id)) }
 
   Progress { boards, solved, last_played: save.last_played }
 }
 
 // Another spelling of an id, such as "glade-007", is no walk's save, and is left as it is.
-fn save_id_for(link: Str) -> Text {
+fn puzzle_id_for(walk_id: Str) -> PuzzleId {
   claim every walk: Walk {
-    if walk.id() == link { result == walk.save_id() }
+    if walk.id() == walk_id { result == walk.puzzle_id() }
   } by {
     an_id_reads_back(walk)
   }
 
-  if Walk.from_id(link) is some(walk) and walk.id() == link { walk.save_id() } else { link }
+  if Walk.from_id(walk_id) is some(walk) and walk.id() == walk_id {
+    walk.puzzle_id()
+  } else {
+    PuzzleId(walk_id)
+  }
 }
 
 fn is_fuller(sheet: SavedSheet, other: SavedSheet) -> Bool {
@@ -73,8 +77,11 @@ fn is_fuller(sheet: SavedSheet, other: SavedSheet) -> Bool {
 }
 
 pub fn Progress.save(self) -> Save {
-  sheets = Map.of(@boards.values(), kept => (kept.link, kept.sheet))
-  Save { sheets, solved: @solved, last_played: @last_played }
+  sheets = Map.of(@boards.values(), kept => (kept.walk_id, kept.sheet))
+  var solved = Set<WalkId>()
+  for puzzle_id in @solved { solved.add(Text(puzzle_id)) }
+
+  Save { sheets, solved, last_played: @last_played }
 }
 
 // This is the only way that the page can save a move.
@@ -89,99 +96,101 @@ pub fn Progress.record_move(edit self, puzzle: Puzzle, sheet: Sheet) {
 
   claim every walk: Walk {
     walk.is_same_puzzle(puzzle.walk)
-      or identical(@boards.get(walk.save_id()), (old @boards).get(walk.save_id()))
+      or identical(@boards.get(walk.puzzle_id()), (old @boards).get(walk.puzzle_id()))
   }
 
   prove every walk: Walk {
-    walk.is_same_puzzle(puzzle.walk) == (walk.save_id() == puzzle.walk.save_id())
+    walk.is_same_puzzle(puzzle.walk) == (walk.puzzle_id() == puzzle.walk.puzzle_id())
   } by {
-    a_save_id_names_one_puzzle(walk, puzzle.walk)
+    a_puzzle_id_names_one_puzzle(walk, puzzle.walk)
   }
 
   @record(puzzle.walk, sheet)
 }
 
 fn Progress.record(edit self, walk: Walk, sheet: Sheet) {
-  // Playing a puzzle again never takes away the credit for it, or for any other.
-  claim every id in old @solved { @solved.has(id) }
-
-  // Solving a puzzle earns its seal, and nothing else does.
+  // Solving a puzzle earns its seal, and nothing else does. No seal is ever taken away.
   claim @has_solved(walk) == ((old self).has_solved(walk) or sight.is_solved(sheet.board))
   claim @last_played == walk.id()
-  claim @boards.get(walk.save_id()) is some(kept)
-    and kept.link == walk.id()
+  claim @boards.get(walk.puzzle_id()) is some(kept)
+    and kept.walk_id == walk.id()
     and kept.sheet.pairs == sheet.board.pairs
     and identical(kept.sheet.notes, sheet.notes)
-  claim every id: Text {
-    id == walk.save_id()
-      or (@solved.has(id) == (old @solved).has(id)
-        and identical(@boards.get(id), (old @boards).get(id)))
+  claim every puzzle_id: PuzzleId {
+    puzzle_id == walk.puzzle_id()
+      or (@solved.has(puzzle_id) == (old @solved).has(puzzle_id)
+        and identical(@boards.get(puzzle_id), (old @boards).get(puzzle_id)))
   }
 
   saved = SavedSheet { pairs: sheet.board.pairs, notes: sheet.notes }
   @last_played = walk.id()
-  @boards[walk.save_id()] = Kept { link: walk.id(), sheet: saved }
-  if sight.is_solved(sheet.board) { @solved.add(walk.save_id()) }
+  @boards[walk.puzzle_id()] = Kept { walk_id: walk.id(), sheet: saved }
+  if sight.is_solved(sheet.board) { @solved.add(walk.puzzle_id()) }
 }
 
 // The saved progress, with a tab's unsaved moves laid over it.
 pub fn Progress.with_moves(take self, unsaved: Progress) -> Progress {
   // It has every seal, and every saved board that those moves weren't made on.
-  claim every id: Text {
-    result.solved.has(id) == (@solved.has(id) or unsaved.solved.has(id))
+  claim every puzzle_id: PuzzleId {
+    result.solved.has(puzzle_id) == (@solved.has(puzzle_id) or unsaved.solved.has(puzzle_id))
   }
 
-  claim every id: Text {
-    result.boards.get(id)
-      == if unsaved.boards.has(id) { unsaved.boards.get(id) } else { @boards.get(id) }
+  claim every puzzle_id: PuzzleId {
+    result.boards.get(puzzle_id)
+      == if unsaved.boards.has(puzzle_id) {
+        unsaved.boards.get(puzzle_id)
+      } else {
+        @boards.get(puzzle_id)
+      }
   }
 
-  for id, kept in unsaved.boards { @boards[id] = kept }
-  for id in unsaved.solved { @solved.add(id) }
+  for puzzle_id, kept in unsaved.boards { @boards[puzzle_id] = kept }
+  for puzzle_id in unsaved.solved { @solved.add(puzzle_id) }
 
   if not unsaved.last_played.is_empty() { @last_played = unsaved.last_played }
   self
 }
 
 // Drops these unsaved moves from each puzzle that another tab has saved since `seen`, and returns
-// the links that they were made under.
-pub fn Progress.give_way(edit self, seen: Progress, newer: Progress) -> List<Text> {
+// the ids of the walks that they were made on.
+pub fn Progress.give_way(edit self, seen: Progress, newer: Progress) -> List<WalkId> {
   // What's left can't replace a board that this tab hasn't seen.
-  claim every id, _ in @boards {
-    not newer.boards.has(id) or newer.boards.get(id) == seen.boards.get(id)
+  claim every puzzle_id, _ in @boards {
+    not newer.boards.has(puzzle_id) or newer.boards.get(puzzle_id) == seen.boards.get(puzzle_id)
   }
 
   // Nothing is dropped without a word, nor from a puzzle whose save is as it was.
-  claim every id, kept in old @boards {
-    is_kept = @boards.get(id) == kept and @solved.has(id) == (old @solved).has(id)
-    is_unchanged =
-      newer.boards.get(id) == seen.boards.get(id) and newer.solved.has(id) == seen.solved.has(id)
-    is_kept or (result.has(kept.link) and not is_unchanged)
+  claim every puzzle_id, kept in old @boards {
+    is_kept =
+      @boards.get(puzzle_id) == kept and @solved.has(puzzle_id) == (old @solved).has(puzzle_id)
+    is_unchanged = newer.boards.get(puzzle_id) == seen.boards.get(puzzle_id)
+      and newer.solved.has(puzzle_id) == seen.solved.has(puzzle_id)
+    is_kept or (result.has(kept.walk_id) and not is_unchanged)
   }
 
-  overtaken = @boards.keys().filter(id => newer.has_saved_since(seen, id))
-  links = overtaken.filter_map(id => @boards.get(id)?.link)
-  @boards.retain((id, _) => not overtaken.has(id))
-  @solved.retain(id => not overtaken.has(id))
-  links
+  overtaken = @boards.keys().filter(puzzle_id => newer.has_saved_since(seen, puzzle_id))
+  walk_ids = overtaken.filter_map(puzzle_id => @boards.get(puzzle_id)?.walk_id)
+  @boards.retain((puzzle_id, _) => not overtaken.has(puzzle_id))
+  @solved.retain(puzzle_id => not overtaken.has(puzzle_id))
+  walk_ids
 }
 
 // No tab removes a board or a seal, so one that's gone was erased or damaged.
-fn Progress.has_saved_since(self, seen: Progress, id: Text) -> Bool {
-  (@boards.has(id) and @boards.get(id) != seen.boards.get(id))
-    or (@solved.has(id) and not seen.solved.has(id))
+fn Progress.has_saved_since(self, seen: Progress, puzzle_id: PuzzleId) -> Bool {
+  (@boards.has(puzzle_id) and @boards.get(puzzle_id) != seen.boards.get(puzzle_id))
+    or (@solved.has(puzzle_id) and not seen.solved.has(puzzle_id))
 }
 
 pub fn Progress.is_empty(self) -> Bool { @boards.size == 0 and @solved.size == 0 }
 
-pub fn Progress.has_solved(self, walk: Walk) -> Bool { @solved.has(walk.save_id()) }
+pub fn Progress.has_solved(self, walk: Walk) -> Bool { @solved.has(walk.puzzle_id()) }
 
 // A saved game is replayed move by move, so one that has been tampered with can't break a rule.
 pub fn Progress.sheet_for(self, walk: Walk, take forest: Forest) -> Sheet {
   claim result.board.forest == forest
 
   var sheet = Sheet(forest)
-  kept = @boards.get(walk.save_id()) else return sheet
+  kept = @boards.get(walk.puzzle_id()) else return sheet
   for cell, note in kept.sheet.notes { sheet.set_note(cell, note) }
 
   for pair in kept.sheet.pairs {
@@ -213,8 +222,8 @@ spec fn is_listed_before(first: Walk, second: Walk) -> Bool {
 // its last move. None has to be grown for this.
 pub fn Progress.unfinished(self) -> List<Walk> {
   claim every walk: Walk {
-    is_begun = @boards.get(walk.save_id()) is some(kept)
-      and kept.link == walk.id()
+    is_begun = @boards.get(walk.puzzle_id()) is some(kept)
+      and kept.walk_id == walk.id()
       and kept.sheet.pairs.size + kept.sheet.notes.size > 0
     result.has(walk) == (walk is not :tale(_) and is_begun and not @has_solved(walk))
   }
@@ -222,15 +231,15 @@ pub fn Progress.unfinished(self) -> List<Walk> {
   claim every i in 1..result.size { is_listed_before(result[i - 1], result[i]) }
 
   prove every walk: Walk { Walk.from_id(walk.id()) == walk } by { an_id_reads_back(walk) }
-  @boards.keys().filter_map(id => @unfinished_walk(id)).sorted_by(place_in_list)
+  @boards.keys().filter_map(puzzle_id => @unfinished_walk(puzzle_id)).sorted_by(place_in_list)
 }
 
-fn Progress.unfinished_walk(self, id: Str) -> Walk? {
-  kept = try @boards.get(id)
-  walk = try Walk.from_id(kept.link)
+fn Progress.unfinished_walk(self, puzzle_id: PuzzleId) -> Walk? {
+  kept = try @boards.get(puzzle_id)
+  walk = try Walk.from_id(kept.walk_id)
 
   // Another spelling of an id isn't the save that would be opened.
-  if walk.id() != kept.link or walk.save_id() != id { return none }
+  if walk.id() != kept.walk_id or walk.puzzle_id() != puzzle_id { return none }
   is_blank = kept.sheet.pairs.is_empty() and kept.sheet.notes.size == 0
   if walk is :tale(_) or is_blank or @has_solved(walk) { return none }
   walk
@@ -255,5 +264,5 @@ pub proof fn a_puzzle_has_one_save(progress: Progress, first: Design, second: De
     first == second
   }
 
-  a_save_id_names_one_puzzle(:made(first), :made(second))
+  a_puzzle_id_names_one_puzzle(:made(first), :made(second))
 }

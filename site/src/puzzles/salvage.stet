@@ -6,9 +6,9 @@ import json
 import ../rules/grid { Cell, Heading, Pair }
 import ../rules/sheet { Note }
 import ./save { Save, SavedSheet, is_bare }
-import ./walk { Walk }
+import ./walk { Walk, WalkId }
 
-fn walk_id_in(word: Str) -> Text? { (try Walk.from_id(word)).id() }
+fn walk_id_in(word: Str) -> WalkId? { (try Walk.from_id(word)).id() }
 
 const wrapping = ascii_set(`"[]{}`)
 

@@ -3,14 +3,18 @@ import json { Json }
 import ../rules/grid { Cell, Pair }
 import ../rules/sheet { Note }
 import ./salvage
+import ./walk { WalkId }
 
 pub data SavedSheet { pairs: List<Pair> = [], notes: Map<Cell, Note> = Map() }
 
-// Walks are named by their ids.
+// An older save may have one puzzle under several names, which `Progress.of` merges.
 pub data Save {
-  sheets: Map<Text, SavedSheet> = Map(),
-  solved: Set<Text> = Set(),
-  last_played: Text = "",
+  // A board is written with the name under which its last move was made.
+  sheets: Map<WalkId, SavedSheet> = Map(),
+
+  // A seal is written without a name, though an older save's may have one.
+  solved: Set<WalkId> = Set(),
+  last_played: WalkId = "",
 }
 
 pub SavedSheet is Json

@@ -29,7 +29,13 @@ pub type ChapterNumber = Int where 1 <= it <= chapter_count
 pub type Seed = Int where 0 <= it < seed_count
 pub type Walk = tale(ChapterNumber) | daily(time.Date) | wild(Wood, Seed) | made(Design)
 
-pub fn Walk.id(self) -> Text {
+// A walk's id has a made forest's name in it. It's what an address and a save are written in.
+pub type WalkId = Text
+
+// A puzzle's id leaves the name out, so it's the same for each walk through that puzzle.
+pub type PuzzleId = distinct Text
+
+pub fn Walk.id(self) -> WalkId {
   match self {
     :tale(number) => "tale-{number}"
     :daily(date) => "day-{date}"
@@ -60,8 +66,8 @@ fn Walk.unnamed(self) -> Walk {
   if self is :made(design) { :made(Design { ..design, name: none }) } else { self }
 }
 
-// This names the puzzle's board and its seal.
-pub fn Walk.save_id(self) -> Text { @unnamed().id() }
+// The puzzle's board and its seal are kept under this.
+pub fn Walk.puzzle_id(self) -> PuzzleId { PuzzleId(@unnamed().id()) }
 
 pub spec fn Walk.is_same_puzzle(self, other: Walk) -> Bool {
   match (self, other) {
@@ -71,8 +77,8 @@ pub spec fn Walk.is_same_puzzle(self, other: Walk) -> Bool {
 }
 
 // No puzzle has two saves, and no two puzzles share one.
-pub proof fn a_save_id_names_one_puzzle(first: Walk, second: Walk) {
-  claim (first.save_id() == second.save_id()) == first.is_same_puzzle(second)
+pub proof fn a_puzzle_id_names_one_puzzle(first: Walk, second: Walk) {
+  claim (first.puzzle_id() == second.puzzle_id()) == first.is_same_puzzle(second)
 
   an_id_reads_back(first.unnamed())
   an_id_reads_back(second.unnamed())

@@ -46,8 +46,8 @@ fn drop_overtaken_puzzles(
   seen: Progress,
   newer: Progress,
 ) -> List<Dropped> {
-  ids = unsaved.give_way(seen, newer)
-  ids.map(id => Dropped.puzzle(Walk.from_id(id) else panic("a move was made on no walk")))
+  walk_ids = unsaved.give_way(seen, newer)
+  walk_ids.map(id => Dropped.puzzle(Walk.from_id(id) else panic("a move was made on no walk")))
 }
 
 fn progress_damage(kept: Progress, text: Str) -> Text? {

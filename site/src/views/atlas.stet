@@ -83,7 +83,7 @@ view Choice(walk: Walk, on.choose, children: view()) {
   <a
     class="choice"
     href={address.link_to(walk)}
-    aria-current={if walk.save_id() == game.walk.save_id() and not address.is_making { "page" }}
+    aria-current={if walk.puzzle_id() == game.walk.puzzle_id() and not address.is_making { "page" }}
     on.click={on.choose()}
   >
     children()
