@@ -251,78 +251,38 @@ pub fn next_step(sheet: Sheet) -> Step? {
   needed.first()
 }
 
-// Goes as far as reasoning can, from an empty sheet.
-pub fn work_out(forest: Forest) -> Sheet { work_through(forest).0 }
+// The sheet that the solver ends with, and the steps that led there, in order.
+pub data Working { sheet: Sheet, steps: List<Step> }
 
-// It gives the steps that it took too, in order.
-fn work_through(forest: Forest) -> (Sheet, List<Step>) {
-  claim result.0.board.forest == forest
-  claim every pair in result.0.board.pairs {
-    any step in result.1 { step.places(pair) }
+// Goes as far as reasoning can, from an empty sheet.
+pub fn work_out(forest: Forest) -> Working {
+  claim result.sheet.board.forest == forest
+  claim every pair in result.sheet.board.pairs {
+    any step in result.steps { step.places(pair) }
   }
 
   claim every truth: Board {
     if sight.solves(truth, forest) {
-      result.0.is_partway_to(truth) and every step in result.1 { step.is_true_of(truth) }
+      result.sheet.is_partway_to(truth) and every step in result.steps { step.is_true_of(truth) }
     }
   }
 
   var sheet = Sheet(forest), taken = List<Step>()
   loop {
     // A link's reports may be impossible, and could then seem to call for a pair too many.
-    if sheet.board.pairs.size == forest.pair_count { return (sheet, taken) }
+    if sheet.board.pairs.size == forest.pair_count { return Working { sheet, steps: taken } }
     steps: List<Step> = if discovery(sheet) is some(step) { [step] } else { exclusions(sheet) }
-    if steps.is_empty() { return (sheet, taken) }
+    if steps.is_empty() { return Working { sheet, steps: taken } }
     sheet = with_steps(sheet, steps)
     taken.append(steps)
   }
-}
-
-// The first step that the solver takes from an empty sheet and this one lacks. `next_step` can
-// find none where this does, since a pair that's placed early may seem to explain a fright, though
-// another will hide it. The sheet has all that the step's reasons rest on, so they hold there too.
-pub fn missed_step(sheet: Sheet) -> Step? {
-  claim if result is some(step) { is_forced(step, sheet) }
-  claim every pair in work_out(sheet.board.forest).board.pairs {
-    sheet.board.pairs.has(pair) or result is not none
-  }
-
-  outlook = Outlook(sheet)
-  for step in work_through(sheet.board.forest).1 {
-    if step.is_news_to(sheet, outlook) { return step.within(outlook) }
-  }
-
-  none
-}
-
-fn Step.is_news_to(self, sheet: Sheet, outlook: Outlook) -> Bool {
-  match self {
-    :only_heading(pair, _) | :only_fright(pair, _, _) => not sheet.board.pairs.has(pair)
-    :must_be_fox(cell, _) => outlook.is_unknown(cell)
-    :cannot_be_fox(cell, _) => not outlook.pairs_from(cell).is_empty()
-  }
-}
-
-// The same step, without arguing against pairs that plainly have no room.
-fn Step.within(self, outlook: Outlook) -> Step {
-  match self {
-    :only_heading(pair, rejected) => :only_heading(pair, that_fit(rejected, outlook))
-    :only_fright(pair, witness, rejected) =>
-      :only_fright(pair, witness, that_fit(rejected, outlook))
-    :must_be_fox(_, _) => self
-    :cannot_be_fox(cell, rejected) => :cannot_be_fox(cell, that_fit(rejected, outlook))
-  }
-}
-
-fn that_fit(rejected: [Rejection], outlook: Outlook) -> List<Rejection> {
-  rejected.filter(it => outlook.fits(it.pair))
 }
 
 // The solution, if it can be reached with no guess. Every step is forced, so there's no other.
 pub fn solve(forest: Forest) -> Board? {
   claim if result is some(solution) { sight.is_only_solution(solution, forest) }
 
-  sheet = work_out(forest)
+  sheet = work_out(forest).sheet
   if not sight.is_solved(sheet.board) { return none }
   prove every truth: Board {
     if sight.solves(truth, forest) {

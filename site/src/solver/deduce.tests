@@ -17,7 +17,7 @@ test "all that's worked out from a blank sheet is true, in a large forest" {
   var found = 0
   for seed in 0..1500 {
     truth = large_scene(seed)
-    sheet = work_out(truth.forest)
+    sheet = work_out(truth.forest).sheet
     expect sheet.board.pairs.all(placed => truth.pairs.has(placed))
     expect sheet.notes.all((cell, note) => (note == :fox) == truth.pairs.any(it => it.fox == cell))
     found += sheet.board.pairs.size

@@ -86,7 +86,7 @@ fn nudge(draft: Board, edit rng: Rng) -> Board {
 
 // How much the solver leaves undone. A fox without a heading counts as half of a pair.
 fn shortfall(draft: Board) -> Int {
-  sheet = deduce.work_out(draft.forest)
+  sheet = deduce.work_out(draft.forest).sheet
   noted = draft.pairs.count(pair => sheet.note_at(pair.fox) == :fox)
   2 * (draft.pairs.size - sheet.board.pairs.size) - noted
 }

@@ -4,6 +4,7 @@ import ../rules/grid { Cell, Pair }
 import ../rules/sheet { Note, Sheet }
 import ../rules/sight
 import ./deduce { Step }
+import ./fallback
 
 pub type Hint = wrong_pair(Pair) | wrong_note(Cell, Note) | step(Step)
 
@@ -64,7 +65,7 @@ pub fn hint_for(sheet: Sheet) -> Hint? {
     }
   }
 
-  :step(try (deduce.next_step(sheet) else deduce.missed_step(sheet)))
+  :step(try (deduce.next_step(sheet) else fallback.missed_step(sheet)))
 }
 
 pub fn Hint.apply(self, edit sheet: Sheet) {

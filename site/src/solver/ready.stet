@@ -17,7 +17,7 @@ pub fn hinted_board(forest: Forest) -> Board {
   claim if sight.is_solved(result) { deduce.needs_no_guess(forest) }
 
   // There are no hints for a puzzle that the solver can't finish.
-  worked = deduce.work_out(forest).board
+  worked = deduce.work_out(forest).sheet.board
   if not sight.is_solved(worked) { return worked }
 
   // The hints take their steps in another order than the solver, so they have to be tried too. They

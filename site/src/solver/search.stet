@@ -23,7 +23,7 @@ pub fn find_another(known: Board, limit: Size?) -> Finding {
   }
 
   var tries_left = limit
-  explore(deduce.work_out(known.forest), known, known.forest.witnesses(), edit tries_left)
+  explore(deduce.work_out(known.forest).sheet, known, known.forest.witnesses(), edit tries_left)
 }
 
 fn explore(sheet: Sheet, known: Board, witnesses: [Witness], edit tries_left: Size?) -> Finding {

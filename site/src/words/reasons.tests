@@ -10,6 +10,7 @@ import ../rules/helpers { at }
 import ../rules/sheet { Sheet }
 import ../rules/sight
 import ../solver/deduce { Step }
+import ../solver/fallback
 import ../solver/scenes { large_scene, partway_to, truthful_scene }
 import ./advice { Advice, advice_for }
 
@@ -222,7 +223,7 @@ test "the reasons for a step that was missed are true of the player's own sheet"
   for seed in 0..3000 {
     truth = if seed % 10 == 0 { large_scene(seed) } else { truthful_scene(seed) }
     var sheet = partway_to(truth, seed + 1000)
-    while deduce.missed_step(sheet) is some(step) {
+    while fallback.missed_step(sheet) is some(step) {
       checked.append(check_and_take(step, edit sheet))
     }
   }
