@@ -10,7 +10,7 @@ import ./draft { Draft }
 // about three seconds.
 const search_limit = 50_000
 
-// `unreached` has the pairs that the hints don't get to.
+// `unreached` has the pairs that the hints don't get to without their fallback.
 pub type Appraisal =
   | no_pair
   | ready
@@ -31,7 +31,8 @@ pub fn appraise(draft: Draft) -> Appraisal {
   claim if result is :too_hard(unreached, is_search_over) {
     (every pair: Pair {
       unreached.has(pair)
-        == (mine.pairs.has(pair) and not ready.hinted_board(mine.forest).pairs.has(pair))
+        == (mine.pairs.has(pair)
+          and not ready.reached_without_fallback(mine.forest).pairs.has(pair))
     })
       and (if mine.forest.side <= 5 { is_search_over })
       and if is_search_over {
@@ -41,11 +42,11 @@ pub fn appraise(draft: Draft) -> Appraisal {
 
   board = draft.board
   if board.pairs.is_empty() { return :no_pair }
-  hinted = ready.hinted_board(board.forest)
-  if sight.is_solved(hinted) { return :ready }
+  reached = ready.reached_without_fallback(board.forest)
+  if sight.is_solved(reached) { return :ready }
   finding = search.find_another(board, limit: if draft.side() > 5 { search_limit } else { none })
   if finding is :another(other) { return :ambiguous(other) }
-  :too_hard(board.pairs.filter(pair => not hinted.pairs.has(pair)), finding is :no_other)
+  :too_hard(board.pairs.filter(pair => not reached.pairs.has(pair)), finding is :no_other)
 }
 
 // A verdict can take seconds to reach, so it's kept together with the draft that it's about.

@@ -37,7 +37,7 @@ pub fn with_witnesses(draft: Draft) -> Draft? {
   // A witness right beside a fox gives him away, so those are the first to go.
   added = empty_squares(draft).sorted_by(cell => not is_beside_fox(draft, cell))
 
-  // The solver is much quicker than the hints, and nearly always agrees with them.
+  // The solver is much quicker than `is_ready`, and nearly always agrees with it.
   proposed = thinned_by_solver(fuller, added)
   if is_ready(proposed) { fuller = proposed }
 

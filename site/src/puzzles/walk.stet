@@ -112,7 +112,7 @@ pub type Puzzle { pub readonly walk: Walk, pub readonly forest: Forest }
   // Whatever link it came from, it has one solution. A test says the same of each chapter.
   claim @walk is :tale(_) or (sight.has_one_solution(@forest) and deduce.needs_no_guess(@forest))
 
-// Anyone can write a made forest's link, so there's no puzzle unless the hints solve it.
+// Anyone can write a made forest's link, so there's no puzzle unless it's Ready.
 pub fn Puzzle.of(walk: Walk) -> Puzzle? {
   claim (result is none) == (walk is :made(_) and not ready.is_ready(walk.forest()))
   claim if result is some(puzzle) { puzzle.walk == walk }

@@ -1,12 +1,12 @@
-// Whether the hints solve a puzzle that a person has set.
+// Whether a puzzle that a person has set is Ready: the hints solve it from an empty board, without
+// the fallback hint. That one is only for a player who has gone ahead of them.
 import ../rules/board { Board }
 import ../rules/forest { Forest }
 import ../rules/sheet { Sheet }
 import ../rules/sight
 import ./deduce
 
-// The pairs that the hints reach from an empty board.
-pub fn hinted_board(forest: Forest) -> Board {
+pub fn reached_without_fallback(forest: Forest) -> Board {
   claim result.forest == forest
   claim every truth: Board {
     if sight.solves(truth, forest) {
@@ -20,8 +20,7 @@ pub fn hinted_board(forest: Forest) -> Board {
   worked = deduce.work_out(forest).sheet.board
   if not sight.is_solved(worked) { return worked }
 
-  // The hints take their steps in another order than the solver, so they have to be tried too. They
-  // get no help from `missed_step`, which is for a player who has gone ahead of them.
+  // The hints take their steps in another order than the solver, so they have to be tried too.
   var sheet = Sheet(forest)
   while deduce.next_step(sheet) is some(step) {
     invariant every truth: Board {
@@ -39,5 +38,5 @@ pub fn is_ready(forest: Forest) -> Bool {
     sight.has_one_solution(forest) and deduce.needs_no_guess(forest)
   }
 
-  sight.is_solved(hinted_board(forest))
+  sight.is_solved(reached_without_fallback(forest))
 }

@@ -7,7 +7,8 @@ import ./scenes { truthful_scene }
 
 expect chapters.all(chapter => is_ready(chapter.forest))
 
-test "a puzzle is ready exactly if pressing Hint again and again solves it" {
+// Hint has its fallback too, so it could in principle finish a puzzle that isn't Ready.
+test "of these random puzzles, pressing Hint again and again solves just the Ready ones" {
   var solved = 0
   for seed in 0..1000 {
     forest = truthful_scene(seed).forest
