@@ -4,7 +4,7 @@ import ../rules/forest { Witness }
 import ../rules/grid { Cell, Heading, Pair }
 import ../rules/sheet { Sheet }
 import ../rules/sight
-import ./deduce { Step, leads_to }
+import ./deduce { leads_to }
 import ./outlook { Outlook }
 
 pub type Finding = another(Board) | no_other | gave_up
@@ -105,9 +105,12 @@ fn with_pair(take sheet: Sheet, pair: Pair) -> Sheet {
   claim result.board.forest == sheet.board.forest
   claim every truth: Board {
     if sheet.is_partway_to(truth) and truth.pairs.has(pair) { result.is_partway_to(truth) }
+  } by {
+    unfold sheet.is_partway_to(truth)
+    unfold result.is_partway_to(truth)
   }
 
-  Step.only_heading(pair, []).apply(edit sheet)
+  sheet.place(pair) catch _ { panic("a pair that fits was refused") }
   sheet
 }
 
@@ -115,9 +118,12 @@ fn with_no_fox(take sheet: Sheet, cell: Cell) -> Sheet {
   claim result.board.forest == sheet.board.forest
   claim every truth: Board {
     if sheet.is_partway_to(truth) and not truth.has_fox(cell) { result.is_partway_to(truth) }
+  } by {
+    unfold sheet.is_partway_to(truth)
+    unfold result.is_partway_to(truth)
   }
 
-  Step.cannot_be_fox(cell, []).apply(edit sheet)
+  sheet.set_note(cell, :no_fox)
   sheet
 }
 
