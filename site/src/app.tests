@@ -2,7 +2,7 @@ import test_tabs { css, open_tab }
 import ./making/sample_drafts { like_chapter_7, seven_pairs }
 import ./making/recruit { with_witnesses }
 import ./player {
-  is_in_window, open_draft, open_on_phone, reach_by_keys, small_link, square, verdict,
+  is_in_window, open_draft, open_on_phone, reach_by_keys, small_link, square, appraisal,
   wait_for_forest,
 }
 
@@ -47,14 +47,14 @@ test "a phone that's held sideways shows the whole board, its buttons, and all o
   }
 }
 
-test "a phone shows all of an 8 by 8 draft, its tools and its verdict, either way up" {
+test "a phone shows all of an 8 by 8 draft, its tools and its appraisal, either way up" {
   set_time_limit(2m)
   (width, height) = each((390, 800), (800, 380))
   ready = with_witnesses(like_chapter_7().resized(8)) else panic("it failed")
   for draft in [seven_pairs(), ready] {
     tab = open_draft(draft)
     tab.resize(width, height)
-    if verdict(tab) != "Ready" { tab.click("Show another") }
+    if appraisal(tab) != "Ready" { tab.click("Show another") }
     expect tab.count(css(".square")) == 64 and tab.count(css(".tools button")) == 3
     shown = css(".square, .controls button, .appraisal :is(h3, button, a)")
     expect is_in_window(tab, shown, width, height)
@@ -72,7 +72,7 @@ test "a forest can be made and played by keys alone" {
   keys = "2 down enter down down right enter 3 up up right right enter 1 left left enter left"
   for key in keys.words() { tab.press(key) }
 
-  expect verdict(tab) == "Ready"
+  expect appraisal(tab) == "Ready"
   reach_by_keys(tab, "Play it")
   wait_for_forest(tab)
   reach_by_keys(tab, square("B2"))
@@ -91,7 +91,7 @@ test "a forest can be made and played by touch alone" {
   tab.finger_down(square("B2"), 20.0, 20.0)
   tab.finger_move(square("A2"), 20.0, 20.0)
   tab.finger_up()
-  expect verdict(tab) == "Ready"
+  expect appraisal(tab) == "Ready"
   tab.tap("Play it")
   wait_for_forest(tab)
   for control in [square("B2"), "Head west"] { tab.tap(control) }

@@ -97,7 +97,7 @@ pub fn marked(tab: BrowserTab) -> List<Text> {
 }
 
 // Waits until the draft has been checked.
-pub fn verdict(tab: BrowserTab) -> Text {
+pub fn appraisal(tab: BrowserTab) -> Text {
   expect becomes_true(1s, () => not tab.is_visible("Checking…"))
   tab.texts(css(".appraisal h3")).join("")
 }
@@ -112,7 +112,7 @@ pub fn open_draft(draft: Draft) -> BrowserTab {
 
 pub fn open_ready_draft() -> BrowserTab {
   tab = open_draft(small())
-  expect verdict(tab) == "Ready"
+  expect appraisal(tab) == "Ready"
   tab
 }
 

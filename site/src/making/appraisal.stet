@@ -1,4 +1,4 @@
-// The verdict on a draft: whether its puzzle is fit to be shared, and if not, why.
+// The appraisal of a draft: whether its puzzle is fit to be shared, and if not, why.
 import ../rules/board { Board }
 import ../rules/grid { Pair }
 import ../rules/sight
@@ -49,19 +49,19 @@ pub fn appraise(draft: Draft) -> Appraisal {
   :too_hard(board.pairs.filter(pair => not reached.pairs.has(pair)), finding is :no_other)
 }
 
-// A verdict can take seconds to reach, so it's kept together with the draft that it's about.
-pub type Appraised { draft: Draft, verdict: Appraisal }
-  claim @verdict == appraise(@draft)
+// An appraisal can take seconds to reach, so it's kept together with the draft that it's about.
+pub type Appraised { draft: Draft, appraisal: Appraisal }
+  claim @appraisal == appraise(@draft)
 
 pub fn Appraised.new(draft: Draft) -> Appraised {
-  claim result.verdict_on(draft) is not none
+  claim result.appraisal_of(draft) is not none
 
-  Appraised { draft, verdict: appraise(draft) }
+  Appraised { draft, appraisal: appraise(draft) }
 }
 
-pub fn Appraised.verdict_on(self, draft: Draft) -> Appraisal? {
+pub fn Appraised.appraisal_of(self, draft: Draft) -> Appraisal? {
   // It's never another draft's.
-  claim if result is some(verdict) { verdict == appraise(draft) }
+  claim if result is some(appraisal) { appraisal == appraise(draft) }
 
-  if draft == @draft { @verdict } else { none }
+  if draft == @draft { @appraisal } else { none }
 }

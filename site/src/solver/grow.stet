@@ -10,7 +10,7 @@ import ./deduce
 // `polish` is how many more moves to try, once the puzzle can be solved.
 pub data Recipe { side: Side, pairs: Size, witnesses: Size, trees: Size, polish: Size }
 
-// A draft that's still unsolvable after this many moves has probably settled in a bad corner.
+// A candidate that's still unsolvable after this many moves has probably settled in a bad corner.
 const patience = 250
 
 // Saved games and shared links name a puzzle by its seed, so a seed must keep giving the same one.
@@ -19,10 +19,10 @@ pub fn grow(recipe: Recipe, seed: Int) -> Forest {
 
   var rng = random.new(seed)
   loop {
-    var draft = scatter(recipe, edit rng)
-    if not make_solvable(edit draft, edit rng) { continue }
-    polish(edit draft, recipe.polish, edit rng)
-    forest = draft.forest
+    var candidate = scatter(recipe, edit rng)
+    if not make_solvable(edit candidate, edit rng) { continue }
+    polish(edit candidate, recipe.polish, edit rng)
+    forest = candidate.forest
     has_runner = forest.witnesses().any(witness => witness.report.fled)
 
     // Nothing is proved about the search, so the solver has the last word.
@@ -72,53 +72,53 @@ fn open_cell(board: Board, edit rng: Rng) -> Cell {
 }
 
 // Moves one pair, witness or tree.
-fn nudge(draft: Board, edit rng: Rng) -> Board {
-  from = rng.choice(draft.forest.cells().filter(cell => not draft.is_open(cell)))
+fn nudge(candidate: Board, edit rng: Rng) -> Board {
+  from = rng.choice(candidate.forest.cells().filter(cell => not candidate.is_open(cell)))
     else panic("a recipe is empty")
-  var forest = draft.forest
+  var forest = candidate.forest
   if not forest.is_grass(from) {
-    forest.set(open_cell(draft, edit rng), forest.tile(from))
+    forest.set(open_cell(candidate, edit rng), forest.tile(from))
     forest.set(from, Tile.grass)
   }
 
-  settle(forest, draft.pairs.filter(pair => not pair.covers(from)), edit rng)
+  settle(forest, candidate.pairs.filter(pair => not pair.covers(from)), edit rng)
 }
 
 // How much the solver leaves undone. A fox without a heading counts as half of a pair.
-fn shortfall(draft: Board) -> Int {
-  sheet = deduce.work_out(draft.forest).sheet
-  noted = draft.pairs.count(pair => sheet.note_at(pair.fox) == :fox)
-  2 * (draft.pairs.size - sheet.board.pairs.size) - noted
+fn shortfall(candidate: Board) -> Int {
+  sheet = deduce.work_out(candidate.forest).sheet
+  noted = candidate.pairs.count(pair => sheet.note_at(pair.fox) == :fox)
+  2 * (candidate.pairs.size - sheet.board.pairs.size) - noted
 }
 
-fn make_solvable(edit draft: Board, edit rng: Rng) -> Bool {
-  var least = shortfall(draft)
+fn make_solvable(edit candidate: Board, edit rng: Rng) -> Bool {
+  var least = shortfall(candidate)
   for _ in 0..patience {
     if least == 0 { break }
-    next = nudge(draft, edit rng)
+    next = nudge(candidate, edit rng)
     left = shortfall(next)
-    if left <= least { (draft, least) = (next, left) }
+    if left <= least { (candidate, least) = (next, left) }
   }
 
   least == 0
 }
 
-fn polish(edit draft: Board, moves: Size, edit rng: Rng) {
+fn polish(edit candidate: Board, moves: Size, edit rng: Rng) {
   for _ in 0..moves {
-    next = nudge(draft, edit rng)
-    if interest(next) >= interest(draft) and shortfall(next) == 0 { draft = next }
+    next = nudge(candidate, edit rng)
+    if interest(next) >= interest(candidate) and shortfall(next) == 0 { candidate = next }
   }
 }
 
-fn interest(draft: Board) -> Int {
-  draft.forest.witnesses().sum(witness => witness_interest(draft, witness))
+fn interest(candidate: Board) -> Int {
+  candidate.forest.witnesses().sum(witness => witness_interest(candidate, witness))
 }
 
 // A fox that's seen from afar is harder to place, and a witness with a wide view says more.
-fn witness_interest(draft: Board, witness: Witness) -> Int {
+fn witness_interest(candidate: Board, witness: Witness) -> Int {
   Heading.all.sum(toward => {
-    distance = min(sight.reach(draft, witness.cell, toward), 3)
-    sees_fox = sight.sighting(draft, witness.cell, toward) != :no_fox
+    distance = min(sight.reach(candidate, witness.cell, toward), 3)
+    sees_fox = sight.sighting(candidate, witness.cell, toward) != :no_fox
     if sees_fox { 2 * distance } else { min(distance - 1, 1) }
   })
 }

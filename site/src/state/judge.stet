@@ -1,4 +1,4 @@
-// Works out the verdict on the draft, after each change.
+// Works out the appraisal of the draft, after each change.
 import worker
 import ../making/appraisal { Appraisal, Appraised }
 import ../puzzles/design { Design }
@@ -11,21 +11,21 @@ var latest: Appraised? = none
 var wants_other = false
 
 // This is none while the draft is being checked.
-pub live verdict: Appraisal? = if maker.current.board.pairs.is_empty() {
+pub live appraisal: Appraisal? = if maker.current.board.pairs.is_empty() {
   :no_pair
 } else {
-  @latest?.verdict_on(maker.current)
+  @latest?.appraisal_of(maker.current)
 }
 
 // Only a ready draft can be played or shared.
-pub live shared: Walk? = if @verdict is some(:ready) {
+pub live shared: Walk? = if @appraisal is some(:ready) {
   :made(Design.of(maker.current, name: maker.forest_name))
 } else {
   none
 }
 
 // The other solution, if it's being shown.
-pub live other: Board? = if @wants_other and @verdict is some(:ambiguous(found)) {
+pub live other: Board? = if @wants_other and @appraisal is some(:ambiguous(found)) {
   found
 } else {
   none
@@ -33,7 +33,7 @@ pub live other: Board? = if @wants_other and @verdict is some(:ambiguous(found))
 
 // A change stops this, along with its worker.
 task check_draft {
-  run while address.is_making and @verdict is none
+  run while address.is_making and @appraisal is none
   restart on maker.current
 
   asked = copy maker.current

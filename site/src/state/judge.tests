@@ -2,7 +2,7 @@ import test_tabs { BrowserTab, becomes_true, css, open_tab, wait }
 import ../making/sample_drafts { draft_of, like_chapter_7, too_hard }
 import ../player {
   contents, draft_link, holds, make_by_hand, offers_link, open_draft, open_ready_draft, put,
-  put_pairs, square, verdict,
+  put_pairs, square, appraisal,
 }
 import ../rules/helpers { at }
 
@@ -13,21 +13,21 @@ fn other_drawn(tab: BrowserTab) -> Text? { tab.attribute(css(".another .carpet")
 
 const a3_north = "translate(0 200) rotate(0)"
 
-test "the verdict follows a draft as it's built, and Show another leaves it unchanged" {
+test "the appraisal follows a draft as it's built, and Show another leaves it unchanged" {
   tab = open_tab(draft_link)
   expect tab.is_visible("Place a pair")
   tab.click("4 × 4")
   put(tab, "Witness", "A2")
   expect tab.is_visible("Place a pair") and contents(tab) == ["A2 saw no fox and stayed calm"]
   put_pairs(tab, "B2:west")
-  expect verdict(tab) == "More than one solution" and tab.count(css(".another")) == 0
+  expect appraisal(tab) == "More than one solution" and tab.count(css(".another")) == 0
   (before, saved) = (contents(tab), tab.stored(:local, "draft"))
   tab.click("Show another")
   expect other_drawn(tab) == "translate(200 100) rotate(270)" or other_drawn(tab) == a3_north
   expect contents(tab) == before and tab.stored(:local, "draft") == saved
 
   put(tab, "Tree", "D2")
-  expect verdict(tab) == "More than one solution" and tab.count(css(".another")) == 0
+  expect appraisal(tab) == "More than one solution" and tab.count(css(".another")) == 0
   tab.click("Show another")
   expect other_drawn(tab) == a3_north and tab.count(css(".replaced .pair.west")) == 1
   expect tab.is_visible("The other has A3 north, in blue, in place of your B2 west.")
@@ -35,12 +35,12 @@ test "the verdict follows a draft as it's built, and Show another leaves it unch
   expect tab.count(css(".another, .replaced")) == 0
 
   put(tab, "Witness", "B4")
-  expect holds(tab, "B4").ends_with("saw 1 fox and stayed calm") and verdict(tab) == "Ready"
+  expect holds(tab, "B4").ends_with("saw 1 fox and stayed calm") and appraisal(tab) == "Ready"
 }
 
 test "the pairs that both solutions have are drawn as they were" {
   tab = open_draft(like_chapter_7().with_fixture(at("C5"), none))
-  expect verdict(tab) == "More than one solution"
+  expect appraisal(tab) == "More than one solution"
   tab.click("Show another")
   expect tab.is_visible("The other has B5 west, in blue, in place of your B2 east.")
   expect other_drawn(tab) == "translate(100 400) rotate(270)"
@@ -49,12 +49,12 @@ test "the pairs that both solutions have are drawn as they were" {
 
 test "a draft that the hints can't finish has the pairs that they don't reach marked" {
   tab = open_draft(too_hard())
-  expect verdict(tab) == "The hints can't finish it"
+  expect appraisal(tab) == "The hints can't finish it"
   expect tab.is_visible("They don't reach A3 west. There's no other solution.")
   expect tab.attribute(css(".unreached rect"), "transform") == "translate(0 200) rotate(270)"
 }
 
-test "changes are taken while it's checking, and an earlier draft's verdict never shows" {
+test "changes are taken while it's checking, and an earlier draft's appraisal never shows" {
   tab = open_ready_draft()
   tab.click("Witness")
 
@@ -68,7 +68,7 @@ test "changes are taken while it's checking, and an earlier draft's verdict neve
     expect not tab.is_visible(wrong)
   }
 
-  expect verdict(tab) == "More than one solution"
+  expect appraisal(tab) == "More than one solution"
 }
 
 // It has a second solution, with C7 east, F5 west, H2 north and E3 south, that isn't found in time.
@@ -81,7 +81,7 @@ test "where the search gives up, the page says so, and Add witnesses still makes
     pairs: "F7:west F3:east B6:north C2:south D6:west G6:south E5:east",
   )
   tab = make_by_hand(draft)
-  expect verdict(tab) == "The hints can't finish it"
+  expect appraisal(tab) == "The hints can't finish it"
   expect tab.is_visible(
     "They don't reach F7 west, F3 east, B6 north, C2 south, G6 south and E5 east. "
       + "The search for another solution gave up."

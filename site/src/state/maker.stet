@@ -24,7 +24,7 @@ live latest = @save.latest.or_empty()
 pub var current = saved_draft()
 pub var history = undo.History<Draft>.new()
 
-// The name is no part of `current`, so it's no step for Undo, and needs no new verdict.
+// The name is no part of `current`, so it's no step for Undo, and needs no new appraisal.
 pub live forest_name = @latest.name
 
 pub live is_blank = @current == Draft(@current.side())

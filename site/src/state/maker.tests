@@ -1,7 +1,7 @@
 import test_tabs { css, open_tab, wait }
 import ../making/sample_drafts { small }
 import ../player {
-  choose, contents, draft_link, holds, make_by_hand, put, put_pairs, square, verdict,
+  choose, contents, draft_link, holds, make_by_hand, put, put_pairs, square, appraisal,
 }
 
 with test_tabs
@@ -118,5 +118,5 @@ test "after Clear and a reload, just the size and the name are left" {
   expect not tab.is_disabled("Undo")
   tab.reload()
   expect tab.count(css(".square")) == 16 and contents(tab) == [] and tab.value("Name") == "Dusk"
-  expect verdict(tab) == "Place a pair" and tab.is_disabled("Undo")
+  expect appraisal(tab) == "Place a pair" and tab.is_disabled("Undo")
 }

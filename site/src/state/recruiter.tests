@@ -1,7 +1,7 @@
 import test_tabs { BrowserTab, becomes_true, css, wait }
 import ../making/sample_drafts { draft_of, hopeless, seven_pairs }
 import ../player {
-  contents, copy_link, holds, make_by_hand, open_draft, put, put_pairs, square, verdict,
+  contents, copy_link, holds, make_by_hand, open_draft, put, put_pairs, square, appraisal,
   wait_for_forest,
 }
 
@@ -22,12 +22,12 @@ test "seven pairs get witnesses in one step, with none to spare, unless the draf
   tab.click(square("A1"))
   expect tab.is_visible("A forest has at most 7 pairs. Take one away first.")
   add(tab)
-  expect verdict(tab) == "Ready"
+  expect appraisal(tab) == "Ready"
   fuller = contents(tab)
   expect fuller.filter(it => not it.contains("saw")) == pairs
   for witness in fuller.filter(it => it.contains("saw")) {
     tab.press_in(square(witness[..2]), "delete")
-    expect verdict(tab) != "Ready"
+    expect appraisal(tab) != "Ready"
     tab.press("ctrl+z")
   }
 
@@ -71,14 +71,15 @@ test "it can fail where witnesses that are placed by hand make the draft Ready" 
   set_time_limit(2m)
   pairs = "D2:north C1:north D4:west B2:south"
   tab = make_by_hand(draft_of(5, trees: "B3 E3 E5", witnesses: "A1 A2 A3 B4 C5", pairs: pairs))
-  expect verdict(tab) == "More than one solution"
+  expect appraisal(tab) == "More than one solution"
   (before, saved) = (contents(tab), tab.stored(:local, "draft"))
   add(tab)
   expect tab.has_text(css(".toast"), "Adding witnesses failed")
   expect contents(tab) == before and tab.stored(:local, "draft") == saved
 
   put(tab, "Witness", "E1 E2 C3 A4 C4 A5")
-  expect verdict(tab) == "Ready" and copy_link(tab) == "/?forest=made-5-4-0ggg11ggg10t0gt00agg0g0gt"
+  expect appraisal(tab) == "Ready"
+    and copy_link(tab) == "/?forest=made-5-4-0ggg11ggg10t0gt00agg0g0gt"
   tab.click("Play it")
   wait_for_forest(tab)
   put_pairs(tab, pairs)

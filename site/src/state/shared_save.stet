@@ -6,7 +6,7 @@ import json { Json }
 import storage
 import widgets/toasts
 import ../puzzles/walk { Walk }
-import ../words/titles { names_of }
+import ../words/titles { title_of }
 import ./damage
 
 // What lost its unsaved changes.
@@ -106,7 +106,7 @@ pub helper shared_save<Held: Copy + Owned, Written: Json + Copy + Owned>(
 // This usually happens while the tab is out of sight, so it stays until it's dismissed.
 fn say_dropped(lost: Dropped) {
   what = match lost {
-    :puzzle(walk) => "“{names_of(walk).1}”"
+    :puzzle(walk) => "“{title_of(walk)}”"
     :draft => "The draft"
   }
 

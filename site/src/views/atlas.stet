@@ -6,7 +6,7 @@ import ../puzzles/walk { Walk, Wood, chapter_count }
 import ../rules/forest { Forest }
 import ../state/address
 import ../state/game
-import ../words/titles { names_of }
+import ../words/titles { title_of }
 import ./pieces { onto, view_box }
 import ./scroll { Scroll }
 
@@ -70,7 +70,7 @@ pub view Atlas(on.close) {
                 "{design.side} × {design.side}, {design.pair_count.with_noun("pair", "pairs")}"
               </span>
             } else {
-              <strong>{names_of(walk).1}</strong>
+              <strong>{title_of(walk)}</strong>
             }
           </Choice>
         }

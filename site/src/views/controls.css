@@ -19,7 +19,7 @@ button { padding-inline: 0.25rem; gap: 0.3rem }
   .tools svg { width: 1.3rem; height: 1.3rem }
 }
 
-/* On a phone, this makes room for the name, so that the verdict stays in view. */
+/* On a phone, this makes room for the name, so that the appraisal stays in view. */
 @media (max-width: 52rem), (orientation: landscape) and (max-height: 30rem) {
   .drafting { gap: 0.2rem }
   .drafting button { min-height: 2.25rem; padding-block: 0 }

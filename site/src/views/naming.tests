@@ -2,7 +2,7 @@ import test_tabs { css, open_tab, wait }
 import ../making/sample_drafts { like_chapter_7, seven_pairs }
 import ../player {
   chapter_7_link, contents, copy_link, draft_link, heading, named, open_draft, open_ready_draft,
-  place, put, put_pairs, small_link, verdict,
+  place, put, put_pairs, small_link, appraisal,
 }
 
 with test_tabs
@@ -37,7 +37,7 @@ test "a friend's forest has exactly the name, as plain text, and exactly the puz
 test "Play it opens the forest under its name" {
   tab = open_draft(like_chapter_7())
   tab.type("Name", "Three Cousins")
-  expect verdict(tab) == "Ready"
+  expect appraisal(tab) == "Ready"
   tab.click("Play it")
   expect heading(tab) == ["A made forest", "Three Cousins", "0 of 3 pairs"]
   expect tab.address() == named(chapter_7_link, "Three Cousins") and tab.count(css("input")) == 0
@@ -83,7 +83,7 @@ test "Escape and Undo's keys do nothing to the board from the field" {
   put(tab, "Tree", "A1 B1")
   tab.click("Undo")
   whole = contents(tab)
-  expect verdict(tab) == "More than one solution"
+  expect appraisal(tab) == "More than one solution"
   tab.click("Show another")
   tab.type("Name", "Dusk")
   for key in ["escape", "enter", "shift+left", "delete", "ctrl+z", "ctrl+shift+z"] {
@@ -99,5 +99,5 @@ test "naming doesn't stop Add witnesses, nor they the name" {
   tab.type("Name", "Dusk")
   expect tab.is_visible("Adding witnesses…")
   wait(1s)
-  expect verdict(tab) == "Ready" and tab.value("Name") == "Dusk"
+  expect appraisal(tab) == "Ready" and tab.value("Name") == "Dusk"
 }

@@ -3,7 +3,7 @@ import ../making/sample_drafts { like_chapter_7, too_hard }
 import ../player {
   chapter_7_link, choose, contents, copy_link, draft_link, follow_hints_to_the_end, holds,
   offers_link, open_draft, open_ready_draft, pairs_drawn, put, put_pairs, small_link, square,
-  verdict, wait_for_forest,
+  appraisal, wait_for_forest,
 }
 
 with test_tabs
@@ -14,14 +14,14 @@ test "the link goes with a change, and Undo brings back the same one" {
   expect tab.is_visible("The link has been copied.")
   tab.press_in(square("B2"), "shift+up")
   expect not offers_link(tab)
-  expect verdict(tab) != "Ready" and not offers_link(tab)
+  expect appraisal(tab) != "Ready" and not offers_link(tab)
   tab.click("Undo")
-  expect verdict(tab) == "Ready" and copy_link(tab) == small_link
+  expect appraisal(tab) == "Ready" and copy_link(tab) == small_link
 }
 
 test "a draft that the hints can't finish has no link" {
   tab = open_draft(too_hard())
-  expect verdict(tab) != "Ready" and not offers_link(tab)
+  expect appraisal(tab) != "Ready" and not offers_link(tab)
 }
 
 test "the same puzzle has the same link, however it was built" {
@@ -31,7 +31,7 @@ test "the same puzzle has the same link, however it was built" {
   put(tab, "Tree", "E1 D2")
   put(tab, "Witness", "B4 A2")
   tab.click("4 × 4")
-  expect verdict(tab) == "Ready" and copy_link(tab) == small_link
+  expect appraisal(tab) == "Ready" and copy_link(tab) == small_link
 }
 
 test "one Undo brings back a draft that was made smaller, and its link" {
@@ -44,7 +44,7 @@ test "one Undo brings back a draft that was made smaller, and its link" {
     "B4 saw 1 fox and stayed calm",
   ]
   tab.click("Undo")
-  expect contents(tab) == whole and verdict(tab) == "Ready" and copy_link(tab) == chapter_7_link
+  expect contents(tab) == whole and appraisal(tab) == "Ready" and copy_link(tab) == chapter_7_link
 }
 
 test "a draft with chapter 7's reports is played and sealed apart from chapter 7" {
@@ -53,9 +53,9 @@ test "a draft with chapter 7's reports is played and sealed apart from chapter 7
   put(tab, "Tree", "A1 C1 A5")
   put(tab, "Witness", "D2 A3 E3 B4")
   put_pairs(tab, "B2:east C3:south E4:north")
-  expect verdict(tab) != "Ready" and not offers_link(tab)
+  expect appraisal(tab) != "Ready" and not offers_link(tab)
   put(tab, "Witness", "C5")
-  expect verdict(tab) == "Ready" and copy_link(tab) == chapter_7_link
+  expect appraisal(tab) == "Ready" and copy_link(tab) == chapter_7_link
   expect tab.count(css(".marchers")) == 0 and tab.stored(:local, "progress") is none
   made = contents(tab)
 

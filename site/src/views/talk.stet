@@ -19,7 +19,7 @@ const wild_story =
 
 const wild_lesson = "There's just one way to do it, and it needs no guess."
 
-pub table advice(tool: hand.Tool) -> Str {
+pub table tool_help(tool: hand.Tool) -> Str {
   :pair    => "Pick the fox's square and then an arrow, or drag from it the way he walks. Press a pair to remove it."
   :fox     => "Mark a square where you know there's a fox, but not his heading."
   :no_fox  => "Mark squares where no fox can be. A tiger may still stand on them."
@@ -43,7 +43,7 @@ pub view Talk() {
         <h3>{phrases.goal(game.forest)}</h3>
         <p>{@chapter?.lesson else wild_lesson}</p>
         <Legend/>
-        <p class="muted">{advice(hand.tool)}</p>
+        <p class="muted">{tool_help(hand.tool)}</p>
       </div>
     }
     if @speaker is some(witness) and not game.is_solved { <Statement witness={witness}/> }

@@ -2,7 +2,7 @@
 import ../art/fox { FoxFace }
 import ../state/desk
 import ../state/game
-import ../words/titles { names_of }
+import ../words/titles { kind_of, title_of }
 
 pub view Title() {
   live placed = desk.board.pairs.size
@@ -10,14 +10,11 @@ pub view Title() {
   live is_named = not desk.is_making and game.walk is :made(design) and design.name is not none
 
   <div class="title">
-    (kind, name) = if desk.is_making {
-      (Text("Your draft"), Text("Make a forest"))
-    } else {
-      names_of(game.walk)
-    }
+    kind: Text = if desk.is_making { "Your draft" } else { kind_of(game.walk) }
+    title: Text = if desk.is_making { "Make a forest" } else { title_of(game.walk) }
     <hgroup>
       <p>{kind}</p>
-      <h2 class.given-name={@is_named}><bdi>{name}</bdi></h2>
+      <h2 class.given-name={@is_named}><bdi>{title}</bdi></h2>
     </hgroup>
     <div class="tally" class.unknown={desk.is_growing}>
       <div>

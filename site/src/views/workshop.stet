@@ -1,4 +1,4 @@
-// The verdict on a draft: its words, and its marks on the board.
+// The appraisal of a draft: its words, and its marks on the board.
 import ../making/appraisal { Appraisal }
 import ../rules/board { Board }
 import ../state/desk
@@ -8,9 +8,9 @@ import ../state/recruiter
 import ../words/phrases { pair_names }
 import ./pieces { PairPiece, PairRing }
 import ./sharing { Sharing }
-import ./talk { Statement, advice }
+import ./talk { Statement, tool_help }
 
-table headline(verdict: Appraisal?) -> Str {
+table headline(appraisal: Appraisal?) -> Str {
   none                  => "Checking…"
   some(:no_pair)        => "Place a pair"
   some(:ready)          => "Ready"
@@ -20,9 +20,9 @@ table headline(verdict: Appraisal?) -> Str {
 
 pub view Workshop() {
   <div class="workshop" tabindex="-1">
-    <div class="leaf appraisal" class.ready={judge.verdict is some(:ready)}>
-      <h3 role="status">{headline(judge.verdict)}</h3>
-      match judge.verdict {
+    <div class="leaf appraisal" class.ready={judge.appraisal is some(:ready)}>
+      <h3 role="status">{headline(judge.appraisal)}</h3>
+      match judge.appraisal {
         none => <p>"You can go on changing the draft."</p>
         some(:no_pair) => <p>"Then add witnesses and trees, until no other answer fits."</p>
         some(:ready) => <p>"It has one solution, and needs no guess."</p>
@@ -38,12 +38,12 @@ pub view Workshop() {
       }
       if judge.shared is some(walk) { <Sharing walk={walk}/> }
       <div class="row">
-        if judge.verdict is not some(:no_pair | :ready) {
+        if judge.appraisal is not some(:no_pair | :ready) {
           <button aria-busy={recruiter.add_witnesses.running} on.click={recruiter.add_witnesses()}>
             if recruiter.add_witnesses.running { "Adding witnesses…" } else { "Add witnesses" }
           </button>
         }
-        if judge.verdict is some(:ambiguous(_)) {
+        if judge.appraisal is some(:ambiguous(_)) {
           <button on.click={judge.show_other(judge.other is none)}>
             if judge.other is none { "Show another" } else { "Show just mine" }
           </button>
@@ -53,7 +53,7 @@ pub view Workshop() {
     if hand.listening is some(cell) and desk.forest.witness_at(cell) is some(witness) {
       <Statement witness={witness}/>
     }
-    <p class="muted">{advice(hand.tool)}</p>
+    <p class="muted">{tool_help(hand.tool)}</p>
   </div>
 }
 
@@ -81,7 +81,7 @@ pub view DraftPairs(board: Board) {
       <g class="another"><PairPiece pair={pair}/></g>
     }
   }
-  if judge.verdict is some(:too_hard(unreached, _)) {
+  if judge.appraisal is some(:too_hard(unreached, _)) {
     for pair in unreached key pair { <g class="unreached"><PairRing pair={pair}/></g> }
   }
 }
