@@ -118,9 +118,6 @@ fn with_no_fox(take sheet: Sheet, cell: Cell) -> Sheet {
   claim result.board.forest == sheet.board.forest
   claim every truth: Board {
     if sheet.is_partway_to(truth) and not truth.has_fox(cell) { result.is_partway_to(truth) }
-  } by {
-    unfold sheet.is_partway_to(truth)
-    unfold result.is_partway_to(truth)
   }
 
   sheet.set_note(cell, :no_fox)
