@@ -2,8 +2,8 @@ import test_tabs { css, open_tab }
 import ./making/sample_drafts { like_chapter_7, seven_pairs }
 import ./making/recruit { with_witnesses }
 import ./player {
-  is_in_window, open_draft, open_on_phone, reach_by_keys, small_link, square, appraisal,
-  wait_for_forest,
+  appraisal, choose, contents, copy_link, dusk_link, is_in_window, open_draft, open_on_phone, place,
+  put, reach_by_keys, small_link, square, wait_for_forest,
 }
 
 with test_tabs
@@ -14,6 +14,24 @@ test "the first chapter's forest is drawn" {
   expect tab.count(css(".field .leafy")) == 4
   expect tab.texts(css(".field .report.fled")) == ["1"]
   expect tab.attribute(css(".field .witness"), "transform") == "translate(0 100)"
+}
+
+test "the README's example runs as it's shown" {
+  tab = open_tab(small_link)
+  wait_for_forest(tab)
+  expect contents(tab) == ["A2 saw 1 fox and ran", "D2 tree", "B4 saw 1 fox and stayed calm"]
+  place(tab, "B2", "west")
+  expect tab.is_visible("Every report is true!")
+
+  choose(tab, "Make a forest")
+  tab.click("4 × 4")
+  place(tab, "B2", "west")
+  expect appraisal(tab) == "More than one solution"
+  put(tab, "Witness", "A2 B4")
+  put(tab, "Tree", "D2")
+  expect appraisal(tab) == "Ready"
+  tab.type("Name", "Dusk")
+  expect copy_link(tab) == dusk_link
 }
 
 test "the largest forest fits a phone, even with arrows at its edge" {
